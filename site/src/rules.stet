@@ -1,0 +1,82 @@
+// What it takes for a sheet to solve a town.
+import ./sheet { Sheet }
+import ./town { Bridge, Town }
+
+spec fn joins(bridge: Bridge, from: Int, to: Int) -> Bool {
+  (bridge.a == from and bridge.b == to) or (bridge.a == to and bridge.b == from)
+}
+
+// The rules of the puzzle, as SPEC.md gives them. `stops[n]` is the island where the peddler stands
+// after paying toll n, so he sets out from `stops[0]`. No Sheet has a toll twice.
+pub spec fn is_answer(town: Town, sheet: Sheet, stops: [Int]) -> Bool {
+  is_walk(town, sheet, stops)
+    and every island, total in town.totals { takings(town, sheet, island) == total }
+}
+
+pub spec fn is_walk(town: Town, sheet: Sheet, stops: [Int]) -> Bool {
+  count = town.bridges.size
+  if sheet.tolls.size != count or stops.size != count + 1 { return false }
+
+  has_every_toll = every toll in 1..=count { sheet.has(toll) }
+  is_continuous = every index, bridge in town.bridges {
+    sheet.tolls[index] is some(toll) and joins(bridge, stops[toll - 1], stops[toll])
+  }
+
+  has_every_toll and is_continuous and stops[0] == town.start and stops[count] == town.finish
+}
+
+// The sum of the tolls that are written on an island's bridges.
+pub fn takings(town: Town, sheet: Sheet, island: Int) -> Int {
+  town.bridges_at(island).sum(bridge => sheet.tolls[bridge] else 0)
+}
+
+// Returns the islands that the peddler visits, in order, if the sheet solves the town.
+pub fn solved_walk(town: Town, sheet: Sheet) -> List<Int>? {
+  require sheet.tolls.size == town.bridges.size
+
+  // A wrong sheet is never accepted.
+  claim if result is some(stops) { is_answer(town, sheet, stops) }
+
+  // A right sheet is never refused.
+  claim every stops: List<Int> {
+    if is_answer(town, sheet, stops) { result is not none }
+  }
+
+  for island, total in town.totals {
+    if takings(town, sheet, island) != total { return none }
+  }
+
+  follow_tolls(town, sheet)
+}
+
+fn follow_tolls(town: Town, sheet: Sheet) -> List<Int>? {
+  require sheet.tolls.size == town.bridges.size
+  claim if result is some(walk) { is_walk(town, sheet, walk) }
+  claim every walk: List<Int> {
+    if is_walk(town, sheet, walk) { result is not none }
+  }
+
+  if sheet.tolls.has(none) { return none }
+
+  var stops: List<Int> = [town.start]
+  for toll in 1..=town.last_toll() {
+    invariant stops.size == toll and stops[0] == town.start
+    invariant every paid in 1..toll { sheet.has(paid) }
+    invariant every index, crossed in town.bridges {
+      if sheet.tolls[index] is some(paid) and paid < toll {
+        joins(crossed, stops[paid - 1], stops[paid])
+      }
+    }
+
+    invariant every walk: List<Int> {
+      if is_walk(town, sheet, walk) { walk[toll - 1] == stops[toll - 1] }
+    }
+
+    here = stops[toll - 1]
+    bridge = town.bridges[try sheet.bridge_with(toll)]
+    if not bridge.touches(here) { return none }
+    stops.push(bridge.across_from(here))
+  }
+
+  if stops.last() == town.finish { stops } else { none }
+}

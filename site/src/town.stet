@@ -1,0 +1,28 @@
+// A town is all that the player is told: its bridges, its ledgers, and where the walk began and
+// ended. Islands and bridges are known by their positions, and islands are counted row by row.
+
+pub data Bridge { a: Int, b: Int }
+
+pub fn Bridge.touches(self, island: Int) -> Bool { @a == island or @b == island }
+
+// Where someone who steps onto the bridge from `island` steps off it.
+pub fn Bridge.across_from(self, island: Int) -> Int {
+  if @a == island { @b } else { @a }
+}
+
+pub data Town { columns: Int, bridges: List<Bridge>, totals: List<Int>, start: Int, finish: Int }
+
+pub fn Town.island_count(self) -> Int { @totals.size }
+
+pub fn Town.last_toll(self) -> Int { @bridges.size }
+
+pub fn Town.bridges_at(self, island: Int) -> List<Int> {
+  claim result == range_list(0, @bridges.size).filter(index => @bridges[index].touches(island))
+
+  var found = List<Int>()
+  for index, bridge in @bridges {
+    if bridge.touches(island) { found.push(index) }
+  }
+
+  found
+}
