@@ -9,8 +9,12 @@ spec fn joins(bridge: Bridge, from: Int, to: Int) -> Bool {
 // The rules of the puzzle, as SPEC.md gives them. `stops[n]` is the island where the peddler stands
 // after paying toll n, so he sets out from `stops[0]`. No Sheet has a toll twice.
 pub spec fn is_answer(town: Town, sheet: Sheet, stops: [Int]) -> Bool {
-  is_walk(town, sheet, stops)
-    and every island, total in town.totals { takings(town, sheet, island) == total }
+  if not is_walk(town, sheet, stops) { return false }
+
+  every island, total in town.totals {
+    touching = range_list(0, town.bridges.size).filter(index => town.bridges[index].touches(island))
+    touching.sum(index => sheet.tolls[index] else 0) == total
+  }
 }
 
 pub spec fn is_walk(town: Town, sheet: Sheet, stops: [Int]) -> Bool {
@@ -23,6 +27,12 @@ pub spec fn is_walk(town: Town, sheet: Sheet, stops: [Int]) -> Bool {
   }
 
   has_every_toll and is_continuous and stops[0] == town.start and stops[count] == town.finish
+}
+
+// Whether everything that's written on a sheet is in the answer too.
+pub spec fn agrees(sheet: Sheet, answer: Sheet) -> Bool {
+  sheet.tolls.size == answer.tolls.size
+    and every index, written in sheet.tolls { written is none or written == answer.tolls[index] }
 }
 
 // The sum of the tolls that are written on an island's bridges.

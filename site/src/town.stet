@@ -1,7 +1,7 @@
 // A town is all that the player is told: its bridges, its ledgers, and where the walk began and
 // ended. Islands and bridges are known by their positions, and islands are counted row by row.
 
-pub data Bridge { a: Int, b: Int }
+pub data Bridge { a: Int, b: Int } where a != b
 
 pub fn Bridge.touches(self, island: Int) -> Bool { @a == island or @b == island }
 
@@ -11,6 +11,8 @@ pub fn Bridge.across_from(self, island: Int) -> Int {
 }
 
 pub data Town { columns: Int, bridges: List<Bridge>, totals: List<Int>, start: Int, finish: Int }
+  where bridges.size >= 2,
+    bridges.all(bridge => 0 <= bridge.a < totals.size and 0 <= bridge.b < totals.size)
 
 pub fn Town.island_count(self) -> Int { @totals.size }
 

@@ -1,0 +1,91 @@
+// A split is one way to make up an island's total, with a toll for each of its bridges.
+//
+// A peddler who arrives by toll n leaves by toll n + 1, so an island's tolls come in consecutive
+// pairs. There are two exceptions. At the start, toll 1 has no arrival before it, and at the
+// finish, the last toll has no departure after it. On a round trip, one island has both.
+import ./rules { agrees, is_answer }
+import ./sheet { Sheet }
+import ./town { Town }
+
+part lemmas/splits
+
+// Its tolls are in rising order.
+pub type Split = List<Int>
+
+// The splits of an island that are still possible, given what's written on the sheet.
+pub fn possible_splits(town: Town, sheet: Sheet, island: Int) -> List<Split> {
+  require sheet.tolls.size == town.bridges.size, 0 <= island < town.totals.size
+
+  // The island's real tolls are never ruled out, whether it's the start, the finish, both or
+  // neither.
+  claim every answer: Sheet {
+    every stops: List<Int> {
+      if is_answer(town, answer, stops) and agrees(sheet, answer) {
+        any split in result { is_split_of(town, answer, island, split) }
+      }
+    }
+  }
+
+  all_splits(town, island).filter(split => fits(town, sheet, island, split))
+}
+
+// Whether a split has each toll that's written at its island, and none that's written elsewhere.
+pub spec fn is_split_of(town: Town, sheet: Sheet, island: Int, split: [Int]) -> Bool {
+  sheet.tolls.size == town.bridges.size and every index, bridge in town.bridges {
+    if sheet.tolls[index] is some(toll) { split.has(toll) == bridge.touches(island) }
+  }
+}
+
+fn fits(town: Town, sheet: Sheet, island: Int, split: [Int]) -> Bool {
+  require sheet.tolls.size == town.bridges.size
+  claim result == is_split_of(town, sheet, island, split)
+
+  for index, bridge in town.bridges {
+    toll = sheet.tolls[index] else continue
+    if split.has(toll) != bridge.touches(island) { return false }
+  }
+
+  true
+}
+
+fn all_splits(town: Town, island: Int) -> List<Split> {
+  require 0 <= island < town.totals.size
+  claim every answer: Sheet {
+    every stops: List<Int> {
+      if is_answer(town, answer, stops) {
+        any split in result { is_split_of(town, answer, island, split) }
+      }
+    }
+  } by {
+    paid_matches_ledger(town, answer, stops, island)
+    only_the_ends_are_unpaired(stops, island)
+  }
+
+  first: List<Int> = if island == town.start { [1] } else { [] }
+  last: List<Int> = if island == town.finish { [town.last_toll()] } else { [] }
+  count = town.bridges_at(island).size - first.size - last.size
+  total = town.totals[island] - first.sum() - last.sum()
+  pairings(count, total, 1 + first.size, town.last_toll() - last.size)
+    .map(pairs => first + pairs + last)
+}
+
+// Every way to make `total` from `count` tolls in `low..=high` that come in consecutive pairs.
+fn pairings(count: Int, total: Int, low: Int, high: Int) -> List<List<Int>> {
+  claim every stops: List<Int> {
+    every island: Int {
+      if only_passes(stops, island, low, high) {
+        tolls = paid(stops, island, low, high)
+        if tolls.size == count and tolls.sum() == total { result.has(tolls) }
+      }
+    }
+  }
+
+  if count <= 0 {
+    return if count == 0 and total == 0 { [[]] } else { [] }
+  }
+
+  if low >= high or total < count * low { return [] }
+
+  with_low = pairings(count - 2, total - (2 * low + 1), low + 2, high)
+  with_low.map(rest => [low, low + 1] + rest) + pairings(count, total, low + 1, high)
+}
