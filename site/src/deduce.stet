@@ -1,0 +1,185 @@
+// Works a town out as a person would, one certain bridge at a time. It never sees the answer.
+import ./rules { agrees, is_answer }
+import ./sheet { Sheet }
+import ./splits { Split, is_split_of, possible_splits }
+import ./town { Town }
+
+part lemmas/deduce
+
+pub type Reason =
+  // The island has one blank bridge, which takes what's left of its total.
+  | last_bridge(island: Int)
+  // The island needs this toll, and only one neighbor can take it.
+  | only_way(island: Int)
+  // The islands at the bridge's two ends have only this toll in common.
+  | only_match
+
+pub data Step { bridge: Int, toll: Int, reason: Reason }
+
+// Whether each answer that agrees with the sheet has this toll on this bridge.
+spec fn is_forced(town: Town, sheet: Sheet, bridge: Int, toll: Int) -> Bool {
+  0 <= bridge < sheet.tolls.size and sheet.tolls[bridge] is none and every answer: Sheet {
+    every stops: List<Int> {
+      if is_answer(town, answer, stops) and agrees(sheet, answer) { answer.tolls[bridge] == toll }
+    }
+  }
+}
+
+// Whether each island's real tolls are among the splits that are listed for it.
+spec fn covers_answer(town: Town, sheet: Sheet, splits: [List<Split>]) -> Bool {
+  sheet.tolls.size == town.bridges.size
+    and splits.size == town.totals.size
+    and every island, listed in splits {
+      every answer: Sheet {
+        every stops: List<Int> {
+          if is_answer(town, answer, stops) and agrees(sheet, answer) {
+            any split in listed { is_split_of(town, answer, island, split) }
+          }
+        }
+      }
+    }
+}
+
+// The easiest step that follows from what's written, if there is one.
+pub fn next_step(town: Town, sheet: Sheet) -> Step? {
+  require sheet.tolls.size == town.bridges.size
+  claim if result is some(step) { is_forced(town, sheet, step.bridge, step.toll) }
+
+  splits = splits_by_island(town, sheet)
+  var steps = List<Step>()
+  for bridge in 0..town.bridges.size {
+    invariant every step in steps { is_forced(town, sheet, step.bridge, step.toll) }
+
+    toll = only_match(town, sheet, splits, bridge) else continue
+    steps.push(Step { bridge, toll, reason: plainest_reason(town, sheet, bridge) })
+  }
+
+  for island in 0..town.island_count() {
+    invariant every step in steps { is_forced(town, sheet, step.bridge, step.toll) }
+
+    for toll in 1..=town.last_toll() {
+      invariant every step in steps { is_forced(town, sheet, step.bridge, step.toll) }
+
+      bridge = only_way(town, sheet, splits, island, toll) else continue
+      steps.push(Step { bridge, toll, reason: :only_way(island) })
+    }
+  }
+
+  steps.min_by(step => effort(town, splits, step))
+}
+
+fn splits_by_island(town: Town, sheet: Sheet) -> List<List<Split>> {
+  require sheet.tolls.size == town.bridges.size
+  claim covers_answer(town, sheet, result)
+
+  List.filled_by(town.island_count(), island => possible_splits(town, sheet, island))
+}
+
+// The tolls that an island with these splits could still be given, in rising order.
+pub fn open_tolls(sheet: Sheet, splits: [Split]) -> List<Int> {
+  var open = List<Int>()
+  for toll in 1..=sheet.tolls.size {
+    if not sheet.has(toll) and can_take(splits, toll) { open.push(toll) }
+  }
+
+  open
+}
+
+fn can_take(splits: [Split], toll: Int) -> Bool { splits.any(split => split.has(toll)) }
+
+fn can_go_on(town: Town, sheet: Sheet, splits: [List<Split>], bridge: Int, toll: Int) -> Bool {
+  require 0 <= bridge < town.bridges.size == sheet.tolls.size, splits.size == town.totals.size
+
+  ends = town.bridges[bridge]
+  sheet.tolls[bridge] is none
+    and not sheet.has(toll)
+    and can_take(splits[ends.a], toll)
+    and can_take(splits[ends.b], toll)
+}
+
+// The bridge's toll, if only one can go on it.
+fn only_match(town: Town, sheet: Sheet, splits: [List<Split>], bridge: Int) -> Int? {
+  proved require covers_answer(town, sheet, splits), 0 <= bridge < town.bridges.size
+  claim if result is some(toll) { is_forced(town, sheet, bridge, toll) }
+
+  found = try only(1, town.last_toll() + 1, toll => can_go_on(town, sheet, splits, bridge, toll))
+  proof only_match_is_forced(town, sheet, splits, bridge, found)
+  found
+}
+
+// The toll's bridge, if the island needs that toll and it can go on only one of the bridges there.
+fn only_way(town: Town, sheet: Sheet, splits: [List<Split>], island: Int, toll: Int) -> Int? {
+  proved require covers_answer(town, sheet, splits), 0 <= island < splits.size
+  require 1 <= toll <= town.bridges.size
+  claim if result is some(bridge) { is_forced(town, sheet, bridge, toll) }
+
+  if not splits[island].all(split => split.has(toll)) { return none }
+  found = try only(0, town.bridges.size, bridge => {
+    town.bridges[bridge].touches(island) and can_go_on(town, sheet, splits, bridge, toll)
+  })
+
+  proof only_way_is_forced(town, sheet, splits, island, found, toll)
+  found
+}
+
+// The number in `from..to` that passes the test, unless none does or several do.
+fn only(from: Int, to: Int, passes: pure fn(Int) -> Bool) -> Int? {
+  claim if result is some(one) {
+    from <= one < to and every n in from..to { passes(n) == (n == one) }
+  }
+
+  var found: Int? = none
+  for n in from..to {
+    invariant every earlier in from..n { passes(earlier) == (found == earlier) }
+    invariant if found is some(one) { from <= one < n }
+
+    if not passes(n) { continue }
+    if found is not none { return none }
+    found = n
+  }
+
+  found
+}
+
+// A subtraction is easier to follow than a comparison of two islands, so it's given where it
+// applies.
+fn plainest_reason(town: Town, sheet: Sheet, bridge: Int) -> Reason {
+  for island in [town.bridges[bridge].a, town.bridges[bridge].b] {
+    if town.bridges_at(island).count(other => sheet.tolls[other] is none) == 1 {
+      return :last_bridge(island)
+    }
+  }
+
+  :only_match
+}
+
+// About how many splits a person has to think through to see the step.
+fn effort(town: Town, splits: [List<Split>], step: Step) -> Int {
+  ends = town.bridges[step.bridge]
+  match step.reason {
+    :last_bridge(_) => 1
+    :only_match => splits[ends.a].size + splits[ends.b].size
+    :only_way(island) => {
+      neighbors = town.bridges_at(island).map(bridge => town.bridges[bridge].across_from(island))
+      splits[island].size
+        + neighbors.filter(other => not ends.touches(other)).sum(other => splits[other].size)
+    }
+  }
+}
+
+// Takes steps from a blank sheet for as long as there are any.
+pub fn work_out(town: Town) -> Sheet {
+  // So if this fills the sheet, the town can't have a second answer.
+  claim every answer: Sheet {
+    every stops: List<Int> {
+      if is_answer(town, answer, stops) { agrees(result, answer) }
+    }
+  }
+
+  claim result.tolls.size == town.bridges.size
+
+  var sheet = Sheet(town.bridges.size)
+  while next_step(town, sheet) is some(step) { sheet.write(step.bridge, step.toll) }
+
+  sheet
+}

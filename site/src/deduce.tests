@@ -1,0 +1,20 @@
+import ./samples { bow_tie, bow_tie_tolls, ladder, ladder_tolls, sheet_of }
+
+expect work_out(ladder()) == sheet_of(ladder_tolls)
+expect work_out(bow_tie()) == sheet_of(bow_tie_tolls)
+expect next_step(ladder(), sheet_of(ladder_tolls)) is none
+
+test "two islands with one toll in common share it" {
+  expect next_step(ladder(), Sheet(7)) == Step { bridge: 0, toll: 4, reason: :only_match }
+}
+
+test "a subtraction comes before anything harder" {
+  step = next_step(ladder(), sheet_of([0, 0, 0, 0, 0, 0, 7]))
+  expect step == Step { bridge: 4, toll: 6, reason: :last_bridge(5) }
+}
+
+test "toll 1 leaves the start toward the only neighbor that can take it" {
+  splits = splits_by_island(ladder(), Sheet(7))
+  expect only_way(ladder(), Sheet(7), splits, 1, 1) == 3
+  expect only_way(ladder(), Sheet(7), splits, 1, 2) is none
+}

@@ -1,0 +1,77 @@
+// Why each kind of step is certain.
+part of deduce
+
+proof fn real_toll_can_go_on(
+  town: Town,
+  sheet: Sheet,
+  splits: [List<Split>],
+  answer: Sheet,
+  stops: List<Int>,
+  bridge: Int,
+) {
+  require covers_answer(town, sheet, splits), is_answer(town, answer, stops), agrees(sheet, answer)
+  require 0 <= bridge < town.bridges.size, sheet.tolls[bridge] is none
+  claim answer.tolls[bridge] is some(toll) and can_go_on(town, sheet, splits, bridge, toll)
+
+  ends = town.bridges[bridge]
+  prove any split in splits[ends.a] { is_split_of(town, answer, ends.a, split) }
+  prove any split in splits[ends.b] { is_split_of(town, answer, ends.b, split) }
+}
+
+proof fn only_match_is_forced(
+  town: Town,
+  sheet: Sheet,
+  splits: [List<Split>],
+  bridge: Int,
+  toll: Int,
+) {
+  require covers_answer(town, sheet, splits), 0 <= bridge < town.bridges.size
+  require can_go_on(town, sheet, splits, bridge, toll)
+  require every other in 1..=town.bridges.size {
+    if can_go_on(town, sheet, splits, bridge, other) { other == toll }
+  }
+
+  claim is_forced(town, sheet, bridge, toll)
+
+  prove every answer: Sheet {
+    every stops: List<Int> {
+      if is_answer(town, answer, stops) and agrees(sheet, answer) { answer.tolls[bridge] == toll }
+    }
+  } by {
+    real_toll_can_go_on(town, sheet, splits, answer, stops, bridge)
+  }
+}
+
+proof fn only_way_is_forced(
+  town: Town,
+  sheet: Sheet,
+  splits: [List<Split>],
+  island: Int,
+  bridge: Int,
+  toll: Int,
+) {
+  require covers_answer(town, sheet, splits), 0 <= bridge < town.bridges.size
+  require 0 <= island < splits.size, 1 <= toll <= town.bridges.size
+  require can_go_on(town, sheet, splits, bridge, toll)
+  require every split in splits[island] { split.has(toll) }
+  require every other in 0..town.bridges.size {
+    if town.bridges[other].touches(island) and can_go_on(town, sheet, splits, other, toll) {
+      other == bridge
+    }
+  }
+
+  claim is_forced(town, sheet, bridge, toll)
+
+  prove every answer: Sheet {
+    every stops: List<Int> {
+      if is_answer(town, answer, stops) and agrees(sheet, answer) { answer.tolls[bridge] == toll }
+    }
+  } by {
+    prove answer.has(toll)
+    prove any split in splits[island] { is_split_of(town, answer, island, split) }
+    if answer.bridge_with(toll) is some(real) {
+      prove town.bridges[real].touches(island)
+      real_toll_can_go_on(town, sheet, splits, answer, stops, real)
+    }
+  }
+}
