@@ -1,0 +1,52 @@
+// The towns that can be played. Each is generated from its place in the atlas.
+import ./generate { Plan, generate }
+import ./puzzle { Puzzle }
+
+pub const towns_per_rank = 12
+
+pub table Rank | title: Str | plural: Str | columns: Int | rows: Int | bridge_count: Int {
+  hamlet       | "Hamlet"   | "Hamlets"   | 3            | 2         | 7
+  village      | "Village"  | "Villages"  | 3            | 3         | 13
+  borough      | "Borough"  | "Boroughs"  | 4            | 3         | 20
+  city         | "City"     | "Cities"    | 4            | 4         | 27
+  capital      | "Capital"  | "Capitals"  | 4            | 4         | 30
+}
+
+pub type TownNumber = Int where 1 <= it <= towns_per_rank
+
+pub data Place { rank: Rank = :hamlet, number: TownNumber = 1 }
+
+// The two lists' sizes have no common factor, so no name comes round twice.
+const name_starts: List<Text> = [
+  "Penny", "Grumble", "Muddle", "Drizzle", "Blister", "Tithe", "Groat", "Pinch", "Weary", "Fleece",
+  "Dole", "Trudge", "Farthing",
+]
+
+const name_ends: List<Text> = ["ford", "wick", "mere", "bury", "mouth", "marsh", "bridge"]
+
+pub fn places_of(rank: Rank) -> List<Place> {
+  List.filled_by(towns_per_rank, index => Place { rank, number: index + 1 })
+}
+
+pub fn all_places() -> List<Place> { Rank.all.flat_map(places_of) }
+
+pub fn Place.name(self) -> Text {
+  "{name_starts[@position() % name_starts.size]}{name_ends[@position() % name_ends.size]}"
+}
+
+// Every fourth town is a round trip.
+pub fn Place.is_round_trip(self) -> Bool { @number % 4 == 0 }
+
+// Where it is in `all_places()`.
+pub fn Place.position(self) -> Int { Int(@rank) * towns_per_rank + @number - 1 }
+
+pub fn Place.puzzle(self) -> Puzzle {
+  plan = Plan {
+    columns: @rank.columns,
+    rows: @rank.rows,
+    bridge_count: @rank.bridge_count,
+    is_round_trip: @is_round_trip(),
+  }
+
+  generate(plan, @position())
+}
