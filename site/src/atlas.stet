@@ -8,7 +8,7 @@ pub table Rank | title: Str | plural: Str | columns: Int | rows: Int | bridge_co
   hamlet       | "Hamlet"   | "Hamlets"   | 3            | 2         | 7
   village      | "Village"  | "Villages"  | 3            | 3         | 13
   borough      | "Borough"  | "Boroughs"  | 4            | 3         | 20
-  city         | "City"     | "Cities"    | 4            | 4         | 27
+  city         | "City"     | "Cities"    | 4            | 4         | 28
   capital      | "Capital"  | "Capitals"  | 4            | 4         | 30
 }
 
@@ -40,13 +40,23 @@ pub fn Place.is_round_trip(self) -> Bool { @number % 4 == 0 }
 // Where it is in `all_places()`.
 pub fn Place.position(self) -> Int { Int(@rank) * towns_per_rank + @number - 1 }
 
-pub fn Place.puzzle(self) -> Puzzle {
-  plan = Plan {
+pub fn Place.puzzle(self) -> Puzzle { generate(@plan(), seeds(@rank)[@number - 1]) }
+
+fn Place.plan(self) -> Plan {
+  Plan {
     columns: @rank.columns,
     rows: @rank.rows,
     bridge_count: @rank.bridge_count,
     is_round_trip: @is_round_trip(),
   }
+}
 
-  generate(plan, @position())
+// Most random towns are easy, however large they are, and a search for a hard one is too slow for
+// the page. So these were picked beforehand by `find_seed`, in atlas.tests.
+table seeds(rank: Rank) -> List<Int> {
+  :hamlet  => [0, 1, 2, 3, 4, 5, 6, 7, 8, 9, 10, 11]
+  :village => [12, 13, 14, 15, 1048, 1565, 30, 175, 2912, 2313, 8362, 239]
+  :borough => [72, 229, 650, 99, 652, 1037, 1434, 3055, 3668, 3921, 3550, 493991]
+  :city    => [204, 445, 734, 7407, 292, 4193, 9654, 10063, 5468, 43617, 92842, 14579]
+  :capital => [9432, 2401, 3506, 2703, 736, 4613, 282, 4135, 6812, 8229, 13294, 36131]
 }

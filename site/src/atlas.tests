@@ -1,3 +1,4 @@
+import ./deduce { difficulty }
 import ./town { Town }
 
 // Counts the answers by trying every walk. It shares no code with the rules or the deductions.
@@ -67,4 +68,32 @@ test "no two places have the same name or the same town" {
   set_time_limit(120s)
   expect Set.of(all_places().map(place => place.name())).size == 60
   expect Set.of(all_places().map(place => place.puzzle().stops)).size == 60
+}
+
+table difficulty_range(rank: Rank) -> (Int, Int) {
+  :hamlet  => (0, 0)
+  :village => (0, 2)
+  :borough => (1, 12)
+  :city    => (8, 30)
+  :capital => (25, 58)
+}
+
+// The difficulty rises evenly from a rank's first town to its last.
+fn suits(place: Place, town: Town) -> Bool {
+  (easiest, hardest) = difficulty_range(place.rank)
+  wanted = easiest + (hardest - easiest + 1) * (place.number - 1) / towns_per_rank
+  wanted <= difficulty(town) <= wanted + wanted / 15
+}
+
+fn find_seed(place: Place) -> Int {
+  var seed = place.position()
+  while not suits(place, generate(place.plan(), seed).town) { seed += towns_per_rank }
+
+  seed
+}
+
+test "each town is as hard as its place in the atlas calls for" {
+  set_time_limit(120s)
+  for place in all_places() { expect suits(place, place.puzzle().town) }
+  expect places_of(:village).map(find_seed) == seeds(:village)
 }

@@ -6,6 +6,9 @@ import ./town { Town }
 
 part lemmas/deduce
 
+// That is, two neighbors with one split each.
+const effort_of_a_glance = 2
+
 pub type Reason =
   // The island has one blank bridge, which takes what's left of its total.
   | last_bridge(island: Int)
@@ -182,4 +185,15 @@ pub fn work_out(town: Town) -> Sheet {
   while next_step(town, sheet) is some(step) { sheet.write(step.bridge, step.toll) }
 
   sheet
+}
+
+// How much thought a town takes, beyond the steps that can be seen at a glance.
+pub fn difficulty(town: Town) -> Int {
+  var sheet = Sheet(town.bridges.size), total = 0
+  while next_step(town, sheet) is some(step) {
+    total += max(0, effort(town, splits_by_island(town, sheet), step) - effort_of_a_glance)
+    sheet.write(step.bridge, step.toll)
+  }
+
+  total
 }
