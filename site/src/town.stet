@@ -18,6 +18,17 @@ pub fn Town.island_count(self) -> Int { @totals.size }
 
 pub fn Town.last_toll(self) -> Int { @bridges.size }
 
+pub type Role = start | finish | both_ends | on_the_way
+
+pub fn Town.role_of(self, island: Int) -> Role {
+  match (island == @start, island == @finish) {
+    (true, true) => :both_ends
+    (true, false) => :start
+    (false, true) => :finish
+    (false, false) => :on_the_way
+  }
+}
+
 pub fn Town.bridges_at(self, island: Int) -> List<Int> {
   claim result == range_list(0, @bridges.size).filter(index => @bridges[index].touches(island))
 
@@ -28,3 +39,13 @@ pub fn Town.bridges_at(self, island: Int) -> List<Int> {
 
   found
 }
+
+const island_names: List<Text> = [
+  "Alder", "Brine", "Coot", "Dock", "Eel", "Fen", "Gull", "Heron", "Ivy", "Jetty", "Kiln", "Lark",
+  "Mill", "Newt", "Otter", "Pike",
+]
+
+// The names run through the alphabet, so that one is easy to find on the map.
+pub fn island_name(island: Int) -> Text { island_names[island] }
+
+pub fn Bridge.name(self) -> Text { "{island_name(@a)}–{island_name(@b)}" }

@@ -1,0 +1,62 @@
+// The map of the town, with a ledger on each island and a place for a toll on each bridge.
+import ./layout { bridge_center, far_corner, island_center }
+import ./scenery { Buildings, Land, Planks }
+import ./town { Role, Town, island_name }
+
+pub view TownMap(town: Town) {
+  corner = far_corner(town)
+
+  <svg
+    class="map"
+    viewBox="0 0 {corner.x} {corner.y}"
+    style.max-width="{corner.x * 1.4}px"
+    role="group"
+    aria-label="Map of the town"
+  >
+    <g aria-hidden="true">
+      for island in 0..town.island_count() { <Land town={town} island={island}/> }
+      for bridge in 0..town.bridges.size { <Planks town={town} bridge={bridge} is_paid={false}/> }
+      for island in 0..town.island_count() {
+        <Buildings town={town} island={island} is_lit={false}/>
+      }
+    </g>
+    for bridge in 0..town.bridges.size { <Tollgate town={town} bridge={bridge}/> }
+    for island in 0..town.island_count() { <Island town={town} island={island}/> }
+  </svg>
+}
+
+view Tollgate(town: Town, bridge: Int) {
+  center = bridge_center(town, bridge)
+
+  <g id="bridge-{bridge}" class="gate" transform="translate({center.x} {center.y})">
+    <circle class="face" r="24"/>
+  </g>
+}
+
+view Island(town: Town, island: Int) {
+  center = island_center(town, island)
+
+  <g id="island-{island}" class="island" transform="translate({center.x} {center.y})">
+    <text class="name" y="-21">{island_name(island)}</text>
+    <text class="total" y="3">"{town.totals[island]}"</text>
+    if banner(town.role_of(island)) is some(words) {
+      <Banner role={town.role_of(island)} words={words}/>
+    }
+  </g>
+}
+
+table banner(role: Role) -> Str? {
+  :start      => "Start"
+  :finish     => "Finish"
+  :both_ends  => "Start & finish"
+  :on_the_way => none
+}
+
+view Banner(role: Role, words: Str) {
+  half = 12.0 + F64(words.size) * 4.2
+
+  <g class="banner {role.name}" transform="translate(0 -44)">
+    <path d="M{-half}-10H{half}l-5 10 5 10H{-half}l5-10z"/>
+    <text>{words}</text>
+  </g>
+}

@@ -1,0 +1,100 @@
+// The parts of the map that are only there to be looked at.
+import random
+import ./layout { Point, island_center, open_shores, polar }
+import ./town { Town }
+
+// A rounded outline that differs a little for each seed.
+fn coastline(radius: F64, seed: Int) -> Text {
+  var rng = random.new(seed)
+  corners = List.filled_by(12, step => polar(F64(step) * 30.0, radius + rng.float() * 7.0))
+  var path = "M{coordinates(corners[11].toward(corners[0], 0.5))}"
+  for step, corner in corners {
+    path.add("Q{coordinates(corner)} {coordinates(corner.toward(corners[(step + 1) % 12], 0.5))}")
+  }
+
+  path
+}
+
+fn coordinates(point: Point) -> Text { "{point.x.to_fixed(1)} {point.y.to_fixed(1)}" }
+
+fn seed_of(town: Town, island: Int) -> Int { town.totals[island] * town.island_count() + island }
+
+// Where an island's house stands, and then its tree, if it has one.
+fn plots(town: Town, island: Int) -> List<Point> {
+  var rng = random.new(seed_of(town, island))
+  var shores = open_shores(town, island)
+  rng.shuffle(edit shores)
+
+  // Those to the south stand further out, so that they don't hide the ledger.
+  shores.first_items(rng.between(1, 2)).map(heading => {
+    polar(heading, if 0.0 < heading < 180.0 { 62.0 } else { 52.0 })
+  })
+}
+
+pub view Land(town: Town, island: Int) {
+  center = island_center(town, island)
+
+  <g transform="translate({center.x} {center.y})">
+    <g class="shallows"><Shore town={town} island={island} width={16.0}/></g>
+    <g class="bank" transform="translate(0 4)">
+      <Shore town={town} island={island} width={5.0}/>
+    </g>
+    <g class="sand"><Shore town={town} island={island} width={5.0}/></g>
+    <g class="grass"><Shore town={town} island={island} width={0.0}/></g>
+  </g>
+}
+
+view Shore(town: Town, island: Int, width: F64) {
+  <path d={coastline(41.0 + width, seed_of(town, island))}/>
+  for index, plot in plots(town, island) key index {
+    <circle cx={plot.x * 0.5} cy={plot.y * 0.5} r={29.0 + width}/>
+    <ellipse cx={plot.x * 0.92} cy={plot.y * 0.92} rx={21.0 + width} ry={18.0 + width}/>
+  }
+}
+
+pub view Buildings(town: Town, island: Int, is_lit: Bool) {
+  center = island_center(town, island)
+
+  for index, plot in plots(town, island) key index {
+    <g transform="translate({center.x + plot.x} {center.y + plot.y + 6.0})">
+      if index == 0 {
+        <House roof={town.totals[island] % 3} is_lit={is_lit}/>
+      } else {
+        <Tree/>
+      }
+    </g>
+  }
+}
+
+view House(roof: Int, is_lit: Bool) {
+  <g class="house roof-{roof}" class.lit={is_lit}>
+    <path class="smoke" d="M7-33q-5-4 0-8t0-8"/>
+    <path class="wall" d="M5-18v-12h5v12zM-12 2v-17h24v17z"/>
+    <path class="roof" d="M-16-14 0-30l16 16z"/>
+    <path class="door" d="M-8 2v-8a3 3 0 0 1 6 0v8z"/>
+    <path class="window" d="M2-10h7v7h-7z"/>
+  </g>
+}
+
+view Tree() {
+  <path class="trunk" d="M0 2v-10"/>
+  <path class="leaves" d="M-6-6a7 7 0 0 1-3-13a9 9 0 0 1 18 0a7 7 0 0 1-3 13z"/>
+}
+
+pub view Planks(town: Town, bridge: Int, is_paid: Bool) {
+  from = island_center(town, town.bridges[bridge].a)
+  to = island_center(town, town.bridges[bridge].b)
+  end = from.distance_to(to) - 40.0
+
+  <g
+    class="planks"
+    class.paid={is_paid}
+    transform="translate({from.x} {from.y}) rotate({from.heading_to(to)})"
+  >
+    <path class="shade" d="M50 5H{end - 10.0}"/>
+    <path class="deck" d="M40 0H{end}"/>
+    <path class="gaps" d="M46 0H{end}"/>
+    <path class="rails" d="M40-12H{end}M40 12H{end}"/>
+    <path class="posts" d="M41-12h0M41 12h0M{end - 1.0}-12h0M{end - 1.0} 12h0"/>
+  </g>
+}
