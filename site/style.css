@@ -32,6 +32,25 @@
 main { display: grid; grid-template-columns: minmax(0, 1fr) 24rem; gap: 1.5rem; padding-block: .5rem 1rem }
 .river { position: sticky; top: .5rem; display: flex; height: var(--map-height) }
 
+.desk { display: flex; flex-direction: column; gap: .75rem }
+
+.panel {
+  display: grid;
+  gap: .65rem;
+  padding: .85rem 1rem;
+  border-radius: 14px;
+  background: var(--paper);
+  box-shadow: 0 4px 0 #0a303c55;
+}
+.panel > header { display: flex; align-items: baseline; justify-content: space-between; gap: .5rem }
+.panel :is(h2, h3) { margin: 0; font: 700 1.1rem/1.2 var(--font-heading) }
+.panel p { margin: 0 }
+.panel small { color: var(--faded-ink) }
+
+@media (prefers-reduced-motion: reduce) {
+  .page * { animation: none !important; transition: none !important }
+}
+
 @media (max-width: 54rem) {
   :root { --map-height: max(18rem, 58dvh) }
   .masthead { padding: .6rem .75rem 0 }

@@ -1,13 +1,13 @@
-import ./atlas { Place }
+import ./game
 import ./map { TownMap }
+import ./purse { Purse }
 
 view Page() {
-  live puzzle = Place {}.puzzle()
-
   <div class="page light">
     <header class="masthead"><h1>"The Troll’s Rising Toll"</h1></header>
     <main>
-      <div class="river"><TownMap town={@puzzle.town}/></div>
+      <div class="river"><TownMap town={game.town}/></div>
+      <div class="desk"><Purse/></div>
     </main>
   </div>
 }

@@ -1,4 +1,5 @@
 import test_tabs { css, open_tab }
+import ./playing { put, put_all, shown_tolls, text_of }
 
 with test_tabs
 
@@ -9,4 +10,48 @@ test "the map shows each island's ledger, and a place for each toll" {
   expect tab.texts(css("#island-3 .banner")) == ["Start"]
   expect tab.texts(css("#island-1 .banner")) == ["Finish"]
   expect tab.count(css(".gate")) == 7
+}
+
+test "a bridge and a coin can be picked in either order" {
+  tab = open_tab("/")
+  tab.click("Dock–Eel bridge, blank")
+  expect text_of(tab, "#prompt") == "Toll for Dock–Eel"
+  tab.click("Toll 1")
+  tab.click("Toll 2")
+  expect text_of(tab, "#prompt") == "Pick a bridge for 2"
+  tab.click("Alder–Eel bridge, blank")
+  expect shown_tolls(tab) == [0, 2, 0, 0, 0, 1, 0]
+  expect tab.texts(css(".coin.placed")) == ["1", "2"]
+  expect text_of(tab, "#count") == "2 of 7 placed"
+}
+
+test "a coin that's picked twice is put back" {
+  tab = open_tab("/")
+  tab.click("Toll 2")
+  tab.click("Toll 2")
+  tab.click("Alder–Eel bridge, blank")
+  expect text_of(tab, "#count") == "0 of 7 placed"
+}
+
+test "a toll that's used again moves, and one Undo brings back both bridges" {
+  tab = open_tab("/")
+  put_all(tab, [3, 2])
+  put(tab, 1, 3)
+  expect shown_tolls(tab) == [0, 3, 0, 0, 0, 0, 0]
+  tab.click("Undo")
+  expect shown_tolls(tab) == [3, 2, 0, 0, 0, 0, 0]
+  tab.click("Redo")
+  expect shown_tolls(tab) == [0, 3, 0, 0, 0, 0, 0] and tab.is_disabled("Redo")
+}
+
+test "Erase blanks one bridge, and Clear blanks them all until it's undone" {
+  tab = open_tab("/")
+  expect tab.is_disabled("Erase") and tab.is_disabled("Undo") and tab.is_disabled("Clear")
+  put_all(tab, [3, 2, 7])
+  tab.click("Alder–Eel bridge, toll 2")
+  tab.click("Erase")
+  tab.click("Clear")
+  expect shown_tolls(tab) == [0, 0, 0, 0, 0, 0, 0]
+  tab.click("Undo")
+  expect shown_tolls(tab) == [3, 0, 7, 0, 0, 0, 0]
 }

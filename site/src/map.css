@@ -10,3 +10,16 @@ text { fill: var(--ink); text-anchor: middle; dominant-baseline: central; font-w
 .banner text { fill: #fff; font-size: 14px; letter-spacing: .04em }
 
 .face { fill: var(--paper); stroke: #6b4a30; stroke-width: 2.5 }
+
+.gate, .island { cursor: pointer; outline: none; -webkit-tap-highlight-color: transparent }
+.ring { fill: transparent; stroke: transparent; stroke-width: 4; transition: stroke .15s }
+@media (hover: hover) { g:hover > .ring { stroke: #fff7 } }
+g:focus-visible > .ring { stroke: #fff; stroke-dasharray: 6 5 }
+g[aria-pressed="true"] > .ring { stroke: #fff; stroke-dasharray: none; filter: drop-shadow(0 0 3px #0a303c) }
+
+.toll { font-size: 26px }
+.coin { animation: drop .25s ease-out }
+.coin .face { fill: var(--gold); stroke: var(--gold-edge) }
+.rim { fill: none; stroke: #fff; stroke-opacity: .55; stroke-width: 2 }
+
+@keyframes drop { from { scale: 1.5; opacity: .3 } }

@@ -1,5 +1,6 @@
 // The map of the town, with a ledger on each island and a place for a toll on each bridge.
-import ./layout { bridge_center, far_corner, island_center }
+import ./game { Selection }
+import ./layout { Point, bridge_center, far_corner, island_center }
 import ./scenery { Buildings, Land, Planks }
 import ./town { Role, Town, island_name }
 
@@ -15,7 +16,9 @@ pub view TownMap(town: Town) {
   >
     <g aria-hidden="true">
       for island in 0..town.island_count() { <Land town={town} island={island}/> }
-      for bridge in 0..town.bridges.size { <Planks town={town} bridge={bridge} is_paid={false}/> }
+      for bridge in 0..town.bridges.size {
+        <Planks town={town} bridge={bridge} is_paid={game.sheet.tolls[bridge] is not none}/>
+      }
       for island in 0..town.island_count() {
         <Buildings town={town} island={island} is_lit={false}/>
       }
@@ -25,12 +28,44 @@ pub view TownMap(town: Town) {
   </svg>
 }
 
-view Tollgate(town: Town, bridge: Int) {
-  center = bridge_center(town, bridge)
-
-  <g id="bridge-{bridge}" class="gate" transform="translate({center.x} {center.y})">
-    <circle class="face" r="24"/>
+// A round button on the map.
+view Spot(target: Selection, center: Point, radius: Int, children: view(), ...g) {
+  <g
+    ...
+    transform="translate({center.x} {center.y})"
+    role="button"
+    tabindex="0"
+    aria-pressed={game.selection == target}
+    on.click={game.pick(target)}
+    on.keydown.enter.prevent={game.pick(target)}
+    on.keydown.space.prevent={game.pick(target)}
+  >
+    <circle class="ring" r={radius}/>
+    children()
   </g>
+}
+
+view Tollgate(town: Town, bridge: Int) {
+  written = game.sheet.tolls[bridge]
+  state = if written is some(toll) { "toll {toll}" } else { "blank" }
+
+  <Spot
+    id="bridge-{bridge}"
+    class="gate"
+    aria-label="{town.bridges[bridge].name()} bridge, {state}"
+    target={:bridge(bridge)}
+    center={bridge_center(town, bridge)}
+    radius={31}
+  >
+    <circle class="face" r="24"/>
+    if written is some(toll) {
+      <g class="coin" key={toll}>
+        <circle class="face" r="24"/>
+        <circle class="rim" r="20.5"/>
+        <text class="toll">"{toll}"</text>
+      </g>
+    }
+  </Spot>
 }
 
 view Island(town: Town, island: Int) {

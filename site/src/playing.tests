@@ -1,0 +1,33 @@
+// Steps that the page tests share. The page opens in Pennyford, where the walk goes from Dock to
+// Brine. Its bridges are numbered AB, AE, BC, BE, CF, DE, EF.
+//
+//     Alder 5 -3- Brine 14 -7- Coot 13
+//              2      4           6
+//      Dock 1 -1-  Eel 12  -5- Fen 11
+import test_tabs { BrowserTab, css }
+
+pub const pennyford_tolls: List<Int> = [3, 2, 7, 4, 6, 1, 5]
+
+pub fn put(tab: BrowserTab, bridge: Int, toll: Int) {
+  tab.click(css("#bridge-{bridge}"))
+  tab.click(css("#coin-{toll}"))
+}
+
+// A zero leaves its bridge alone.
+pub fn put_all(tab: BrowserTab, tolls: [Int]) {
+  for bridge, toll in tolls {
+    if toll > 0 { put(tab, bridge, toll) }
+  }
+}
+
+// The toll that shows on each bridge, or a zero if it's blank.
+pub fn shown_tolls(tab: BrowserTab) -> List<Int> {
+  var tolls = List<Int>()
+  for bridge in 0..tab.count(css(".gate")) {
+    tolls.push(text_of(tab, "#bridge-{bridge} .toll").to_int() else 0)
+  }
+
+  tolls
+}
+
+pub fn text_of(tab: BrowserTab, selector: Str) -> Text { tab.texts(css(selector)).join(" ") }

@@ -1,0 +1,56 @@
+// The coins to put on the bridges, and the tools that go with them.
+import icons { Icon }
+import ./game
+
+pub view Purse() {
+  <section class="panel" aria-label="Tolls">
+    <header>
+      <h2 id="prompt">{prompt()}</h2>
+      <small id="count">"{game.sheet.written_count()} of {game.town.last_toll()} placed"</small>
+    </header>
+    <div class="coins" class.few={game.town.last_toll() <= 14}>
+      for toll in 1..=game.town.last_toll() { <Coin toll={toll}/> }
+    </div>
+    <Tools/>
+  </section>
+}
+
+fn prompt() -> Text {
+  match game.selection {
+    :bridge(bridge) => "Toll for {game.town.bridges[bridge].name()}"
+    :coin(toll) => "Pick a bridge for {toll}"
+    else => "Pick a bridge, then its toll"
+  }
+}
+
+view Coin(toll: Int) {
+  is_placed = game.sheet.has(toll)
+
+  <button
+    id="coin-{toll}"
+    class="plain coin"
+    class.placed={is_placed}
+    aria-label={if is_placed { "Toll {toll}, placed" } else { "Toll {toll}" }}
+    aria-pressed={game.selection == :coin(toll)}
+    on.click={game.pick(:coin(toll))}
+  >
+    "{toll}"
+  </button>
+}
+
+view Tools() {
+  <div class="tools">
+    <button class="ghost" disabled={not game.can_erase} on.click={game.erase()}>
+      <Icon name={icons.eraser}/>"Erase"
+    </button>
+    <button class="ghost" disabled={not game.history.can_undo()} on.click={game.step_back()}>
+      <Icon name={icons.undo_2}/>"Undo"
+    </button>
+    <button class="ghost" disabled={not game.history.can_redo()} on.click={game.step_forward()}>
+      <Icon name={icons.redo_2}/>"Redo"
+    </button>
+    <button class="ghost" disabled={game.sheet.written_count() == 0} on.click={game.start_over()}>
+      <Icon name={icons.rotate_ccw}/>"Clear"
+    </button>
+  </div>
+}
