@@ -55,3 +55,27 @@ test "Erase blanks one bridge, and Clear blanks them all until it's undone" {
   tab.click("Undo")
   expect shown_tolls(tab) == [3, 0, 7, 0, 0, 0, 0]
 }
+
+test "each island shows what's left of its total, until it balances" {
+  tab = open_tab("/")
+  put_all(tab, [0, 2, 0, 0, 0, 1])
+  expect tab.texts(css(".island .rest")) == ["3 left", "9 left"]
+  expect tab.texts(css(".island.balanced .name")) == ["Dock"]
+  expect tab.count(css(".house.lit")) == 1
+}
+
+test "tolls that don't meet, and ledgers that can't add up, are marked" {
+  tab = open_tab("/")
+  put_all(tab, [6, 0, 0, 2, 5])
+  expect tab.texts(css(".gate.wrong")) == ["6", "5"]
+  expect tab.texts(css(".island.wrong .name")) == ["Alder"]
+}
+
+test "arrows point the way that the peddler went" {
+  tab = open_tab("/")
+  put_all(tab, [0, 2, 7, 4, 0, 1])
+  expect tab.count(css(".arrow")) == 3
+  expect tab.attribute(css("#bridge-5 .arrow"), "transform") == "rotate(0)"
+  expect tab.attribute(css("#bridge-1 .arrow"), "transform") == "rotate(-135)"
+  expect tab.attribute(css("#bridge-2 .arrow"), "transform") == "rotate(180)"
+}

@@ -1,5 +1,5 @@
 // Works a town out as a person would, one certain bridge at a time. It never sees the answer.
-import ./rules { agrees, is_answer }
+import ./rules { agrees, blank_bridges, is_answer }
 import ./sheet { Sheet }
 import ./splits { Split, is_split_of, possible_splits }
 import ./town { Town }
@@ -148,9 +148,7 @@ fn only(from: Int, to: Int, passes: pure fn(Int) -> Bool) -> Int? {
 // applies.
 fn plainest_reason(town: Town, sheet: Sheet, bridge: Int) -> Reason {
   for island in [town.bridges[bridge].a, town.bridges[bridge].b] {
-    if town.bridges_at(island).count(other => sheet.tolls[other] is none) == 1 {
-      return :last_bridge(island)
-    }
+    if blank_bridges(town, sheet, island).size == 1 { return :last_bridge(island) }
   }
 
   :only_match

@@ -1,6 +1,7 @@
 // The state of the game, and all that the player can do to it.
 import extra/undo
 import ./atlas { Place }
+import ./audit
 import ./rules { solved_walk }
 import ./sheet { Sheet }
 
@@ -14,6 +15,7 @@ pub var history = undo.History<Sheet>.new()
 pub live puzzle = @place.puzzle()
 pub live town = @puzzle.town
 pub live is_solved = solved_walk(@town, @sheet) is not none
+pub live faults = audit.faults(@town, @sheet)
 pub live can_erase = @selection is :bridge(bridge) and @sheet.tolls[bridge] is not none
 
 // A bridge and a coin can be picked in either order, and the second writes the toll.

@@ -23,3 +23,12 @@ g[aria-pressed="true"] > .ring { stroke: #fff; stroke-dasharray: none; filter: d
 .rim { fill: none; stroke: #fff; stroke-opacity: .55; stroke-width: 2 }
 
 @keyframes drop { from { scale: 1.5; opacity: .3 } }
+
+.rest { font-size: 15px; font-weight: 600; fill: #39502a }
+.mark { fill: none; stroke: #2e6b3c; stroke-width: 3.5; stroke-linecap: round; stroke-linejoin: round }
+.wrong .mark { stroke: var(--wrong) }
+.wrong .total { fill: var(--wrong) }
+.wrong .coin .face { fill: var(--wrong); stroke: #5e100b }
+.wrong .rim { stroke-dasharray: 4 4 }
+.wrong .toll { fill: #fff }
+.arrow { fill: var(--ink); stroke: var(--paper); stroke-width: 2; stroke-linejoin: round }

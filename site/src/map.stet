@@ -1,4 +1,5 @@
 // The map of the town, with a ledger on each island and a place for a toll on each bridge.
+import ./audit { balance, crossed_from }
 import ./game { Selection }
 import ./layout { Point, bridge_center, far_corner, island_center }
 import ./scenery { Buildings, Land, Planks }
@@ -20,7 +21,11 @@ pub view TownMap(town: Town) {
         <Planks town={town} bridge={bridge} is_paid={game.sheet.tolls[bridge] is not none}/>
       }
       for island in 0..town.island_count() {
-        <Buildings town={town} island={island} is_lit={false}/>
+        <Buildings
+          town={town}
+          island={island}
+          is_lit={balance(town, game.sheet, island) == :balanced}
+        />
       }
     </g>
     for bridge in 0..town.bridges.size { <Tollgate town={town} bridge={bridge}/> }
@@ -47,16 +52,24 @@ view Spot(target: Selection, center: Point, radius: Int, children: view(), ...g)
 
 view Tollgate(town: Town, bridge: Int) {
   written = game.sheet.tolls[bridge]
+  is_wrong = written is some(toll) and game.faults.any(fault => fault.blames(town, toll))
   state = if written is some(toll) { "toll {toll}" } else { "blank" }
+  warning = if is_wrong { ", breaks the walk" } else { "" }
+  center = bridge_center(town, bridge)
 
   <Spot
     id="bridge-{bridge}"
     class="gate"
-    aria-label="{town.bridges[bridge].name()} bridge, {state}"
+    class.wrong={is_wrong}
+    aria-label="{town.bridges[bridge].name()} bridge, {state}{warning}"
     target={:bridge(bridge)}
-    center={bridge_center(town, bridge)}
+    center={center}
     radius={31}
   >
+    if crossed_from(town, game.sheet, bridge) is some(island) {
+      heading = island_center(town, island).heading_to(center)
+      <path class="arrow" d="M20-14 39 0 20 14z" transform="rotate({heading.to_fixed(0)})"/>
+    }
     <circle class="face" r="24"/>
     if written is some(toll) {
       <g class="coin" key={toll}>
@@ -70,10 +83,24 @@ view Tollgate(town: Town, bridge: Int) {
 
 view Island(town: Town, island: Int) {
   center = island_center(town, island)
+  state = balance(town, game.sheet, island)
 
-  <g id="island-{island}" class="island" transform="translate({center.x} {center.y})">
+  <g
+    id="island-{island}"
+    class="island"
+    class.balanced={state == :balanced}
+    class.wrong={state == :wrong}
+    transform="translate({center.x} {center.y})"
+  >
     <text class="name" y="-21">{island_name(island)}</text>
     <text class="total" y="3">"{town.totals[island]}"</text>
+    match state {
+      :owing(rest) => if rest < town.totals[island] {
+        <text class="rest" y="26">"{rest} left"</text>
+      }
+      :balanced => <path class="mark" d="M-8 25l6 6 10-11"/>
+      :wrong => <path class="mark" d="M-5 21l10 10m0-10-10 10"/>
+    }
     if banner(town.role_of(island)) is some(words) {
       <Banner role={town.role_of(island)} words={words}/>
     }

@@ -40,6 +40,10 @@ pub fn takings(town: Town, sheet: Sheet, island: Int) -> Int {
   town.bridges_at(island).sum(bridge => sheet.tolls[bridge] else 0)
 }
 
+pub fn blank_bridges(town: Town, sheet: Sheet, island: Int) -> List<Int> {
+  town.bridges_at(island).filter(bridge => sheet.tolls[bridge] is none)
+}
+
 // Returns the islands that the peddler visits, in order, if the sheet solves the town.
 pub fn solved_walk(town: Town, sheet: Sheet) -> List<Int>? {
   require sheet.tolls.size == town.bridges.size
