@@ -1,3 +1,4 @@
+import ./booth { Booth }
 import ./game
 import ./map { TownMap }
 import ./purse { Purse }
@@ -7,7 +8,7 @@ view Page() {
     <header class="masthead"><h1>"The Troll’s Rising Toll"</h1></header>
     <main>
       <div class="river"><TownMap town={game.town}/></div>
-      <div class="desk"><Purse/></div>
+      <div class="desk"><Purse/><Booth/></div>
     </main>
   </div>
 }

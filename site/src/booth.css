@@ -1,0 +1,5 @@
+.portrait { float: left; width: 6.2rem; margin: 0 .8rem .1rem 0 }
+#speech { font: 1.02rem/1.32 var(--font-heading) }
+#speech p + p { margin-top: .45rem }
+
+@media (max-width: 54rem) { .portrait { width: 4.8rem } }
