@@ -1,0 +1,99 @@
+// Chooses a hint, and puts it into words.
+import ./deduce { Step, next_step, open_tolls }
+import ./puzzle { Puzzle }
+import ./sheet { Sheet }
+import ./splits { possible_splits }
+import ./town { Town, island_name }
+import ./wording { pairing_rule, runs_text, split_text }
+
+pub type Hint = mistake(bridge: Int) | step(Step)
+
+// A wrong toll comes first, since nothing that's deduced from one can be trusted.
+pub fn hint_for(puzzle: Puzzle, sheet: Sheet) -> Hint? {
+  require sheet.tolls.size == puzzle.town.bridges.size
+
+  // A hint never gives a wrong toll, and never calls a right one wrong.
+  claim if result is some(:step(step)) {
+    sheet.tolls[step.bridge] is none and puzzle.answer.tolls[step.bridge] == step.toll
+  }
+
+  claim if result is some(:mistake(bridge)) {
+    sheet.tolls[bridge] is some(toll) and puzzle.answer.tolls[bridge] != toll
+  }
+
+  for bridge, written in sheet.tolls {
+    if written is not none and written != puzzle.answer.tolls[bridge] { return :mistake(bridge) }
+  }
+
+  :step(try next_step(puzzle.town, sheet))
+}
+
+pub fn Hint.bridge(self) -> Int {
+  match self {
+    :mistake(bridge) => bridge
+    :step(step) => step.bridge
+  }
+}
+
+// The islands whose ledgers the hint reasons from.
+pub fn Hint.islands(self, town: Town) -> List<Int> {
+  :step(step) = self else return []
+  match step.reason {
+    :last_bridge(island) | :only_way(island) => [island]
+    :only_match => [town.bridges[step.bridge].a, town.bridges[step.bridge].b]
+  }
+}
+
+// Says where to look, and leaves the rest to the player.
+pub fn Hint.nudge(self, town: Town) -> Text {
+  :step(step) =
+    self else return "At least one of your tolls is wrong. I’d go back over them, if I were you."
+  names = @islands(town).map(island_name).join(" and ")
+  match step.reason {
+    :last_bridge(_) => "Look at {names}. It has only one blank bridge."
+    :only_match => "Look at {names}. Which toll could be in both of their ledgers?"
+    :only_way(_) => "Look at {names}. It needs a toll that only one of its neighbors can take."
+  }
+}
+
+pub fn Hint.explanation(self, town: Town, sheet: Sheet) -> List<Text> {
+  bridge = town.bridges[@bridge()]
+  :step(step) =
+    self else return ["That isn’t what he paid on {bridge.name()}. I was under it at the time."]
+  match step.reason {
+    :last_bridge(island) => [subtraction(town, sheet, island, step)]
+    :only_match => [
+      account(town, sheet, bridge.a),
+      account(town, sheet, bridge.b),
+      "The only unplaced toll that suits both is {step.toll}, so it goes on {bridge.name()}.",
+    ]
+    :only_way(island) => [
+      account(town, sheet, island),
+      "It can’t do without {step.toll}. Across its blank bridges, only {island_name(bridge.across_from(island))} can use that toll, so it goes on {bridge.name()}.",
+    ]
+  }
+}
+
+fn subtraction(town: Town, sheet: Sheet, island: Int, step: Step) -> Text {
+  took = "{island_name(island)} took {town.totals[island]}"
+  bridge = town.bridges[step.bridge].name()
+  others = town.bridges_at(island).filter_map(other => sheet.tolls[other]).sorted()
+  if others.is_empty() {
+    return "{pairing_rule(town, island)} It goes on the only bridge, {bridge}."
+  }
+
+  "{took}, and you’ve placed {others.map(toll => "{toll}").join(" + ")} there. That leaves {step.toll} for {bridge}."
+}
+
+// Says how an island's tolls pair up, and what that leaves possible.
+fn account(town: Town, sheet: Sheet, island: Int) -> Text {
+  splits = possible_splits(town, sheet, island)
+  ways = splits.map(split => split_text(town, island, split)).join(", or ")
+  options = match splits.size {
+    1 => "can only be {ways}"
+    2 | 3 => "can be {ways}"
+    else => "can be made in {splits.size} ways, whose unplaced tolls are {runs_text(open_tolls(sheet, splits))}"
+  }
+
+  "{pairing_rule(town, island)} Its {town.totals[island]} {options}."
+}

@@ -1,0 +1,63 @@
+import random
+import ./atlas { all_places }
+import ./samples { ladder, sheet_of }
+
+fn follow_hints(puzzle: Puzzle, take sheet: Sheet) -> Sheet {
+  town = puzzle.town
+  while hint_for(puzzle, sheet) is some(hint) {
+    words = hint.explanation(town, sheet).join(" ")
+    for end in [town.start, town.finish] {
+      if words.contains("passed through {island_name(end)}") {
+        panic("an end was paired up: {words}")
+      }
+    }
+
+    match hint {
+      :mistake(bridge) => sheet.erase(bridge)
+      :step(step) => sheet.write(step.bridge, step.toll)
+    }
+  }
+
+  sheet
+}
+
+test "hints finish every town, from a blank sheet or from a mix of right and wrong tolls" {
+  set_time_limit(120s)
+  var rng = random.new(1)
+  for place in all_places() {
+    puzzle = place.puzzle()
+    count = puzzle.town.last_toll()
+    var sheet = Sheet(count)
+    expect follow_hints(puzzle, sheet) == puzzle.answer
+
+    for bridge, right in puzzle.answer.tolls {
+      if rng.chance(0.3) and right is some(toll) { sheet.write(bridge, toll) }
+      if rng.chance(0.2) { sheet.write(bridge, 1 + rng.below(count)) }
+    }
+
+    expect follow_hints(puzzle, sheet) == puzzle.answer
+  }
+}
+
+test "a hint at the start sets toll 1 aside" {
+  hint = Hint.step(Step { bridge: 0, toll: 4, reason: :only_match })
+  expect hint.explanation(ladder(), Sheet(7)) == [
+    "He only passed through Alder, so its tolls pair up. Its 7 can only be (3+4).",
+    "Brine is the start, so toll 1 stands alone there, and only the rest pair up. Its 10 can only be 1 + (4+5).",
+    "The only unplaced toll that suits both is 4, so it goes on Alder–Brine.",
+  ]
+}
+
+test "a hint at the finish sets the last toll aside" {
+  hint = Hint.step(Step { bridge: 6, toll: 7, reason: :only_way(4) })
+  expect hint.explanation(ladder(), Sheet(7)) == [
+    "Eel is the finish, so toll 7 stands alone there, and only the rest pair up. Its 10 can only be (1+2) + 7.",
+    "It can’t do without 7. Across its blank bridges, only Fen can use that toll, so it goes on Eel–Fen.",
+  ]
+}
+
+test "a subtraction lists the tolls that are placed" {
+  hint = Hint.step(Step { bridge: 2, toll: 5, reason: :last_bridge(1) })
+  expect hint.explanation(ladder(), sheet_of([4, 3, 0, 1, 0, 0, 0]))
+    == ["Brine took 10, and you’ve placed 1 + 4 there. That leaves 5 for Brine–Coot."]
+}
