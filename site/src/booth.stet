@@ -1,12 +1,31 @@
 // The troll, and whatever he has to say about the game.
 import ./game
 import ./remarks
+import ./town { rising_total }
 import ./troll { Mood, Troll }
+import ./wording { coins }
 
 pub view Booth() {
   <section class="panel" aria-label="The troll">
     <Speech mood={mood()} lines={lines()}/>
+    if not game.is_solved {
+      <footer>
+        <button id="ask" class="primary" on.click={game.ask_troll()}>{offer()}</button>
+        if game.hints_bought > 0 {
+          <small id="debt">"You owe {coins(rising_total(game.hints_bought))}"</small>
+        }
+      </footer>
+    }
   </section>
+}
+
+fn offer() -> Text {
+  match game.hint {
+    none => "Buy a hint for {coins(game.hints_bought + 1)}"
+    some(_) if not game.is_hint_explained => "Tell me more"
+    some(:mistake(_)) => "Rub it out"
+    some(:step(_)) => "Write it in"
+  }
 }
 
 pub view Speech(mood: Mood, lines: [Text]) {
@@ -20,11 +39,17 @@ pub view Speech(mood: Mood, lines: [Text]) {
 
 fn mood() -> Mood {
   if game.is_solved { return :gleeful }
+  if game.hint is not none { return :sly }
   if game.faults.is_empty() { :bored } else { :cross }
 }
 
 fn lines() -> List<Text> {
   if game.is_solved { return ["The ledger balances!"] }
+  if game.hint is some(hint) {
+    if game.is_hint_explained { return hint.explanation(game.town, game.sheet) }
+    return [hint.nudge(game.town)]
+  }
+
   if game.faults.first() is some(fault) { return [remarks.complaint(game.town, game.sheet, fault)] }
   if game.sheet.written_count() == 0 { return remarks.greeting(game.town) }
   [remarks.small_talk(game.town, game.sheet)]

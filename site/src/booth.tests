@@ -1,5 +1,5 @@
-import test_tabs { open_tab }
-import ./playing { pennyford_tolls, put, put_all, text_of }
+import test_tabs { css, open_tab }
+import ./playing { pennyford_tolls, put, put_all, shown_tolls, text_of }
 
 with test_tabs
 
@@ -25,4 +25,38 @@ test "the troll names the rule that's broken" {
   tab = open_tab("/")
   put_all(tab, tolls)
   expect text_of(tab, "#speech").starts_with(words)
+}
+
+test "a hint points, then explains, and only then writes" {
+  tab = open_tab("/")
+  put(tab, 5, 1)
+  tab.click("Buy a hint for 1 coin")
+  expect tab.is_visible("Look at Alder and Brine. Which toll could be in both of their ledgers?")
+  expect tab.texts(css(".hinted .name")) == ["Alder", "Brine"]
+    and tab.count(css(".gate.hinted")) == 0
+  tab.click("Tell me more")
+  expect text_of(tab, "#speech").contains("Its 14 can only be (3+4) + 7.")
+  expect tab.name_of(css(".gate.hinted")) == "Alder–Brine bridge, blank"
+  tab.click("Write it in")
+  expect shown_tolls(tab) == [3, 0, 0, 0, 0, 1, 0] and tab.count(css(".hinted")) == 0
+  tab.click("Buy a hint for 2 coins")
+  expect text_of(tab, "#debt") == "You owe 3 coins"
+}
+
+test "a hint finds a wrong toll that breaks no rule yet" {
+  tab = open_tab("/")
+  put_all(tab, [2, 0, 7])
+  tab.click("Buy a hint for 1 coin")
+  tab.click("Tell me more")
+  tab.click("Rub it out")
+  expect shown_tolls(tab) == [0, 0, 7, 0, 0, 0, 0]
+}
+
+test "a hint goes when the tolls change, and Undo brings it back for free" {
+  tab = open_tab("/")
+  tab.click("Buy a hint for 1 coin")
+  put(tab, 5, 1)
+  expect not tab.is_visible("Tell me more")
+  tab.click("Undo")
+  expect tab.is_visible("Tell me more") and text_of(tab, "#debt") == "You owe 1 coin"
 }

@@ -2,20 +2,34 @@
 import extra/undo
 import ./atlas { Place }
 import ./audit
+import ./hints { Hint, hint_for }
 import ./rules { solved_walk }
 import ./sheet { Sheet }
 
 pub type Selection = nothing | bridge(Int) | island(Int) | coin(Int)
 
+// A hint is only good for the sheet that it was bought for.
+data Purchase { hint: Hint, sheet: Sheet, is_explained: Bool = false }
+
 pub var place = Place {}
 pub var sheet = Sheet(Place {}.rank.bridge_count)
 pub var selection = Selection.nothing
 pub var history = undo.History<Sheet>.new()
+pub var hints_bought = 0
+var purchase: Purchase? = none
 
 pub live puzzle = @place.puzzle()
 pub live town = @puzzle.town
 pub live is_solved = solved_walk(@town, @sheet) is not none
 pub live faults = audit.faults(@town, @sheet)
+
+pub live hint: Hint? = if @purchase is some(bought) and bought.sheet == @sheet {
+  bought.hint
+} else {
+  none
+}
+
+pub live is_hint_explained = @hint is not none and @purchase?.is_explained == true
 pub live can_erase = @selection is :bridge(bridge) and @sheet.tolls[bridge] is not none
 
 // A bridge and a coin can be picked in either order, and the second writes the toll.
@@ -37,6 +51,25 @@ pub fn erase() {
 pub fn start_over() {
   @selection = :nothing
   change(it => it = Sheet(it.tolls.size))
+}
+
+// The first press buys a nudge, the second has it explained, and the third acts on it.
+pub fn ask_troll() {
+  @selection = :nothing
+  match @hint {
+    none => buy_hint()
+    some(_) if not @is_hint_explained => if edit @purchase is some(bought) {
+      bought.is_explained = true
+    }
+    some(:mistake(bridge)) => change(it => it.erase(bridge))
+    some(:step(step)) => change(it => it.write(step.bridge, step.toll))
+  }
+}
+
+fn buy_hint() {
+  found = hint_for(@puzzle, @sheet) else return
+  @purchase = Purchase { hint: found, sheet: @sheet }
+  @hints_bought += 1
 }
 
 pub fn step_back() { @history.undo(edit @sheet) }

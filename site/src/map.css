@@ -32,3 +32,7 @@ g[aria-pressed="true"] > .ring { stroke: #fff; stroke-dasharray: none; filter: d
 .wrong .rim { stroke-dasharray: 4 4 }
 .wrong .toll { fill: #fff }
 .arrow { fill: var(--ink); stroke: var(--paper); stroke-width: 2; stroke-linejoin: round }
+
+g.hinted > .ring { stroke: #ff9d2e; stroke-width: 6; filter: drop-shadow(0 0 5px #ffd23e); animation: beckon .8s 6 alternate }
+
+@keyframes beckon { to { stroke-width: 11 } }

@@ -1,5 +1,5 @@
 // The map of the town, with a ledger on each island and a place for a toll on each bridge.
-import ./audit { balance, crossed_from }
+import ./audit { Balance, balance, crossed_from }
 import ./game { Selection }
 import ./layout { Point, bridge_center, far_corner, island_center }
 import ./scenery { Buildings, Land, Planks }
@@ -61,6 +61,7 @@ view Tollgate(town: Town, bridge: Int) {
     id="bridge-{bridge}"
     class="gate"
     class.wrong={is_wrong}
+    class.hinted={game.is_hint_explained and game.hint?.bridge() == bridge}
     aria-label="{town.bridges[bridge].name()} bridge, {state}{warning}"
     target={:bridge(bridge)}
     center={center}
@@ -82,15 +83,18 @@ view Tollgate(town: Town, bridge: Int) {
 }
 
 view Island(town: Town, island: Int) {
-  center = island_center(town, island)
   state = balance(town, game.sheet, island)
 
-  <g
+  <Spot
     id="island-{island}"
     class="island"
     class.balanced={state == :balanced}
     class.wrong={state == :wrong}
-    transform="translate({center.x} {center.y})"
+    class.hinted={game.hint is some(hint) and hint.islands(town).has(island)}
+    aria-label={island_label(town, island, state)}
+    target={:island(island)}
+    center={island_center(town, island)}
+    radius={54}
   >
     <text class="name" y="-21">{island_name(island)}</text>
     <text class="total" y="3">"{town.totals[island]}"</text>
@@ -104,7 +108,18 @@ view Island(town: Town, island: Int) {
     if banner(town.role_of(island)) is some(words) {
       <Banner role={town.role_of(island)} words={words}/>
     }
-  </g>
+  </Spot>
+}
+
+fn island_label(town: Town, island: Int, state: Balance) -> Text {
+  role = if banner(town.role_of(island)) is some(words) { ", {words}" } else { "" }
+  standing = match state {
+    :owing(rest) => "{rest} left"
+    :balanced => "balanced"
+    :wrong => "doesn’t add up"
+  }
+
+  "{island_name(island)} island{role}, total {town.totals[island]}, {standing}"
 }
 
 table banner(role: Role) -> Str? {

@@ -49,3 +49,6 @@ const island_names: List<Text> = [
 pub fn island_name(island: Int) -> Text { island_names[island] }
 
 pub fn Bridge.name(self) -> Text { "{island_name(@a)}–{island_name(@b)}" }
+
+// What so many payments come to, when each is a coin more than the last.
+pub fn rising_total(count: Int) -> Int { count * (count + 1) / 2 }

@@ -34,3 +34,5 @@ pub fn runs_text(numbers: [Int]) -> Text {
 
   runs.join(", ")
 }
+
+pub fn coins(count: Int) -> Text { count.with_noun("coin", "coins") }
