@@ -1,5 +1,6 @@
 import ./booth { Booth }
 import ./game
+import ./ledger { Ledgers }
 import ./map { TownMap }
 import ./purse { Purse }
 
@@ -8,7 +9,7 @@ view Page() {
     <header class="masthead"><h1>"The Troll’s Rising Toll"</h1></header>
     <main>
       <div class="river"><TownMap town={game.town}/></div>
-      <div class="desk"><Purse/><Booth/></div>
+      <div class="desk"><Purse/><Booth/><Ledgers/></div>
     </main>
   </div>
 }

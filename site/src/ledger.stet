@@ -1,0 +1,69 @@
+// The ledger of the island that's picked, or of the two at the ends of the bridge that's picked.
+import ./game
+import ./rules { blank_bridges }
+import ./splits { possible_splits }
+import ./town { island_name }
+import ./wording { pairing_rule, split_text }
+
+// A longer list would be no help to anyone.
+const most_ways_listed = 12
+
+pub view Ledgers() {
+  var shows_ways = false
+
+  <section class="panel" aria-label="Ledgers">
+    <header>
+      <h2>"Ledgers"</h2>
+      <label>
+        <input type="checkbox" role="switch" checked={edit @shows_ways}/>"Do the sums for me"
+      </label>
+    </header>
+    for island in picked_islands() { <Ledger island={island} shows_ways={@shows_ways}/> }
+    if picked_islands().is_empty() {
+      <small>"Pick an island or a bridge to open the books."</small>
+    }
+  </section>
+}
+
+fn picked_islands() -> List<Int> {
+  match game.selection {
+    :island(island) => [island]
+    :bridge(bridge) => [game.town.bridges[bridge].a, game.town.bridges[bridge].b]
+    else => []
+  }
+}
+
+view Ledger(island: Int, shows_ways: Bool) {
+  <article class="ledger">
+    <header>
+      <h3>{island_name(island)}</h3>
+      <span class="sum">{sum_text(island)}</span>
+    </header>
+    <small>{pairing_rule(game.town, island)}</small>
+    if shows_ways { <Ways island={island}/> }
+  </article>
+}
+
+fn sum_text(island: Int) -> Text {
+  placed = game.town.bridges_at(island).filter_map(bridge => game.sheet.tolls[bridge]).sorted()
+  blanks = blank_bridges(game.town, game.sheet, island)
+  total = game.town.totals[island]
+  var terms = placed.map(toll => "{toll}")
+  terms.grow_by(blanks.size, "?")
+  sign = if blanks.is_empty() and placed.sum() != total { "≠" } else { "=" }
+  "{terms.join(" + ")} {sign} {total}"
+}
+
+view Ways(island: Int) {
+  live splits = possible_splits(game.town, game.sheet, island)
+
+  <ul class="ways" aria-label="Ways to make {island_name(island)}’s total">
+    if @splits.is_empty() {
+      <li class="danger">"It can’t add up with the tolls that you’ve placed."</li>
+    } else if @splits.size > most_ways_listed {
+      <li>"There are still {@splits.size} ways. Try a quieter island."</li>
+    } else {
+      for index, split in @splits key index { <li>{split_text(game.town, island, split)}</li> }
+    }
+  </ul>
+}
