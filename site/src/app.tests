@@ -79,3 +79,15 @@ test "arrows point the way that the peddler went" {
   expect tab.attribute(css("#bridge-1 .arrow"), "transform") == "rotate(-135)"
   expect tab.attribute(css("#bridge-2 .arrow"), "transform") == "rotate(180)"
 }
+
+test "penciled notes aren't tolls, and go when their toll is placed" {
+  tab = open_tab("/")
+  tab.click("Pencil")
+  tab.click("Alder–Brine bridge, blank")
+  for toll in [3, 6, 2, 5, 6] { tab.click("Toll {toll}") }
+  expect tab.texts(css("#bridge-0 .notes")) == ["2 3", "5"]
+  expect text_of(tab, "#count") == "0 of 7 placed"
+  tab.click("Pencil")
+  put(tab, 1, 2)
+  expect tab.name_of(css("#bridge-0")) == "Alder–Brine bridge, maybe 3 or 5"
+}

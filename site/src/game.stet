@@ -5,6 +5,7 @@ import ./audit
 import ./hints { Hint, hint_for }
 import ./rules { solved_walk }
 import ./sheet { Sheet }
+import ./work { Work }
 
 pub type Selection = nothing | bridge(Int) | island(Int) | coin(Int)
 
@@ -12,14 +13,16 @@ pub type Selection = nothing | bridge(Int) | island(Int) | coin(Int)
 data Purchase { hint: Hint, sheet: Sheet, is_explained: Bool = false }
 
 pub var place = Place {}
-pub var sheet = Sheet(Place {}.rank.bridge_count)
+pub var work = Work(Place {}.rank.bridge_count)
 pub var selection = Selection.nothing
-pub var history = undo.History<Sheet>.new()
+pub var history = undo.History<Work>.new()
+pub var is_penciling = false
 pub var hints_bought = 0
 var purchase: Purchase? = none
 
 pub live puzzle = @place.puzzle()
 pub live town = @puzzle.town
+pub live sheet = @work.sheet
 pub live is_solved = solved_walk(@town, @sheet) is not none
 pub live faults = audit.faults(@town, @sheet)
 
@@ -30,19 +33,33 @@ pub live hint: Hint? = if @purchase is some(bought) and bought.sheet == @sheet {
 }
 
 pub live is_hint_explained = @hint is not none and @purchase?.is_explained == true
-pub live can_erase = @selection is :bridge(bridge) and @sheet.tolls[bridge] is not none
+
+pub live can_erase = @selection is :bridge(bridge)
+  and (@sheet.tolls[bridge] is not none or not @work.notes[bridge].is_empty())
 
 // A bridge and a coin can be picked in either order, and the second writes the toll.
 pub fn pick(picked: Selection) {
   match (@selection, picked) {
     (:bridge(bridge), :coin(toll)) | (:coin(toll), :bridge(bridge)) => {
-      change(it => it.write(bridge, toll))
-      @selection = :nothing
+      put(bridge, toll)
+
+      // Notes usually come several at a time, so the first pick stays for the next one.
+      if not @is_penciling { @selection = :nothing }
     }
     (:coin(held), :coin(toll)) if held == toll => @selection = :nothing
     else => @selection = picked
   }
 }
+
+fn put(bridge: Int, toll: Int) {
+  if @is_penciling {
+    change(it => it.pencil(bridge, toll))
+  } else {
+    change(it => it.write(bridge, toll))
+  }
+}
+
+pub fn toggle_pencil() { @is_penciling = not @is_penciling }
 
 pub fn erase() {
   if @selection is :bridge(bridge) { change(it => it.erase(bridge)) }
@@ -50,7 +67,7 @@ pub fn erase() {
 
 pub fn start_over() {
   @selection = :nothing
-  change(it => it = Sheet(it.tolls.size))
+  change(it => it = Work(it.notes.size))
 }
 
 // The first press buys a nudge, the second has it explained, and the third acts on it.
@@ -72,8 +89,8 @@ fn buy_hint() {
   @hints_bought += 1
 }
 
-pub fn step_back() { @history.undo(edit @sheet) }
+pub fn step_back() { @history.undo(edit @work) }
 
-pub fn step_forward() { @history.redo(edit @sheet) }
+pub fn step_forward() { @history.redo(edit @work) }
 
-fn change(make_change: pure fn(edit Sheet)) { @history.change(edit @sheet, make_change) }
+fn change(make_change: pure fn(edit Work)) { @history.change(edit @work, make_change) }

@@ -4,7 +4,7 @@ import ./puzzle { Puzzle }
 import ./sheet { Sheet }
 import ./splits { possible_splits }
 import ./town { Town, island_name }
-import ./wording { pairing_rule, runs_text, split_text }
+import ./wording { numbers_text, pairing_rule, runs_text, split_text }
 
 pub type Hint = mistake(bridge: Int) | step(Step)
 
@@ -82,7 +82,7 @@ fn subtraction(town: Town, sheet: Sheet, island: Int, step: Step) -> Text {
     return "{pairing_rule(town, island)} It goes on the only bridge, {bridge}."
   }
 
-  "{took}, and you’ve placed {others.map(toll => "{toll}").join(" + ")} there. That leaves {step.toll} for {bridge}."
+  "{took}, and you’ve placed {numbers_text(others, " + ")} there. That leaves {step.toll} for {bridge}."
 }
 
 // Says how an island's tolls pair up, and what that leaves possible.

@@ -4,6 +4,7 @@ import ./game { Selection }
 import ./layout { Point, bridge_center, far_corner, island_center }
 import ./scenery { Buildings, Land, Planks }
 import ./town { Role, Town, island_name }
+import ./wording { numbers_text }
 
 pub view TownMap(town: Town) {
   corner = far_corner(town)
@@ -53,7 +54,7 @@ view Spot(target: Selection, center: Point, radius: Int, children: view(), ...g)
 view Tollgate(town: Town, bridge: Int) {
   written = game.sheet.tolls[bridge]
   is_wrong = written is some(toll) and game.faults.any(fault => fault.blames(town, toll))
-  state = if written is some(toll) { "toll {toll}" } else { "blank" }
+  notes = game.work.notes[bridge].sorted()
   warning = if is_wrong { ", breaks the walk" } else { "" }
   center = bridge_center(town, bridge)
 
@@ -62,7 +63,7 @@ view Tollgate(town: Town, bridge: Int) {
     class="gate"
     class.wrong={is_wrong}
     class.hinted={game.is_hint_explained and game.hint?.bridge() == bridge}
-    aria-label="{town.bridges[bridge].name()} bridge, {state}{warning}"
+    aria-label="{town.bridges[bridge].name()} bridge, {contents(written, notes)}{warning}"
     target={:bridge(bridge)}
     center={center}
     radius={31}
@@ -72,6 +73,7 @@ view Tollgate(town: Town, bridge: Int) {
       <path class="arrow" d="M20-14 39 0 20 14z" transform="rotate({heading.to_fixed(0)})"/>
     }
     <circle class="face" r="24"/>
+    <Notes notes={notes}/>
     if written is some(toll) {
       <g class="coin" key={toll}>
         <circle class="face" r="24"/>
@@ -80,6 +82,20 @@ view Tollgate(town: Town, bridge: Int) {
       </g>
     }
   </Spot>
+}
+
+fn contents(written: Int?, notes: [Int]) -> Text {
+  if written is some(toll) { return "toll {toll}" }
+  if notes.is_empty() { "blank" } else { "maybe {numbers_text(notes, " or ")}" }
+}
+
+view Notes(notes: [Int]) {
+  if notes.size > 2 {
+    <text class="notes" y="-8">{numbers_text(notes[..2], " ")}</text>
+    <text class="notes" y="8">{numbers_text(notes[2..], " ")}</text>
+  } else if notes.size > 0 {
+    <text class="notes">{numbers_text(notes, " ")}</text>
+  }
 }
 
 view Island(town: Town, island: Int) {

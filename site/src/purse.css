@@ -24,3 +24,6 @@
 
 .tools { display: grid; grid-auto-flow: column; grid-auto-columns: 1fr; margin-bottom: -.4rem }
 .tools button { flex-direction: column; gap: .15rem; height: auto; padding: .4rem 0; font-size: .78rem }
+.tools button[aria-pressed="true"] { background: var(--river); color: #fff }
+
+.penciling .coin:not(.placed) { border-color: var(--faded-ink); background: #fff; box-shadow: none; font-style: italic }

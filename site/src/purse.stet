@@ -8,7 +8,7 @@ pub view Purse() {
       <h2 id="prompt">{prompt()}</h2>
       <small id="count">"{game.sheet.written_count()} of {game.town.last_toll()} placed"</small>
     </header>
-    <div class="coins" class.few={game.town.last_toll() <= 14}>
+    <div class="coins" class.penciling={game.is_penciling} class.few={game.town.last_toll() <= 14}>
       for toll in 1..=game.town.last_toll() { <Coin toll={toll}/> }
     </div>
     <Tools/>
@@ -17,6 +17,7 @@ pub view Purse() {
 
 fn prompt() -> Text {
   match game.selection {
+    :bridge(bridge) if game.is_penciling => "Notes for {game.town.bridges[bridge].name()}"
     :bridge(bridge) => "Toll for {game.town.bridges[bridge].name()}"
     :coin(toll) => "Pick a bridge for {toll}"
     else => "Pick a bridge, then its toll"
@@ -40,6 +41,9 @@ view Coin(toll: Int) {
 
 view Tools() {
   <div class="tools">
+    <button class="ghost" aria-pressed={game.is_penciling} on.click={game.toggle_pencil()}>
+      <Icon name={icons.pencil}/>"Pencil"
+    </button>
     <button class="ghost" disabled={not game.can_erase} on.click={game.erase()}>
       <Icon name={icons.eraser}/>"Erase"
     </button>
@@ -49,7 +53,7 @@ view Tools() {
     <button class="ghost" disabled={not game.history.can_redo()} on.click={game.step_forward()}>
       <Icon name={icons.redo_2}/>"Redo"
     </button>
-    <button class="ghost" disabled={game.sheet.written_count() == 0} on.click={game.start_over()}>
+    <button class="ghost" disabled={game.work.is_blank()} on.click={game.start_over()}>
       <Icon name={icons.rotate_ccw}/>"Clear"
     </button>
   </div>

@@ -36,3 +36,7 @@ pub fn runs_text(numbers: [Int]) -> Text {
 }
 
 pub fn coins(count: Int) -> Text { count.with_noun("coin", "coins") }
+
+pub fn numbers_text(numbers: [Int], separator: Str) -> Text {
+  numbers.map(number => "{number}").join(separator)
+}
