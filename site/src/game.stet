@@ -1,8 +1,10 @@
 // The state of the game, and all that the player can do to it.
+import storage
 import extra/undo
 import ./atlas { Place }
 import ./audit
 import ./hints { Hint, hint_for }
+import ./progress { Progress, Record }
 import ./rules { solved_walk }
 import ./sheet { Sheet }
 import ./work { Work }
@@ -12,18 +14,21 @@ pub type Selection = nothing | bridge(Int) | island(Int) | coin(Int)
 // A hint is only good for the sheet that it was bought for.
 data Purchase { hint: Hint, sheet: Sheet, is_explained: Bool = false }
 
+live saved = storage.slot("progress", Progress {}, on.outside_change: follow_other_tab())
+pub live progress = @saved.value
+
 pub var place = Place {}
-pub var work = Work(Place {}.rank.bridge_count)
+pub var work = saved_work()
 pub var selection = Selection.nothing
 pub var history = undo.History<Work>.new()
 pub var is_penciling = false
-pub var hints_bought = 0
 var purchase: Purchase? = none
 
 pub live puzzle = @place.puzzle()
 pub live town = @puzzle.town
 pub live sheet = @work.sheet
 pub live is_solved = solved_walk(@town, @sheet) is not none
+pub live hints_bought = Int(@progress.record_of(@place).hints_bought)
 pub live faults = audit.faults(@town, @sheet)
 
 pub live hint: Hint? = if @purchase is some(bought) and bought.sheet == @sheet {
@@ -86,11 +91,46 @@ pub fn ask_troll() {
 fn buy_hint() {
   found = hint_for(@puzzle, @sheet) else return
   @purchase = Purchase { hint: found, sheet: @sheet }
-  @hints_bought += 1
+  change_record(it => it.hints_bought = it.hints_bought.saturating_add(1))
 }
 
-pub fn step_back() { @history.undo(edit @work) }
+pub fn step_back() {
+  if @history.undo(edit @work) { save() }
+}
 
-pub fn step_forward() { @history.redo(edit @work) }
+pub fn step_forward() {
+  if @history.redo(edit @work) { save() }
+}
 
-fn change(make_change: pure fn(edit Work)) { @history.change(edit @work, make_change) }
+fn change(make_change: pure fn(edit Work)) {
+  @history.change(edit @work, make_change)
+  save()
+}
+
+fn save() {
+  (latest, solves_town) = (@work, @is_solved)
+  change_record(it => {
+    it.tolls = latest.sheet.tolls
+    it.notes = latest.notes
+    if solves_town { it.was_solved = true }
+  })
+}
+
+fn change_record(make_change: pure fn(edit Record)) {
+  name = @place.name()
+  @saved.change(it => make_change(edit it.towns.get_or_insert(name, Record {})))
+}
+
+fn saved_work() -> Work { @progress.record_of(@place).work(@place.rank.bridge_count) }
+
+// The history goes too, or Undo would erase what the other tab did.
+fn follow_other_tab() {
+  if saved_work() != @work { load() }
+}
+
+fn load() {
+  @work = saved_work()
+  @history.clear()
+  @selection = :nothing
+  @purchase = none
+}

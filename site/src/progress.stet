@@ -1,0 +1,35 @@
+// What's kept in the browser from one visit to the next.
+import json { Json }
+import ./atlas { Place }
+import ./work { Work }
+
+pub data Record {
+  tolls: List<Int?> = [],
+  notes: List<List<Int>> = [],
+  hints_bought: u16 = 0,
+  was_solved: Bool = false,
+}
+
+pub Record is Json
+
+// Towns are known by their names.
+pub data Progress { towns: Map<Text, Record> = Map(), last_town: Text = "" }
+pub Progress is Json
+
+pub fn Progress.record_of(self, place: Place) -> Record { @towns.get(place.name()) else Record {} }
+
+// A record may have been edited by hand, so whatever doesn't fit the town is left out.
+pub fn Record.work(self, bridge_count: Size) -> Work {
+  var work = Work(bridge_count)
+  for bridge, written in @tolls.first_items(bridge_count) {
+    if written is some(toll) and 1 <= toll <= bridge_count { work.write(bridge, toll) }
+  }
+
+  for bridge, noted in @notes.first_items(bridge_count) {
+    for toll in noted {
+      if 1 <= toll <= bridge_count { work.pencil(bridge, toll) }
+    }
+  }
+
+  work
+}

@@ -1,0 +1,20 @@
+type Slot = Int where 0 <= it < 7
+type Move = write(Slot, Slot) | pencil(Slot, Slot) | erase(Slot)
+
+test "any work comes back from its record" (moves: List<Move>) {
+  var work = Work(7)
+  for move in moves {
+    match move {
+      :write(bridge, slot) => work.write(bridge, slot + 1)
+      :pencil(bridge, slot) => work.pencil(bridge, slot + 1)
+      :erase(bridge) => work.erase(bridge)
+    }
+  }
+
+  expect Record { tolls: work.sheet.tolls, notes: work.notes }.work(7) == work
+}
+
+test "any record gives work that fits the town" (record: Record) {
+  work = record.work(7)
+  expect work.sheet.tolls.size == 7 and work.notes.flatten().all(toll => 1 <= toll <= 7)
+}
