@@ -26,9 +26,6 @@
 
 .masthead, main { width: 100%; max-width: 84rem; margin-inline: auto; padding-inline: 1.5rem }
 
-.masthead { display: flex; align-items: center; gap: .5rem; padding-block: .9rem .4rem }
-.masthead h1 { margin: 0 auto 0 0; color: var(--paper); font: italic 700 1.9rem/1.1 var(--font-heading); text-shadow: 0 2px #0a303c80 }
-
 main { display: grid; grid-template-columns: minmax(0, 1fr) 24rem; gap: 1.5rem; padding-block: .5rem 1rem }
 .river { position: sticky; top: .5rem; display: flex; height: var(--map-height) }
 
@@ -47,14 +44,19 @@ main { display: grid; grid-template-columns: minmax(0, 1fr) 24rem; gap: 1.5rem; 
 .panel p { margin: 0 }
 .panel small { color: var(--faded-ink) }
 
+dialog.scroll { width: min(40rem, 100vw - 1rem); max-width: none; background: var(--paper); color: var(--ink) }
+dialog.scroll[open] { display: grid; gap: .8rem }
+dialog.scroll > * { margin: 0 }
+dialog.scroll > header { display: flex; align-items: center; justify-content: space-between }
+dialog.scroll h2 { margin: 0; font: italic 700 1.5rem var(--font-heading) }
+dialog.scroll h3 { margin: 0; font: 700 1.1rem var(--font-heading) }
+
 @media (prefers-reduced-motion: reduce) {
   .page * { animation: none !important; transition: none !important }
 }
 
 @media (max-width: 54rem) {
   :root { --map-height: max(18rem, 58dvh) }
-  .masthead { padding: .6rem .75rem 0 }
-  .masthead h1 { font-size: 1.15rem }
   main { grid-template-columns: minmax(0, 1fr); align-content: start; gap: .5rem; max-width: 40rem; padding-inline: .5rem }
   .river { position: static; height: auto }
 }

@@ -1,15 +1,21 @@
+import site
+import widgets/tooltips { Tooltips }
 import ./booth { Booth }
 import ./game
 import ./ledger { Ledgers }
 import ./map { TownMap }
+import ./masthead { Masthead }
 import ./purse { Purse }
+
+const config = site.Config { base: "./" }
 
 view Page() {
   <div class="page light">
-    <header class="masthead"><h1>"The Troll’s Rising Toll"</h1></header>
+    <Masthead/>
     <main>
       <div class="river"><TownMap town={game.town}/></div>
       <div class="desk"><Purse/><Booth/><Ledgers/></div>
     </main>
+    <Tooltips/>
   </div>
 }

@@ -34,6 +34,10 @@ pub fn Place.name(self) -> Text {
   "{name_starts[@position() % name_starts.size]}{name_ends[@position() % name_ends.size]}"
 }
 
+pub fn place_named(name: Str) -> Place? {
+  all_places().first_where(place => place.name().equals_no_case_ascii(name))
+}
+
 // Every fourth town is a round trip.
 pub fn Place.is_round_trip(self) -> Bool { @number % 4 == 0 }
 

@@ -1,7 +1,8 @@
 // The state of the game, and all that the player can do to it.
+import router
 import storage
 import extra/undo
-import ./atlas { Place }
+import ./atlas { Place, place_named }
 import ./audit
 import ./hints { Hint, hint_for }
 import ./progress { Progress, Record }
@@ -17,7 +18,7 @@ data Purchase { hint: Hint, sheet: Sheet, is_explained: Bool = false }
 live saved = storage.slot("progress", Progress {}, on.outside_change: follow_other_tab())
 pub live progress = @saved.value
 
-pub var place = Place {}
+pub var place = first_place()
 pub var work = saved_work()
 pub var selection = Selection.nothing
 pub var history = undo.History<Work>.new()
@@ -41,6 +42,17 @@ pub live is_hint_explained = @hint is not none and @purchase?.is_explained == tr
 
 pub live can_erase = @selection is :bridge(bridge)
   and (@sheet.tolls[bridge] is not none or not @work.notes[bridge].is_empty())
+
+fn first_place() -> Place {
+  place_named(router.query("town") else "") else place_named(@progress.last_town) else Place {}
+}
+
+pub fn open(chosen: Place) {
+  @place = chosen
+  load()
+  save()
+  router.replace("?town={chosen.name().lower_ascii()}")
+}
 
 // A bridge and a coin can be picked in either order, and the second writes the toll.
 pub fn pick(picked: Selection) {
@@ -112,13 +124,16 @@ fn save() {
   change_record(it => {
     it.tolls = latest.sheet.tolls
     it.notes = latest.notes
-    if solves_town { it.was_solved = true }
+    if solves_town { it.mark_solved() }
   })
 }
 
 fn change_record(make_change: pure fn(edit Record)) {
   name = @place.name()
-  @saved.change(it => make_change(edit it.towns.get_or_insert(name, Record {})))
+  @saved.change(it => {
+    it.last_town = name
+    make_change(edit it.towns.get_or_insert(name, Record {}))
+  })
 }
 
 fn saved_work() -> Work { @progress.record_of(@place).work(@place.rank.bridge_count) }

@@ -8,6 +8,7 @@ pub data Record {
   notes: List<List<Int>> = [],
   hints_bought: u16 = 0,
   was_solved: Bool = false,
+  has_star: Bool = false,
 }
 
 pub Record is Json
@@ -17,6 +18,20 @@ pub data Progress { towns: Map<Text, Record> = Map(), last_town: Text = "" }
 pub Progress is Json
 
 pub fn Progress.record_of(self, place: Place) -> Record { @towns.get(place.name()) else Record {} }
+
+pub type Standing = untouched | begun | solved | starred
+
+pub fn Record.standing(self) -> Standing {
+  if @has_star { return :starred }
+  if @was_solved { return :solved }
+  if @tolls.all(toll => toll is none) and @notes.flatten().is_empty() { :untouched } else { :begun }
+}
+
+// A star stays, even if hints are bought when the town is played again.
+pub fn Record.mark_solved(edit self) {
+  @was_solved = true
+  if @hints_bought == 0 { @has_star = true }
+}
 
 // A record may have been edited by hand, so whatever doesn't fit the town is left out.
 pub fn Record.work(self, bridge_count: Size) -> Work {

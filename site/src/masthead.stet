@@ -1,0 +1,19 @@
+// The bar along the top of the page.
+import icons { Icon }
+import ./game
+import ./towns { Towns }
+
+pub view Masthead() {
+  var is_choosing = false
+
+  <header class="masthead">
+    <hgroup>
+      <h1>"The Troll’s Rising Toll"</h1>
+      <p id="place">"{game.place.name()} · {game.place.rank.title} {game.place.number}"</p>
+    </hgroup>
+    <button aria-label="Towns" on.click={@is_choosing = true}>
+      <Icon name={icons.map}/><span class="wide-only">"Towns"</span>
+    </button>
+  </header>
+  if @is_choosing { <Towns on.close={@is_choosing = false}/> }
+}

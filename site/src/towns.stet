@@ -1,0 +1,61 @@
+// The dialog for choosing a town.
+import icons { Icon }
+import widgets/dialog { Dialog }
+import ./atlas { Place, Rank, all_places, places_of }
+import ./game
+import ./progress { Standing }
+
+pub view Towns(on.close) {
+  solved = all_places().count(place => game.progress.record_of(place).was_solved)
+
+  <Dialog class="scroll" aria-label="Towns" on.close={on.close()}>
+    <header>
+      <h2>"The troll’s towns"</h2>
+      <button class="ghost icon" aria-label="Close" on.click={on.close()}>
+        <Icon name={icons.x}/>
+      </button>
+    </header>
+    <p id="tally">
+      "{solved} of {all_places().size} solved. A star is for solving one with no hints."
+    </p>
+    for rank in Rank.all {
+      <section>
+        <h3>{rank.plural} <small>" {rank.bridge_count} bridges"</small></h3>
+        <div class="places">
+          for place in places_of(rank) key place.number {
+            <TownButton
+              place={place}
+              on.choose={
+                game.open(place)
+                on.close()
+              }
+            />
+          }
+        </div>
+      </section>
+    }
+  </Dialog>
+}
+
+view TownButton(place: Place, on.choose) {
+  standing = game.progress.record_of(place).standing()
+
+  <button
+    class="plain place {standing.name}"
+    aria-label="{place.rank.title} {place.number}, {place.name()}{describe(standing)}"
+    aria-current={if place == game.place { "true" }}
+    data-tip={place.name()}
+    on.click={on.choose()}
+  >
+    "{place.number}"
+    if standing == :starred { <Icon name={icons.star}/> }
+    if standing == :solved { <Icon name={icons.check}/> }
+  </button>
+}
+
+table describe(standing: Standing) -> Str {
+  :untouched => ""
+  :begun     => ", begun"
+  :solved    => ", solved"
+  :starred   => ", solved with no hints"
+}
