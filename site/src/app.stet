@@ -2,6 +2,7 @@ import site
 import widgets/tooltips { Tooltips }
 import ./booth { Booth }
 import ./game
+import ./keys
 import ./ledger { Ledgers }
 import ./map { TownMap }
 import ./masthead { Masthead }
@@ -10,7 +11,7 @@ import ./purse { Purse }
 const config = site.Config { base: "./" }
 
 view Page() {
-  <div class="page light">
+  <div class="page light" on.keydown={keys.press(event)}>
     <Masthead/>
     <main>
       <div class="river"><TownMap town={game.town}/></div>

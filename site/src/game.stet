@@ -25,6 +25,9 @@ pub var history = undo.History<Work>.new()
 pub var is_penciling = false
 var purchase: Purchase? = none
 
+// A digit that's been typed on the picked bridge, and may be the first of two.
+pub var typed: Int? = none
+
 pub live puzzle = @place.puzzle()
 pub live town = @puzzle.town
 pub live sheet = @work.sheet
@@ -64,11 +67,34 @@ pub fn pick(picked: Selection) {
       if not @is_penciling { @selection = :nothing }
     }
     (:coin(held), :coin(toll)) if held == toll => @selection = :nothing
-    else => @selection = picked
+    else => select(picked)
   }
 }
 
+pub fn select(picked: Selection) {
+  finish_typing()
+  @selection = picked
+}
+
+pub fn let_go() {
+  @typed = none
+  @selection = :nothing
+}
+
+// The toll is written as soon as no further digit could follow.
+pub fn type_digit(digit: Int) {
+  if @selection is not :bridge(_) { return }
+  number = (@typed else 0) * 10 + digit
+  @typed = if 1 <= number <= @town.last_toll() { number } else { none }
+  if number * 10 > @town.last_toll() { finish_typing() }
+}
+
+pub fn finish_typing() {
+  if @typed is some(toll) and @selection is :bridge(bridge) { put(bridge, toll) }
+}
+
 fn put(bridge: Int, toll: Int) {
+  @typed = none
   if @is_penciling {
     change(it => it.pencil(bridge, toll))
   } else {
@@ -76,20 +102,24 @@ fn put(bridge: Int, toll: Int) {
   }
 }
 
-pub fn toggle_pencil() { @is_penciling = not @is_penciling }
+pub fn toggle_pencil() {
+  finish_typing()
+  @is_penciling = not @is_penciling
+}
 
 pub fn erase() {
+  if @typed.take() is not none { return }
   if @selection is :bridge(bridge) { change(it => it.erase(bridge)) }
 }
 
 pub fn start_over() {
-  @selection = :nothing
+  let_go()
   change(it => it = Work(it.notes.size))
 }
 
 // The first press buys a nudge, the second has it explained, and the third acts on it.
 pub fn ask_troll() {
-  @selection = :nothing
+  select(:nothing)
   match @hint {
     none => buy_hint()
     some(_) if not @is_hint_explained => if edit @purchase is some(bought) {
@@ -107,10 +137,12 @@ fn buy_hint() {
 }
 
 pub fn step_back() {
+  if @typed.take() is not none { return }
   if @history.undo(edit @work) { save() }
 }
 
 pub fn step_forward() {
+  @typed = none
   if @history.redo(edit @work) { save() }
 }
 
@@ -146,6 +178,6 @@ fn follow_other_tab() {
 fn load() {
   @work = saved_work()
   @history.clear()
-  @selection = :nothing
+  let_go()
   @purchase = none
 }

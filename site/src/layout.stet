@@ -13,6 +13,12 @@ pub fn Point.toward(self, other: Point, fraction: F64) -> Point {
 
 pub fn Point.distance_to(self, other: Point) -> F64 { (other.x - @x).hypot(other.y - @y) }
 
+// Whether `other` is straight ahead, for someone who looks along `way`.
+pub fn Point.faces(self, other: Point, way: Point) -> Bool {
+  (across, down) = (other.x - @x, other.y - @y)
+  across * way.y == down * way.x and across * way.x + down * way.y > 0.0
+}
+
 // In degrees, clockwise from east.
 pub fn Point.heading_to(self, other: Point) -> F64 {
   ((other.y - @y).atan2(other.x - @x) * 360.0 / tau).round()

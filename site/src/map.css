@@ -17,7 +17,7 @@ text { fill: var(--ink); text-anchor: middle; dominant-baseline: central; font-w
 g:focus-visible > .ring { stroke: #fff; stroke-dasharray: 6 5 }
 g[aria-pressed="true"] > .ring { stroke: #fff; stroke-dasharray: none; filter: drop-shadow(0 0 3px #0a303c) }
 
-.toll { font-size: 26px }
+.toll, .typed { font-size: 26px }
 .notes { font-size: 16px; font-style: italic; fill: #3d5a80 }
 .coin { animation: drop .25s ease-out }
 .coin .face { fill: var(--gold); stroke: var(--gold-edge) }

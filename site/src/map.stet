@@ -42,6 +42,7 @@ view Spot(target: Selection, center: Point, radius: Int, children: view(), ...g)
     role="button"
     tabindex="0"
     aria-pressed={game.selection == target}
+    on.focus={if game.selection is not :coin(_) { game.select(target) }}
     on.click={game.pick(target)}
     on.keydown.enter.prevent={game.pick(target)}
     on.keydown.space.prevent={game.pick(target)}
@@ -74,7 +75,10 @@ view Tollgate(town: Town, bridge: Int) {
     }
     <circle class="face" r="24"/>
     <Notes notes={notes}/>
-    if written is some(toll) {
+    if game.selection == :bridge(bridge) and game.typed is some(digit) {
+      <circle class="face" r="24"/>
+      <text class="typed">"{digit}_"</text>
+    } else if written is some(toll) {
       <g class="coin" key={toll}>
         <circle class="face" r="24"/>
         <circle class="rim" r="20.5"/>

@@ -16,6 +16,7 @@ pub view Purse() {
 }
 
 fn prompt() -> Text {
+  if game.typed is some(digit) { return "Another digit, or Enter for {digit}" }
   match game.selection {
     :bridge(bridge) if game.is_penciling => "Notes for {game.town.bridges[bridge].name()}"
     :bridge(bridge) => "Toll for {game.town.bridges[bridge].name()}"

@@ -1,0 +1,67 @@
+import test_tabs { BrowserTab, css, open_tab }
+import ./playing { put, shown_tolls, text_of }
+
+with test_tabs
+
+fn press_all(tab: BrowserTab, keys: Str) {
+  for key in keys.split(' ') { tab.press(key) }
+}
+
+test "a town can be solved by the keyboard alone" {
+  tab = open_tab("/")
+  press_all(tab, "right right 1 up 2 up 3 up right right 7 right down 6 left 4 down right 5")
+  expect shown_tolls(tab) == [3, 2, 7, 4, 6, 1, 5]
+}
+
+test "typing 12 doesn't take toll 1 from its bridge on the way" {
+  tab = open_tab("/?town=farthingmarsh")
+  put(tab, 5, 1)
+  tab.click(css("#bridge-0"))
+  tab.press("1")
+  expect text_of(tab, "#prompt") == "Another digit, or Enter for 1"
+  tab.press("2")
+  expect shown_tolls(tab)[..6] == [12, 0, 0, 0, 0, 1]
+}
+
+test "half a number is kept by Enter or by moving on, and dropped by a change of mind" {
+  (keys, toll) = each(
+    ("1 enter", 1),
+    ("1 right", 1),
+    ("1 tab", 1),
+    ("1 p", 1),
+    ("1 h", 1),
+    ("1 escape", 9),
+    ("1 backspace", 9),
+    ("1 ctrl+z", 9),
+    ("1 5", 9),
+    ("0", 9),
+  )
+  tab = open_tab("/?town=farthingmarsh")
+  tab.click(css("#bridge-0"))
+  press_all(tab, "9 {keys}")
+  expect shown_tolls(tab)[..2] == [toll, 0] and tab.count(css(".typed")) == 0
+}
+
+test "a coin that's in hand can be carried to a bridge by Tab" {
+  tab = open_tab("/")
+  tab.click("Toll 2")
+  tab.focus(css("#bridge-0"))
+  press_all(tab, "tab enter")
+  expect shown_tolls(tab)[..2] == [0, 2]
+}
+
+test "the shortcuts erase, undo, redo and ask for hints" {
+  tab = open_tab("/")
+  tab.click(css("#bridge-0"))
+  press_all(tab, "3 delete ctrl+z")
+  expect shown_tolls(tab)[0] == 3
+  press_all(tab, "ctrl+shift+z h h h")
+  expect shown_tolls(tab) == [0, 0, 0, 0, 0, 1, 0]
+}
+
+test "holding H down buys only one hint" {
+  tab = open_tab("/")
+  tab.key_down("h")
+  for _ in 0..6 { tab.key_repeat("h") }
+  expect text_of(tab, "#debt") == "You owe 1 coin"
+}
