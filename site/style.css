@@ -20,16 +20,21 @@
   display: grid;
   grid-template: auto 1fr / minmax(0, 1fr);
   min-height: 100dvh;
-  background: url(./waves.svg) var(--river);
+  background: url(./waves.svg) color-mix(in oklab, #17233f calc(var(--gloom) * 100%), var(--river));
   color: var(--ink);
+  transition: background-color 1.5s;
 }
+
+.page::after { content: ""; position: fixed; inset: 0; background: url(./rain.svg); opacity: 0; transition: opacity 1.5s; pointer-events: none }
+.page.raining::after { opacity: 1; animation: rain .5s linear infinite }
+@keyframes rain { to { background-position: -120px 360px } }
 
 .masthead, main { width: 100%; max-width: 84rem; margin-inline: auto; padding-inline: 1.5rem }
 
 main { display: grid; grid-template-columns: minmax(0, 1fr) 24rem; gap: 1.5rem; padding-block: .5rem 1rem }
 .river { position: sticky; top: .5rem; display: flex; height: var(--map-height) }
 
-.desk { display: flex; flex-direction: column; gap: .75rem }
+.desk { z-index: 1; display: flex; flex-direction: column; gap: .75rem }
 
 .panel {
   display: grid;

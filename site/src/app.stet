@@ -1,21 +1,36 @@
 import site
 import widgets/tooltips { Tooltips }
 import ./booth { Booth }
+import ./finale { Finale }
 import ./game
 import ./keys
 import ./ledger { Ledgers }
 import ./map { TownMap }
 import ./masthead { Masthead }
 import ./purse { Purse }
+import ./replay
 
 const config = site.Config { base: "./" }
 
 view Page() {
-  <div class="page light" on.keydown={keys.press(event)}>
+  <div
+    class="page light"
+    class.raining={replay.is_playing and replay.plight.has_reached(:hatless)}
+    style.--gloom={replay.plight.gloom()}
+    on.keydown={keys.press(event)}
+  >
     <Masthead/>
     <main>
       <div class="river"><TownMap town={game.town}/></div>
-      <div class="desk"><Purse/><Booth/><Ledgers/></div>
+      <div class="desk">
+        if game.is_solved {
+          <Finale/>
+        } else {
+          <Purse/>
+          <Booth/>
+          <Ledgers/>
+        }
+      </div>
     </main>
     <Tooltips/>
   </div>

@@ -8,14 +8,12 @@ import ./wording { coins }
 pub view Booth() {
   <section class="panel" aria-label="The troll">
     <Speech mood={mood()} lines={lines()}/>
-    if not game.is_solved {
-      <footer>
-        <button id="ask" class="primary" on.click={game.ask_troll()}>{offer()}</button>
-        if game.hints_bought > 0 {
-          <small id="debt">"You owe {coins(rising_total(game.hints_bought))}"</small>
-        }
-      </footer>
-    }
+    <footer>
+      <button id="ask" class="primary" on.click={game.ask_troll()}>{offer()}</button>
+      if game.hints_bought > 0 {
+        <small id="debt">"You owe {coins(rising_total(game.hints_bought))}"</small>
+      }
+    </footer>
   </section>
 }
 
@@ -38,13 +36,11 @@ pub view Speech(mood: Mood, lines: [Text]) {
 }
 
 fn mood() -> Mood {
-  if game.is_solved { return :gleeful }
   if game.hint is not none { return :sly }
   if game.faults.is_empty() { :bored } else { :cross }
 }
 
 fn lines() -> List<Text> {
-  if game.is_solved { return ["The ledger balances!"] }
   if game.hint is some(hint) {
     if game.is_hint_explained { return hint.explanation(game.town, game.sheet) }
     return [hint.nudge(game.town)]

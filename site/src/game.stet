@@ -73,7 +73,7 @@ pub fn pick(picked: Selection) {
 
 pub fn select(picked: Selection) {
   finish_typing()
-  @selection = picked
+  if not @is_solved { @selection = picked }
 }
 
 pub fn let_go() {
@@ -148,6 +148,7 @@ pub fn step_forward() {
 
 fn change(make_change: pure fn(edit Work)) {
   @history.change(edit @work, make_change)
+  if @is_solved { let_go() }
   save()
 }
 

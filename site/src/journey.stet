@@ -8,6 +8,9 @@ pub type Plight = jaunty | puzzled | panless | packless | hatless | bootless | r
 
 pub fn Plight.has_reached(self, other: Plight) -> Bool { Int(self) >= Int(other) }
 
+// How dark the day has become, from 0 to 1.
+pub fn Plight.gloom(self) -> F64 { F64(Int(self)) / F64(Int(Plight.ruined)) }
+
 // It's the last toll that ruins him, however many there are.
 pub fn plight(paid: Int, last_toll: Int) -> Plight {
   Plight.all[paid * (Plight.all.size - 1) / last_toll]
@@ -47,7 +50,7 @@ pub fn stance(town: Town, stops: [Int], walked: F64) -> Stance {
 pub fn Plight.lament(self, telling: Int) -> Text { laments(self)[telling % laments(self).size] }
 
 table laments(state: Plight) -> List<Text> {
-  :jaunty   => ["Only one coin? What a town!", "A fine day for a stroll!", "This troll looks nicer.", "Today I make my fortune!"]
+  :jaunty   => ["Such modest tolls! What a town!", "A fine day for a stroll!", "This troll looks nicer.", "Today I make my fortune!"]
   :puzzled  => ["Wasn’t it cheaper just now?", "Odd. It’s gone up.", "Oh. It’s the same troll.", "A small business expense."]
   :panless  => ["I never liked that pan.", "Cold suppers are healthy.", "He takes pans, it seems.", "One pan sold! Well, seized."]
   :packless => ["There goes the stock.", "Lighter without the pack.", "A peddler of nothing.", "Call it a clearance sale."]

@@ -10,6 +10,8 @@ fn press_all(tab: BrowserTab, keys: Str) {
 test "a town can be solved by the keyboard alone" {
   tab = open_tab("/")
   press_all(tab, "right right 1 up 2 up 3 up right right 7 right down 6 left 4 down right 5")
+  expect tab.is_visible("The ledger balances!")
+  tab.type("Bridges crossed", "7")
   expect shown_tolls(tab) == [3, 2, 7, 4, 6, 1, 5]
 }
 

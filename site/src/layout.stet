@@ -7,6 +7,9 @@ const margin = 84.0
 
 pub data Point { x: F64, y: F64 }
 
+// As SVG writes it.
+pub fn Point.text(self) -> Text { "{@x.to_fixed(1)} {@y.to_fixed(1)}" }
+
 pub fn Point.toward(self, other: Point, fraction: F64) -> Point {
   Point { x: @x + (other.x - @x) * fraction, y: @y + (other.y - @y) * fraction }
 }

@@ -17,7 +17,9 @@ text { fill: var(--ink); text-anchor: middle; dominant-baseline: central; font-w
 g:focus-visible > .ring { stroke: #fff; stroke-dasharray: 6 5 }
 g[aria-pressed="true"] > .ring { stroke: #fff; stroke-dasharray: none; filter: drop-shadow(0 0 3px #0a303c) }
 
-.toll, .typed { font-size: 26px }
+.toll, .typed, .unpaid { font-size: 26px }
+.unpaid { fill: #9b8a70 }
+#walker { pointer-events: none }
 .notes { font-size: 16px; font-style: italic; fill: #3d5a80 }
 .coin { animation: drop .25s ease-out }
 .coin .face { fill: var(--gold); stroke: var(--gold-edge) }

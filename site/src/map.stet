@@ -1,7 +1,10 @@
 // The map of the town, with a ledger on each island and a place for a toll on each bridge.
 import ./audit { Balance, balance, crossed_from }
 import ./game { Selection }
+import ./journey
 import ./layout { Point, bridge_center, far_corner, island_center }
+import ./peddler { Peddler }
+import ./replay
 import ./scenery { Buildings, Land, Planks }
 import ./town { Role, Town, island_name }
 import ./wording { numbers_text }
@@ -19,19 +22,30 @@ pub view TownMap(town: Town) {
     <g aria-hidden="true">
       for island in 0..town.island_count() { <Land town={town} island={island}/> }
       for bridge in 0..town.bridges.size {
-        <Planks town={town} bridge={bridge} is_paid={game.sheet.tolls[bridge] is not none}/>
+        <Planks town={town} bridge={bridge} is_paid={replay.shown_sheet.tolls[bridge] is not none}/>
       }
       for island in 0..town.island_count() {
         <Buildings
           town={town}
           island={island}
-          is_lit={balance(town, game.sheet, island) == :balanced}
+          is_lit={balance(town, replay.shown_sheet, island) == :balanced}
         />
       }
     </g>
     for bridge in 0..town.bridges.size { <Tollgate town={town} bridge={bridge}/> }
     for island in 0..town.island_count() { <Island town={town} island={island}/> }
+    if game.is_solved { <Walker town={town}/> }
   </svg>
+}
+
+view Walker(town: Town) {
+  stance = journey.stance(town, game.puzzle.stops, replay.walked)
+
+  <g id="walker" aria-hidden="true" transform="translate({stance.position.text()})">
+    <g transform="translate(0 8) scale({if stance.faces_left { -1 } else { 1 }} 1)">
+      <Peddler plight={replay.plight} is_walking={replay.is_playing}/>
+    </g>
+  </g>
 }
 
 // A round button on the map.
@@ -53,7 +67,7 @@ view Spot(target: Selection, center: Point, radius: Int, children: view(), ...g)
 }
 
 view Tollgate(town: Town, bridge: Int) {
-  written = game.sheet.tolls[bridge]
+  written = replay.shown_sheet.tolls[bridge]
   is_wrong = written is some(toll) and game.faults.any(fault => fault.blames(town, toll))
   notes = game.work.notes[bridge].sorted()
   warning = if is_wrong { ", breaks the walk" } else { "" }
@@ -64,12 +78,12 @@ view Tollgate(town: Town, bridge: Int) {
     class="gate"
     class.wrong={is_wrong}
     class.hinted={game.is_hint_explained and game.hint?.bridge() == bridge}
-    aria-label="{town.bridges[bridge].name()} bridge, {contents(written, notes)}{warning}"
+    aria-label="{town.bridges[bridge].name()} bridge, {contents(game.sheet.tolls[bridge], notes)}{warning}"
     target={:bridge(bridge)}
     center={center}
     radius={31}
   >
-    if crossed_from(town, game.sheet, bridge) is some(island) {
+    if crossed_from(town, replay.shown_sheet, bridge) is some(island) {
       heading = island_center(town, island).heading_to(center)
       <path class="arrow" d="M20-14 39 0 20 14z" transform="rotate({heading.to_fixed(0)})"/>
     }
@@ -84,6 +98,8 @@ view Tollgate(town: Town, bridge: Int) {
         <circle class="rim" r="20.5"/>
         <text class="toll">"{toll}"</text>
       </g>
+    } else if game.sheet.tolls[bridge] is some(toll) {
+      <text class="unpaid">"{toll}"</text>
     }
   </Spot>
 }
@@ -103,7 +119,7 @@ view Notes(notes: [Int]) {
 }
 
 view Island(town: Town, island: Int) {
-  state = balance(town, game.sheet, island)
+  state = balance(town, replay.shown_sheet, island)
 
   <Spot
     id="island-{island}"

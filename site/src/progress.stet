@@ -1,6 +1,6 @@
 // What's kept in the browser from one visit to the next.
 import json { Json }
-import ./atlas { Place }
+import ./atlas { Place, all_places }
 import ./work { Work }
 
 pub data Record {
@@ -18,6 +18,13 @@ pub data Progress { towns: Map<Text, Record> = Map(), last_town: Text = "" }
 pub Progress is Json
 
 pub fn Progress.record_of(self, place: Place) -> Record { @towns.get(place.name()) else Record {} }
+
+// The next town that's unsolved, going round the atlas, or simply the next if they're all solved.
+pub fn Progress.next_after(self, place: Place) -> Place {
+  var places = all_places()
+  places.rotate_left(place.position() + 1)
+  places.first_where(other => not @record_of(other).was_solved) else places[0]
+}
 
 pub type Standing = untouched | begun | solved | starred
 

@@ -18,3 +18,12 @@ test "any record gives work that fits the town" (record: Record) {
   work = record.work(7)
   expect work.sheet.tolls.size == 7 and work.notes.flatten().all(toll => 1 <= toll <= 7)
 }
+
+test "the next town skips those that are solved, and goes round from the last" {
+  var progress = Progress {}
+  last = Place { rank: :capital, number: 12 }
+  progress.towns["Pennyford"] = Record { was_solved: true }
+  expect progress.next_after(last) == Place { rank: :hamlet, number: 2 }
+  for place in all_places() { progress.towns[place.name()] = Record { was_solved: true } }
+  expect progress.next_after(last) == Place { rank: :hamlet, number: 1 }
+}

@@ -2,7 +2,8 @@
 import ./audit { Fault }
 import ./rules { blank_bridges, takings }
 import ./sheet { Sheet }
-import ./town { Town, island_name }
+import ./town { Town, island_name, rising_total }
+import ./wording { coins }
 
 pub fn greeting(town: Town) -> List<Text> {
   start = island_name(town.start)
@@ -46,4 +47,14 @@ pub fn complaint(town: Town, sheet: Sheet, fault: Fault) -> Text {
       "{island_name(island)} took {town.totals[island]}, but your tolls there come to {takings(town, sheet, island)}{ending}."
     }
   }
+}
+
+pub fn farewell(town: Town, hints_bought: Int) -> List<Text> {
+  bill = if hints_bought == 0 {
+    "And you bought no hints. Have a star, you miser."
+  } else {
+    "And you owe me {coins(rising_total(hints_bought))} for {hints_bought.with_noun("hint", "hints")}."
+  }
+
+  ["That’s just how it went. {coins(rising_total(town.last_toll()))} in one afternoon!", bill]
 }

@@ -7,15 +7,13 @@ import ./town { Town }
 fn coastline(radius: F64, seed: Int) -> Text {
   var rng = random.new(seed)
   corners = List.filled_by(12, step => polar(F64(step) * 30.0, radius + rng.float() * 7.0))
-  var path = "M{coordinates(corners[11].toward(corners[0], 0.5))}"
+  var path = "M{corners[11].toward(corners[0], 0.5).text()}"
   for step, corner in corners {
-    path.add("Q{coordinates(corner)} {coordinates(corner.toward(corners[(step + 1) % 12], 0.5))}")
+    path.add("Q{corner.text()} {corner.toward(corners[(step + 1) % 12], 0.5).text()}")
   }
 
   path
 }
-
-fn coordinates(point: Point) -> Text { "{point.x.to_fixed(1)} {point.y.to_fixed(1)}" }
 
 fn seed_of(town: Town, island: Int) -> Int { town.totals[island] * town.island_count() + island }
 

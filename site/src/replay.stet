@@ -1,0 +1,51 @@
+// The state of the replay, which begins by itself whenever a solved town is on the page.
+import ./game
+import ./journey
+
+pub var walked = 0.0
+pub var is_playing = false
+
+pub live paid = journey.tolls_paid(game.town, @walked)
+pub live plight = journey.plight(@paid, game.town.last_toll())
+pub live is_over = @walked >= @length
+live length = F64(game.town.last_toll())
+
+// The tolls that the map shows as paid.
+pub live shown_sheet = if game.is_solved {
+  journey.sheet_so_far(game.sheet, @paid)
+} else {
+  game.sheet
+}
+
+task begin {
+  restart on game.is_solved, game.place
+
+  @walked = 0.0
+  @is_playing = game.is_solved and not Window.matches_media("(prefers-reduced-motion: reduce)")
+}
+
+task walk {
+  run while @is_playing
+
+  var last_frame = await Window.next_frame()
+  while not @is_over {
+    now = await Window.next_frame()
+
+    // A hidden tab gets no frames, so a long gap counts as a short one.
+    seconds = min(now - last_frame, 100.0) / 1000.0
+    last_frame = now
+    @walked = min(@walked + journey.pace(game.town, @walked) * seconds, @length)
+  }
+
+  @is_playing = false
+}
+
+pub fn play_or_pause() {
+  if @is_over { @walked = 0.0 }
+  @is_playing = not @is_playing
+}
+
+pub fn skip_to(toll: Int) {
+  @is_playing = false
+  @walked = F64(toll)
+}
