@@ -121,3 +121,11 @@ test "the game goes on when nothing can be saved" {
   put_all(tab, [3, 2])
   expect shown_tolls(tab) == [3, 2, 0, 0, 0, 0, 0]
 }
+
+test "the sound stays off once it's turned off" {
+  tab = open_tab("/")
+  expect tab.attribute("Sound", "aria-pressed") == "true"
+  tab.click("Sound")
+  tab.reload()
+  expect tab.attribute("Sound", "aria-pressed") == "false"
+}

@@ -8,6 +8,7 @@ import ./hints { Hint, hint_for }
 import ./progress { Progress, Record }
 import ./rules { solved_walk }
 import ./sheet { Sheet }
+import ./sound
 import ./work { Work }
 
 pub type Selection = nothing | bridge(Int) | island(Int) | coin(Int)
@@ -99,6 +100,7 @@ fn put(bridge: Int, toll: Int) {
     change(it => it.pencil(bridge, toll))
   } else {
     change(it => it.write(bridge, toll))
+    sound.clink(toll, @town.last_toll())
   }
 }
 

@@ -1,6 +1,7 @@
 // The bar along the top of the page.
 import icons { Icon }
 import ./game
+import ./sound
 import ./towns { Towns }
 
 pub view Masthead() {
@@ -13,6 +14,15 @@ pub view Masthead() {
     </hgroup>
     <button aria-label="Towns" on.click={@is_choosing = true}>
       <Icon name={icons.map}/><span class="wide-only">"Towns"</span>
+    </button>
+    <button
+      class="icon"
+      aria-label="Sound"
+      data-tip="Sound"
+      aria-pressed={sound.is_on}
+      on.click={sound.toggle()}
+    >
+      <Icon name={if sound.is_on { icons.volume_2 } else { icons.volume_x }}/>
     </button>
   </header>
   if @is_choosing { <Towns on.close={@is_choosing = false}/> }

@@ -1,6 +1,7 @@
 // The state of the replay, which begins by itself whenever a solved town is on the page.
 import ./game
 import ./journey
+import ./sound
 
 pub var walked = 0.0
 pub var is_playing = false
@@ -34,10 +35,17 @@ task walk {
     // A hidden tab gets no frames, so a long gap counts as a short one.
     seconds = min(now - last_frame, 100.0) / 1000.0
     last_frame = now
-    @walked = min(@walked + journey.pace(game.town, @walked) * seconds, @length)
+    advance(seconds)
   }
 
+  sound.sigh()
   @is_playing = false
+}
+
+fn advance(seconds: F64) {
+  paid_before = @paid
+  @walked = min(@walked + journey.pace(game.town, @walked) * seconds, @length)
+  if @paid > paid_before { sound.clink(@paid, game.town.last_toll()) }
 }
 
 pub fn play_or_pause() {
