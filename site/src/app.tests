@@ -129,3 +129,13 @@ test "the sound stays off once it's turned off" {
   tab.reload()
   expect tab.attribute("Sound", "aria-pressed") == "false"
 }
+
+test "keys that are pressed in the help don't reach the map" {
+  tab = open_tab("/")
+  tab.click(css("#bridge-0"))
+  tab.click("How to play")
+  expect tab.is_visible("Tolls pair up")
+  tab.press("3")
+  tab.press("escape")
+  expect not tab.is_visible("Tolls pair up") and text_of(tab, "#count") == "0 of 7 placed"
+}

@@ -1,20 +1,14 @@
 // The dialog for choosing a town.
 import icons { Icon }
-import widgets/dialog { Dialog }
 import ./atlas { Place, Rank, all_places, places_of }
 import ./game
 import ./progress { Standing }
+import ./scroll { Scroll }
 
 pub view Towns(on.close) {
   solved = all_places().count(place => game.progress.record_of(place).was_solved)
 
-  <Dialog class="scroll" aria-label="Towns" on.close={on.close()}>
-    <header>
-      <h2>"The troll’s towns"</h2>
-      <button class="ghost icon" aria-label="Close" on.click={on.close()}>
-        <Icon name={icons.x}/>
-      </button>
-    </header>
+  <Scroll heading="The troll’s towns" on.close={on.close()}>
     <p id="tally">
       "{solved} of {all_places().size} solved. A star is for solving one with no hints."
     </p>
@@ -34,7 +28,7 @@ pub view Towns(on.close) {
         </div>
       </section>
     }
-  </Dialog>
+  </Scroll>
 }
 
 view TownButton(place: Place, on.choose) {
