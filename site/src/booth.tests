@@ -1,10 +1,10 @@
-import test_tabs { css, open_tab }
-import ./playing { pennyford_tolls, put, put_all, shown_tolls, text_of }
+import test_tabs { css }
+import ./playing { open_muted, pennyford_tolls, put, put_all, shown_tolls, text_of }
 
 with test_tabs
 
 test "the troll sets the puzzle, and says when it's solved" {
-  tab = open_tab("/")
+  tab = open_muted("/")
   expect text_of(tab, "#speech").starts_with("A peddler walked from Dock to Brine, ")
   expect text_of(tab, "#speech").contains("up to 7.")
   put_all(tab, pennyford_tolls[..6])
@@ -22,13 +22,13 @@ test "the troll names the rule that's broken" {
     ([4, 2, 0], "Alder took 5, but your tolls there come to 6."),
     ([5, 0, 0], "Alder took 5, but your tolls there come to 5, with 1 bridge still blank."),
   )
-  tab = open_tab("/")
+  tab = open_muted("/")
   put_all(tab, tolls)
   expect text_of(tab, "#speech").starts_with(words)
 }
 
 test "a hint points, then explains, and only then writes" {
-  tab = open_tab("/")
+  tab = open_muted("/")
   put(tab, 5, 1)
   tab.click("Buy a hint for 1 coin")
   expect tab.is_visible("Look at Alder and Brine. Which toll could be in both of their ledgers?")
@@ -44,7 +44,7 @@ test "a hint points, then explains, and only then writes" {
 }
 
 test "a hint finds a wrong toll that breaks no rule yet" {
-  tab = open_tab("/")
+  tab = open_muted("/")
   put_all(tab, [2, 0, 7])
   tab.click("Buy a hint for 1 coin")
   tab.click("Tell me more")
@@ -53,7 +53,7 @@ test "a hint finds a wrong toll that breaks no rule yet" {
 }
 
 test "a hint goes when the tolls change, and Undo brings it back for free" {
-  tab = open_tab("/")
+  tab = open_muted("/")
   tab.click("Buy a hint for 1 coin")
   put(tab, 5, 1)
   expect not tab.is_visible("Tell me more")

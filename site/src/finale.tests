@@ -1,10 +1,10 @@
-import test_tabs { BrowserTab, css, open_tab, wait }
-import ./playing { pennyford_tolls, put_all, shown_tolls, text_of }
+import test_tabs { BrowserTab, css, wait }
+import ./playing { open_muted, pennyford_tolls, put_all, shown_tolls, text_of }
 
 with test_tabs
 
 fn solve_pennyford() -> BrowserTab {
-  tab = open_tab("/")
+  tab = open_muted("/")
   tab.set_frame_rate(10)
   put_all(tab, pennyford_tolls)
   tab
@@ -37,7 +37,7 @@ test "the slider pauses the walk after any toll" {
 }
 
 test "a full sheet that's wrong starts no replay" {
-  tab = open_tab("/")
+  tab = open_muted("/")
   put_all(tab, [2, 3, 7, 4, 6, 1, 5])
   expect tab.count(css("#walker")) == 0 and not tab.is_visible("The ledger balances!")
 }

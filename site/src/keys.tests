@@ -1,5 +1,5 @@
-import test_tabs { BrowserTab, css, open_tab }
-import ./playing { put, shown_tolls, text_of }
+import test_tabs { BrowserTab, css }
+import ./playing { open_muted, put, shown_tolls, text_of }
 
 with test_tabs
 
@@ -8,7 +8,7 @@ fn press_all(tab: BrowserTab, keys: Str) {
 }
 
 test "a town can be solved by the keyboard alone" {
-  tab = open_tab("/")
+  tab = open_muted("/")
   press_all(tab, "right right 1 up 2 up 3 up right right 7 right down 6 left 4 down right 5")
   expect tab.is_visible("The ledger balances!")
   tab.type("Bridges crossed", "7")
@@ -16,7 +16,7 @@ test "a town can be solved by the keyboard alone" {
 }
 
 test "typing 12 doesn't take toll 1 from its bridge on the way" {
-  tab = open_tab("/?town=farthingmarsh")
+  tab = open_muted("/?town=farthingmarsh")
   put(tab, 5, 1)
   tab.click(css("#bridge-0"))
   tab.press("1")
@@ -38,14 +38,14 @@ test "half a number is kept by Enter or by moving on, and dropped by a change of
     ("1 5", 9),
     ("0", 9),
   )
-  tab = open_tab("/?town=farthingmarsh")
+  tab = open_muted("/?town=farthingmarsh")
   tab.click(css("#bridge-0"))
   press_all(tab, "9 {keys}")
   expect shown_tolls(tab)[..2] == [toll, 0] and tab.count(css(".typed")) == 0
 }
 
 test "a coin that's in hand can be carried to a bridge by Tab" {
-  tab = open_tab("/")
+  tab = open_muted("/")
   tab.click("Toll 2")
   tab.focus(css("#bridge-0"))
   press_all(tab, "tab enter")
@@ -53,7 +53,7 @@ test "a coin that's in hand can be carried to a bridge by Tab" {
 }
 
 test "the shortcuts erase, undo, redo and ask for hints" {
-  tab = open_tab("/")
+  tab = open_muted("/")
   tab.click(css("#bridge-0"))
   press_all(tab, "3 delete ctrl+z")
   expect shown_tolls(tab)[0] == 3
@@ -62,7 +62,7 @@ test "the shortcuts erase, undo, redo and ask for hints" {
 }
 
 test "holding H down buys only one hint" {
-  tab = open_tab("/")
+  tab = open_muted("/")
   tab.key_down("h")
   for _ in 0..6 { tab.key_repeat("h") }
   expect text_of(tab, "#debt") == "You owe 1 coin"

@@ -1,10 +1,10 @@
-import test_tabs { css, open_tab }
-import ./playing { put_all }
+import test_tabs { css }
+import ./playing { open_muted, put_all }
 
 with test_tabs
 
 test "a bridge opens the ledgers at both its ends, and the sums are done only on request" {
-  tab = open_tab("/")
+  tab = open_muted("/")
   put_all(tab, [0, 2, 0, 0, 0, 1])
   tab.click("Brine–Eel bridge, blank")
   expect tab.texts(css(".ledger h3")) == ["Brine", "Eel"]
@@ -15,7 +15,7 @@ test "a bridge opens the ledgers at both its ends, and the sums are done only on
 }
 
 test "an island's ledger says when it can't add up" {
-  tab = open_tab("/")
+  tab = open_muted("/")
   tab.click("Do the sums for me")
   put_all(tab, [4, 2])
   tab.click("Alder island, total 5, doesn’t add up")

@@ -4,9 +4,16 @@
 //     Alder 5 -3- Brine 14 -7- Coot 13
 //              2      4           6
 //      Dock 1 -1-  Eel 12  -5- Fen 11
-import test_tabs { BrowserTab, css }
+import test_tabs { BrowserTab, css, open_tab }
 
 pub const pennyford_tolls: List<Int> = [3, 2, 7, 4, 6, 1, 5]
+
+// A test that makes a sound has to run in Chromium, which is much slower. Those in app.tests do.
+pub fn open_muted(address: Str) -> BrowserTab {
+  tab = open_tab(address)
+  tab.click("Sound")
+  tab
+}
 
 pub fn put(tab: BrowserTab, bridge: Int, toll: Int) {
   tab.click(css("#bridge-{bridge}"))

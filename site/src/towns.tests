@@ -1,10 +1,10 @@
-import test_tabs { css, open_tab }
-import ./playing { pennyford_tolls, put, put_all, shown_tolls, text_of }
+import test_tabs { css }
+import ./playing { open_muted, pennyford_tolls, put, put_all, shown_tolls, text_of }
 
 with test_tabs
 
 test "each town keeps its own work, and has its own address" {
-  tab = open_tab("/?town=pinchbury")
+  tab = open_muted("/?town=pinchbury")
   expect text_of(tab, "#place") == "Pinchbury · Capital 12" and tab.count(css(".gate")) == 30
   put(tab, 29, 30)
   tab.click("Buy a hint for 1 coin")
@@ -21,7 +21,7 @@ test "each town keeps its own work, and has its own address" {
 }
 
 test "an address that names no town opens the last one played" {
-  tab = open_tab("/")
+  tab = open_muted("/")
   tab.click("Towns")
   tab.click("Village 1, Farthingmarsh")
   tab.visit(each("/", "/?town=atlantis"))
@@ -30,7 +30,7 @@ test "an address that names no town opens the last one played" {
 
 test "a town earns a star only if it's solved with no hints" {
   (buys_hint, label) = each((false, "solved with no hints"), (true, "solved"))
-  tab = open_tab("/")
+  tab = open_muted("/")
   if buys_hint { tab.click("Buy a hint for 1 coin") }
   put_all(tab, pennyford_tolls)
   tab.click("Towns")
