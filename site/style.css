@@ -20,7 +20,9 @@
   display: grid;
   grid-template: auto 1fr / minmax(0, 1fr);
   min-height: 100dvh;
-  background: url(./waves.svg) color-mix(in oklab, #17233f calc(var(--gloom) * 100%), var(--river));
+  --water: color-mix(in oklab, #17233f calc(var(--gloom) * 100%), var(--river));
+  background: url(./waves.svg) var(--water);
+  touch-action: manipulation;
   color: var(--ink);
   transition: background-color 1.5s;
 }
@@ -64,4 +66,10 @@ dialog.scroll h3 { margin: 0; font: 700 1.1rem var(--font-heading) }
   :root { --map-height: max(18rem, 58dvh) }
   main { grid-template-columns: minmax(0, 1fr); align-content: start; gap: .5rem; max-width: 40rem; padding-inline: .5rem }
   .river { position: static; height: auto }
+}
+
+/* A tall phone keeps the map in sight while the troll's hints scroll beneath it. */
+@media (max-width: 30rem) and (min-height: 44rem) {
+  .river { position: sticky; top: 0; z-index: 2; margin-inline: -.5rem; padding-inline: .25rem; background: url(./waves.svg) var(--water); transition: background-color 1.5s }
+  .page::after { z-index: 3 }
 }

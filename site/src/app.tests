@@ -139,3 +139,20 @@ test "keys that are pressed in the help don't reach the map" {
   tab.press("escape")
   expect not tab.is_visible("Tolls pair up") and text_of(tab, "#count") == "0 of 7 placed"
 }
+
+test "picking up a placed coin shows where it is" {
+  tab = open_tab("/")
+  put_all(tab, [3, 2])
+  tab.click("Toll 2, placed")
+  expect tab.name_of(css(".gate.held")) == "Alder–Eel bridge, toll 2"
+}
+
+test "the largest town fits a phone, and stays in sight beside a hint" {
+  tab = open_tab("/?town=pinchbury")
+  tab.resize(360, 740)
+  expect not tab.overflows_horizontally(css("html"))
+  last_coin = tab.bounding_box("Toll 30")
+  expect last_coin.y + last_coin.height <= 740.0
+  tab.click("Buy a hint for 1 coin")
+  expect tab.bounding_box(css(".map")).y >= 0.0
+}

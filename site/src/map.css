@@ -15,11 +15,11 @@ text { fill: var(--ink); text-anchor: middle; dominant-baseline: central; font-w
 .ring { fill: transparent; stroke: transparent; stroke-width: 4; transition: stroke .15s }
 @media (hover: hover) { g:hover > .ring { stroke: #fff7 } }
 g:focus-visible > .ring { stroke: #fff; stroke-dasharray: 6 5 }
-g[aria-pressed="true"] > .ring { stroke: #fff; stroke-dasharray: none; filter: drop-shadow(0 0 3px #0a303c) }
+g[aria-pressed="true"] > .ring, g.held > .ring { stroke: #fff; stroke-dasharray: none; filter: drop-shadow(0 0 3px #0a303c) }
 
 .toll, .typed, .unpaid { font-size: 26px }
 .unpaid { fill: #9b8a70 }
-#walker { pointer-events: none }
+.scrap { fill: #fff; stroke: #3d5a80; stroke-width: 2.5 }
 .notes { font-size: 16px; font-style: italic; fill: #3d5a80 }
 .coin { animation: drop .25s ease-out }
 .coin .face { fill: var(--gold); stroke: var(--gold-edge) }
@@ -39,3 +39,8 @@ g[aria-pressed="true"] > .ring { stroke: #fff; stroke-dasharray: none; filter: d
 g.hinted > .ring { stroke: #ff9d2e; stroke-width: 6; filter: drop-shadow(0 0 5px #ffd23e); animation: beckon .8s 6 alternate }
 
 @keyframes beckon { to { stroke-width: 11 } }
+
+/* An island's writing fades while the peddler is on it, so that he stands out. */
+#walker { pointer-events: none }
+.island { transition: opacity .4s }
+.underfoot { opacity: .2 }

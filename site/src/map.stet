@@ -77,6 +77,7 @@ view Tollgate(town: Town, bridge: Int) {
     id="bridge-{bridge}"
     class="gate"
     class.wrong={is_wrong}
+    class.held={game.selection is :coin(held) and written == held}
     class.hinted={game.is_hint_explained and game.hint?.bridge() == bridge}
     aria-label="{town.bridges[bridge].name()} bridge, {contents(game.sheet.tolls[bridge], notes)}{warning}"
     target={:bridge(bridge)}
@@ -110,6 +111,9 @@ fn contents(written: Int?, notes: [Int]) -> Text {
 }
 
 view Notes(notes: [Int]) {
+  if notes.size > 0 {
+    <rect class="scrap" x="-26" y="-24" width="52" height="48" rx="11"/>
+  }
   if notes.size > 2 {
     <text class="notes" y="-8">{numbers_text(notes[..2], " ")}</text>
     <text class="notes" y="8">{numbers_text(notes[2..], " ")}</text>
@@ -124,6 +128,7 @@ view Island(town: Town, island: Int) {
   <Spot
     id="island-{island}"
     class="island"
+    class.underfoot={game.is_solved and game.puzzle.stops[replay.paid] == island}
     class.balanced={state == :balanced}
     class.wrong={state == :wrong}
     class.hinted={game.hint is some(hint) and hint.islands(town).has(island)}
