@@ -71,3 +71,29 @@ test "solving a town again keeps its star" {
   tab.click("Towns")
   expect tab.is_visible("Hamlet 1, Pennyford, solved with no hints")
 }
+
+test "the replay waits to be asked if the person prefers less motion" {
+  tab = open_muted("/")
+  tab.set_reduced_motion(true)
+  put_all(tab, pennyford_tolls)
+  wait(5s)
+  expect figures(tab) == ["0", "0", "28"] and tab.is_visible("Play")
+}
+
+test "the end of a long walk doesn't carry over to a smaller town that's solved" {
+  tab = solve_pennyford()
+  tab.visit("/?town=farthingmarsh")
+  for _ in 0..13 * 3 { tab.press("h") }
+  tab.type("Bridges crossed", "13")
+  tab.click("Towns")
+  tab.click("Hamlet 1, Pennyford, solved with no hints")
+  expect figures(tab) == ["0", "0", "28"] and tab.is_visible("Pause")
+}
+
+test "random steps don't break the page, before or after it's solved" {
+  set_time_limit(120s)
+  tab = open_muted("/")
+  tab.set_frame_rate(4)
+  put_all(tab, pennyford_tolls[..each(0, 6, 7)])
+  tab.run_random_steps(80)
+}

@@ -1,5 +1,6 @@
 import random
-import ./atlas { all_places }
+import ./atlas { Place, all_places }
+import ./journey { sheet_so_far }
 import ./samples { ladder, sheet_of }
 
 fn follow_hints(puzzle: Puzzle, take sheet: Sheet) -> Sheet {
@@ -60,4 +61,18 @@ test "a subtraction lists the tolls that are placed" {
   hint = Hint.step(Step { bridge: 2, toll: 5, reason: :last_bridge(1) })
   expect hint.explanation(ladder(), sheet_of([4, 3, 0, 1, 0, 0, 0]))
     == ["Brine took 10, and you’ve placed 1 + 4 there. That leaves 5 for Brine–Coot."]
+}
+
+test "a few ways to make a total are listed, and many are summed up" {
+  puzzle = Place { rank: :village, number: 1 }.puzzle()
+  expect account(puzzle.town, Sheet(13), 4)
+    .ends_with("Its 24 can be made in 4 ways, whose unplaced tolls are 1–5, 7–11.")
+  expect account(puzzle.town, sheet_so_far(puzzle.answer, 2), 4)
+    .ends_with("Its 24 can be (3+4) + (8+9), or (4+5) + (7+8).")
+}
+
+test "a start with one bridge has only toll 1" {
+  hint = hint_for(Place {}.puzzle(), Sheet(7)) else panic("there's always a hint")
+  expect hint.explanation(Place {}.puzzle().town, Sheet(7))
+    == ["Dock is the start, so toll 1 stands alone there. It goes on the only bridge, Dock–Eel."]
 }
