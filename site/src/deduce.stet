@@ -51,8 +51,6 @@ pub fn next_step(town: Town, sheet: Sheet) -> Step? {
   splits = splits_by_island(town, sheet)
   var steps = List<Step>()
   for bridge in 0..town.bridges.size {
-    invariant every step in steps { is_forced(town, sheet, step.bridge, step.toll) }
-
     toll = only_match(town, sheet, splits, bridge) else continue
     steps.push(Step { bridge, toll, reason: plainest_reason(town, sheet, bridge) })
   }
@@ -61,8 +59,6 @@ pub fn next_step(town: Town, sheet: Sheet) -> Step? {
     invariant every step in steps { is_forced(town, sheet, step.bridge, step.toll) }
 
     for toll in 1..=town.last_toll() {
-      invariant every step in steps { is_forced(town, sheet, step.bridge, step.toll) }
-
       bridge = only_way(town, sheet, splits, island, toll) else continue
       steps.push(Step { bridge, toll, reason: :only_way(island) })
     }

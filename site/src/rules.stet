@@ -75,7 +75,6 @@ fn follow_tolls(town: Town, sheet: Sheet) -> List<Int>? {
   var stops: List<Int> = [town.start]
   for toll in 1..=town.last_toll() {
     invariant stops.size == toll and stops[0] == town.start
-    invariant every paid in 1..toll { sheet.has(paid) }
     invariant every index, crossed in town.bridges {
       if sheet.tolls[index] is some(paid) and paid < toll {
         joins(crossed, stops[paid - 1], stops[paid])

@@ -12,10 +12,6 @@ proof fn real_toll_can_go_on(
   require covers_answer(town, sheet, splits), is_answer(town, answer, stops), agrees(sheet, answer)
   require 0 <= bridge < town.bridges.size, sheet.tolls[bridge] is none
   claim answer.tolls[bridge] is some(toll) and can_go_on(town, sheet, splits, bridge, toll)
-
-  ends = town.bridges[bridge]
-  prove any split in splits[ends.a] { is_split_of(town, answer, ends.a, split) }
-  prove any split in splits[ends.b] { is_split_of(town, answer, ends.b, split) }
 }
 
 proof fn only_match_is_forced(
@@ -68,7 +64,8 @@ proof fn only_way_is_forced(
     }
   } by {
     prove answer.has(toll)
-    prove any split in splits[island] { is_split_of(town, answer, island, split) }
+
+    // The toll's real bridge is at this island and can take it, so it's the one that was found.
     if answer.bridge_with(toll) is some(real) {
       prove town.bridges[real].touches(island)
       real_toll_can_go_on(town, sheet, splits, answer, stops, real)

@@ -34,10 +34,7 @@ proof fn paid_has(stops: [Int], island: Int, low: Int, high: Int, toll: Int) {
       0
     })
 
-  if low <= high {
-    paid_has(stops, island, low + 1, high, toll)
-    count_of_concat([low], paid(stops, island, low + 1, high), toll)
-  }
+  if low <= high { paid_has(stops, island, low + 1, high, toll) }
 }
 
 proof fn paid_splits_at_last(stops: [Int], island: Int, low: Int, high: Int) {
@@ -134,9 +131,7 @@ proof fn paid_matches_ledger(town: Town, answer: Sheet, stops: [Int], island: In
   claim tolls.sum() == town.totals[island]
   claim is_split_of(town, answer, island, tolls)
 
-  prove every toll in 1..stops.size { stops[toll - 1] != stops[toll] } by {
-    toll_has_its_bridge(town, answer, stops, island, toll)
-  }
+  prove every toll in 1..stops.size { stops[toll - 1] != stops[toll] }
 
   on_bridges = written(town, answer, island, count)
   prove every toll in tolls + on_bridges { tolls.count_of(toll) == on_bridges.count_of(toll) } by {
@@ -144,13 +139,11 @@ proof fn paid_matches_ledger(town: Town, answer: Sheet, stops: [Int], island: In
   }
 
   prove is_permutation(tolls, on_bridges)
-  permutation_size(tolls, on_bridges)
   prove tolls.sum() == on_bridges.sum()
   written_adds_up(town, answer, island, count)
   prove every toll in 1..=count {
     tolls.has(toll) == (stops[toll - 1] == island or stops[toll] == island)
   } by {
     paid_has(stops, island, 1, count, toll)
-    count_of_positive(tolls, toll)
   }
 }
