@@ -97,3 +97,12 @@ test "random steps don't break the page, before or after it's solved" {
   put_all(tab, pennyford_tolls[..each(0, 6, 7)])
   tab.run_random_steps(80)
 }
+
+test "a coin that's in hand is dropped when Undo brings back a solved town" {
+  tab = solve_pennyford()
+  tab.click("Solve it again")
+  tab.click("Toll 1")
+  tab.click("Undo")
+  tab.click(css("#bridge-2"))
+  expect tab.is_visible("The ledger balances!")
+}

@@ -140,16 +140,20 @@ fn buy_hint() {
 
 pub fn step_back() {
   if @typed.take() is not none { return }
-  if @history.undo(edit @work) { save() }
+  if @history.undo(edit @work) { after_change() }
 }
 
 pub fn step_forward() {
   @typed = none
-  if @history.redo(edit @work) { save() }
+  if @history.redo(edit @work) { after_change() }
 }
 
 fn change(make_change: pure fn(edit Work)) {
   @history.change(edit @work, make_change)
+  after_change()
+}
+
+fn after_change() {
   if @is_solved { let_go() }
   save()
 }
