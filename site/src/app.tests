@@ -156,3 +156,11 @@ test "the largest town fits a phone, and stays in sight beside a hint" {
   tab.click("Buy a hint for 1 coin")
   expect tab.bounding_box(css(".map")).y >= 0.0
 }
+
+test "a bridge is drawn between its own two islands, with its toll halfway" {
+  tab = open_tab("/")
+  expect tab.attribute(css("#island-0"), "transform") == "translate(84.0 84.0)"
+  expect tab.attribute(css("#island-4"), "transform") == "translate(260.0 260.0)"
+  expect tab.attribute("Alder–Eel bridge, blank", "transform") == "translate(172.0 172.0)"
+  expect tab.count(css(".planks[transform='translate(84.0 84.0) rotate(45)']")) == 1
+}

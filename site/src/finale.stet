@@ -44,7 +44,7 @@ view CloseUp() {
 view Stack(toll: Int, last_toll: Int) {
   width = 224.0 / F64(last_toll)
   thickness = min(120.0 / F64(last_toll), 11.0)
-  line = "M{112.0 + (F64(toll) - 0.5) * width} 136v{-F64(toll) * thickness}"
+  line = "M{112.0 + (F64(toll) - 0.5) * width} 136v-{(F64(toll) * thickness).to_fixed(1)}"
 
   <g class="pile" stroke-width={width * 0.86}>
     <path class="edges" d={line}/>

@@ -29,6 +29,7 @@ test "the slider pauses the walk after any toll" {
   tab.type("Bridges crossed", "4")
   wait(5s)
   expect figures(tab) == ["4", "10", "18"] and tab.count(css(".pile")) == 4
+  expect (tab.attribute(css(".pile:last-child .gold"), "d") else "").ends_with("v-44.0")
   expect shown_tolls(tab) == [3, 2, 0, 4, 0, 1, 0]
   expect tab.attribute(css("#walker"), "transform") == "translate(260.0 260.0)"
   tab.click("Play")

@@ -22,3 +22,18 @@ test "an island's ledger says when it can't add up" {
   expect tab.texts(css(".ledger .sum")) == ["2 + 4 ≠ 5"]
   expect tab.texts(css(".ways li")) == ["It can’t add up with the tolls that you’ve placed."]
 }
+
+// Jetty's six bridges come to 139, so its three arrivals come to 68.
+test "a busy island's ways are counted, and not listed" {
+  var count = 0
+  for first in 1..=29 {
+    for second in first + 2..=29 {
+      if second + 2 <= 68 - first - second <= 29 { count += 1 }
+    }
+  }
+
+  tab = open_muted("/?town=pinchbury")
+  tab.click("Do the sums for me")
+  tab.click(css("#island-9"))
+  expect tab.texts(css(".ways li")) == ["There are still {count} ways. Try a quieter island."]
+}

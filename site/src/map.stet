@@ -52,7 +52,7 @@ view Walker(town: Town) {
 view Spot(target: Selection, center: Point, radius: Int, children: view(), ...g) {
   <g
     ...
-    transform="translate({center.x} {center.y})"
+    transform="translate({center.text()})"
     role="button"
     tabindex="0"
     aria-pressed={game.selection == target}

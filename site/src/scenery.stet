@@ -32,7 +32,7 @@ fn plots(town: Town, island: Int) -> List<Point> {
 pub view Land(town: Town, island: Int) {
   center = island_center(town, island)
 
-  <g transform="translate({center.x} {center.y})">
+  <g transform="translate({center.text()})">
     <g class="shallows"><Shore town={town} island={island} width={16.0}/></g>
     <g class="bank" transform="translate(0 4)">
       <Shore town={town} island={island} width={5.0}/>
@@ -87,7 +87,7 @@ pub view Planks(town: Town, bridge: Int, is_paid: Bool) {
   <g
     class="planks"
     class.paid={is_paid}
-    transform="translate({from.x} {from.y}) rotate({from.heading_to(to)})"
+    transform="translate({from.text()}) rotate({from.heading_to(to).to_fixed(0)})"
   >
     <path class="shade" d="M50 5H{end - 10.0}"/>
     <path class="deck" d="M40 0H{end}"/>
