@@ -27,9 +27,9 @@
   transition: background-color 1.5s;
 }
 
-.page::after { content: ""; position: fixed; inset: 0; background: url(./rain.svg); opacity: 0; transition: opacity 1.5s; pointer-events: none }
+.page::after { content: ""; position: fixed; inset: -360px -120px 0 0; background: url(./rain.svg); opacity: 0; transition: opacity 1.5s; pointer-events: none }
 .page.raining::after { opacity: 1; animation: rain .5s linear infinite }
-@keyframes rain { to { background-position: -120px 360px } }
+@keyframes rain { to { transform: translate(-120px, 360px) } }
 
 .masthead, main { width: 100%; max-width: 84rem; margin-inline: auto; padding-inline: 1.5rem }
 

@@ -26,5 +26,5 @@
 
 @keyframes stride { from { rotate: -26deg } to { rotate: 26deg } }
 @keyframes bob { 50% { translate: 0 -2px } }
-@keyframes drip { to { stroke-dashoffset: -8 } }
+@keyframes drip { from { transform: translateY(-8px) } }
 @keyframes gather { from { opacity: 0 } }
