@@ -12,6 +12,11 @@ proof fn real_toll_can_go_on(
   require covers_answer(town, sheet, splits), is_answer(town, answer, stops), agrees(sheet, answer)
   require 0 <= bridge < town.bridges.size, sheet.tolls[bridge] is none
   claim answer.tolls[bridge] is some(toll) and can_go_on(town, sheet, splits, bridge, toll)
+
+  // Each end's real split is listed, and has this toll. Without these steps, the proof is slow.
+  ends = town.bridges[bridge]
+  prove any split in splits[ends.a] { is_split_of(town, answer, ends.a, split) }
+  prove any split in splits[ends.b] { is_split_of(town, answer, ends.b, split) }
 }
 
 proof fn only_match_is_forced(
