@@ -60,3 +60,14 @@ test "a hint goes when the tolls change, and Undo brings it back for free" {
   tab.click("Undo")
   expect tab.is_visible("Tell me more") and text_of(tab, "#debt") == "You owe 1 coin"
 }
+
+test "a button that named no price buys no hint, though a half-typed toll ends the old one" {
+  (presses, button) = each((1, "Tell me more"), (2, "Write it in"))
+  tab = open_muted("/?town=farthingmarsh")
+  for _ in 0..presses { tab.click(css("#ask")) }
+  tab.click(css("#bridge-0"))
+  tab.press("1")
+  tab.click(button)
+  expect text_of(tab, "#debt") == "You owe 1 coin" and tab.is_visible("Buy a hint for 2 coins")
+  expect shown_tolls(tab)[0] == 1 and text_of(tab, "#count") == "1 of 13 placed"
+}
