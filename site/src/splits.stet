@@ -26,7 +26,56 @@ pub fn possible_splits(town: Town, sheet: Sheet, island: Int) -> List<Split> {
     }
   }
 
+  // The list has each way that's open, once, and nothing else.
+  claim lists_ways(town, sheet, island, result)
+  claim result.all_distinct(split => split)
+
+  // No split repeats a toll, or has one that the peddler never paid.
+  claim every split in result { rises_within(split, 1, town.bridges.size) }
+
   all_splits(town, island).filter(split => fits(town, sheet, island, split))
+}
+
+pub spec fn lists_ways(town: Town, sheet: Sheet, island: Int, listed: [Split]) -> Bool {
+  has_no_others = every split in listed { is_way(town, sheet, island, split) }
+  has_no_others and every split: Split {
+    if is_way(town, sheet, island, split) { listed.has(split) }
+  }
+}
+
+// Whether a split is open to someone who looks only at the sheet and this island's ledger.
+pub spec fn is_way(town: Town, sheet: Sheet, island: Int, split: [Int]) -> Bool {
+  makes_up(town, island, split) and is_split_of(town, sheet, island, split)
+}
+
+// Whether a split has a toll for each of the island's bridges and meets its ledger, with toll 1
+// alone at the start, the last toll alone at the finish, and all the others in pairs.
+pub spec fn makes_up(town: Town, island: Int, split: [Int]) -> Bool {
+  count = town.bridges.size
+  lone_firsts = if island == town.start { 1 } else { 0 }
+  lone_lasts = if island == town.finish { 1 } else { 0 }
+
+  0 <= island < town.totals.size
+    and split.sum() == town.totals[island]
+    and split.size == range_list(0, count).filter(index => town.bridges[index].touches(island)).size
+    and split.size >= lone_firsts + lone_lasts
+    and (island != town.start or split[0] == 1)
+    and (island != town.finish or split[split.size - 1] == count)
+    and are_pairs(split[lone_firsts..split.size - lone_lasts], 1 + lone_firsts, count - lone_lasts)
+}
+
+// Whether the tolls are consecutive pairs from `low..=high`, each pair above the one before.
+pub spec fn are_pairs(tolls: [Int], low: Int, high: Int) -> Bool {
+  claim if result { rises_within(tolls, low, high) }
+
+  if tolls.size < 2 { return tolls.size == 0 }
+  low <= tolls[0] < high and tolls[1] == tolls[0] + 1 and are_pairs(tolls[2..], tolls[0] + 2, high)
+}
+
+pub spec fn rises_within(tolls: [Int], low: Int, high: Int) -> Bool {
+  every later in 0..tolls.size {
+    low <= tolls[later] <= high and every earlier in 0..later { tolls[earlier] < tolls[later] }
+  }
 }
 
 // Whether a split has each toll that's written at its island, and none that's written elsewhere.
@@ -61,6 +110,15 @@ fn all_splits(town: Town, island: Int) -> List<Split> {
     only_the_ends_are_unpaired(stops, island)
   }
 
+  claim every split in result { makes_up(town, island, split) }
+  claim every split: Split {
+    if makes_up(town, island, split) { result.has(split) }
+  } by {
+    lone_tolls_come_off(town, island, split)
+  }
+
+  claim result.all_distinct(split => split)
+
   first: List<Int> = if island == town.start { [1] } else { [] }
   last: List<Int> = if island == town.finish { [town.last_toll()] } else { [] }
   count = town.bridges_at(island).size - first.size - last.size
@@ -79,6 +137,18 @@ fn pairings(count: Int, total: Int, low: Int, high: Int) -> List<List<Int>> {
       }
     }
   }
+
+  claim every tolls in result {
+    tolls.size == count and tolls.sum() == total and are_pairs(tolls, low, high)
+  }
+
+  claim every tolls: List<Int> {
+    if tolls.size == count and tolls.sum() == total and are_pairs(tolls, low, high) {
+      result.has(tolls)
+    }
+  }
+
+  claim result.all_distinct(tolls => tolls)
 
   if count <= 0 {
     return if count == 0 and total == 0 { [[]] } else { [] }

@@ -147,3 +147,15 @@ proof fn paid_matches_ledger(town: Town, answer: Sheet, stops: [Int], island: In
     paid_has(stops, island, 1, count, toll)
   }
 }
+
+// A split is its lone tolls, with pairs between them that make up the rest of the ledger.
+proof fn lone_tolls_come_off(town: Town, island: Int, split: Split) {
+  require makes_up(town, island, split)
+
+  first = if island == town.start { [1] } else { [] }
+  last = if island == town.finish { [town.bridges.size] } else { [] }
+  pairs = split[first.size..split.size - last.size]
+  claim split == first + pairs + last
+  claim pairs.sum() == town.totals[island] - first.sum() - last.sum()
+  claim are_pairs(pairs, 1 + first.size, town.bridges.size - last.size)
+}
