@@ -71,3 +71,12 @@ test "a button that named no price buys no hint, though a half-typed toll ends t
   expect text_of(tab, "#debt") == "You owe 1 coin" and tab.is_visible("Buy a hint for 2 coins")
   expect shown_tolls(tab)[0] == 1 and text_of(tab, "#count") == "1 of 13 placed"
 }
+
+test "a hint about a toll that an island needs lights that island, and not its neighbor" {
+  tab = open_muted("/?town=pinchbury")
+  tab.click("Buy a hint for 1 coin")
+  expect tab.is_visible("Look at Kiln. It needs a toll that only one of its neighbors can take.")
+  expect tab.texts(css(".hinted .name")) == ["Kiln"]
+  tab.click("Tell me more")
+  expect tab.name_of(css(".gate.hinted")) == "Gull–Kiln bridge, blank"
+}

@@ -1,23 +1,16 @@
 // Works a town out as a person would, one certain bridge at a time. It never sees the answer.
+import ./reasons {
+  Reason, Step, could_take, is_justified, is_last_blank, is_only_match, is_only_way, needs, suits,
+}
 import ./rules { agrees, blank_bridges, is_answer }
 import ./sheet { Sheet }
-import ./splits { Split, is_split_of, possible_splits }
+import ./splits { Split, is_split_of, lists_ways, possible_splits }
 import ./town { Town }
 
 part lemmas/deduce
 
 // That is, two neighbors with one split each.
 const effort_of_a_glance = 2
-
-pub type Reason =
-  // The island has one blank bridge, which takes what's left of its total.
-  | last_bridge(island: Int)
-  // The island needs this toll, and only one neighbor can take it.
-  | only_way(island: Int)
-  // The islands at the bridge's two ends have only this toll in common.
-  | only_match
-
-pub data Step { bridge: Int, toll: Int, reason: Reason }
 
 // Whether each answer that agrees with the sheet has this toll on this bridge.
 spec fn is_forced(town: Town, sheet: Sheet, bridge: Int, toll: Int) -> Bool {
@@ -43,10 +36,17 @@ spec fn covers_answer(town: Town, sheet: Sheet, splits: [List<Split>]) -> Bool {
     }
 }
 
+spec fn lists_all_ways(town: Town, sheet: Sheet, splits: [List<Split>]) -> Bool {
+  sheet.tolls.size == town.bridges.size
+    and splits.size == town.totals.size
+    and every island, listed in splits { lists_ways(town, sheet, island, listed) }
+}
+
 // The easiest step that follows from what's written, if there is one.
 pub fn next_step(town: Town, sheet: Sheet) -> Step? {
   require sheet.tolls.size == town.bridges.size
   claim if result is some(step) { is_forced(town, sheet, step.bridge, step.toll) }
+  claim if result is some(step) { is_justified(town, sheet, step) }
 
   splits = splits_by_island(town, sheet)
   var steps = List<Step>()
@@ -57,6 +57,7 @@ pub fn next_step(town: Town, sheet: Sheet) -> Step? {
 
   for island in 0..town.island_count() {
     invariant every step in steps { is_forced(town, sheet, step.bridge, step.toll) }
+    invariant every step in steps { is_justified(town, sheet, step) }
 
     for toll in 1..=town.last_toll() {
       bridge = only_way(town, sheet, splits, island, toll) else continue
@@ -69,13 +70,16 @@ pub fn next_step(town: Town, sheet: Sheet) -> Step? {
 
 fn splits_by_island(town: Town, sheet: Sheet) -> List<List<Split>> {
   require sheet.tolls.size == town.bridges.size
-  claim covers_answer(town, sheet, result)
+  claim covers_answer(town, sheet, result) and lists_all_ways(town, sheet, result)
 
   List.filled_by(town.island_count(), island => possible_splits(town, sheet, island))
 }
 
 // The tolls that an island with these splits could still be given, in rising order.
 pub fn open_tolls(sheet: Sheet, splits: [Split]) -> List<Int> {
+  claim result == range_list(1, sheet.tolls.size + 1)
+    .filter(toll => not sheet.has(toll) and splits.any(split => split.has(toll)))
+
   var open = List<Int>()
   for toll in 1..=sheet.tolls.size {
     if not sheet.has(toll) and can_take(splits, toll) { open.push(toll) }
@@ -99,8 +103,11 @@ fn can_go_on(town: Town, sheet: Sheet, splits: [List<Split>], bridge: Int, toll:
 // The bridge's toll, if only one can go on it.
 fn only_match(town: Town, sheet: Sheet, splits: [List<Split>], bridge: Int) -> Int? {
   proved require covers_answer(town, sheet, splits), 0 <= bridge < town.bridges.size
+  proved require lists_all_ways(town, sheet, splits)
   claim if result is some(toll) { is_forced(town, sheet, bridge, toll) }
+  claim if result is some(toll) { is_only_match(town, sheet, bridge, toll) }
 
+  proof lists_show_what_suits(town, sheet, splits)
   found = try only(1, town.last_toll() + 1, toll => can_go_on(town, sheet, splits, bridge, toll))
   proof only_match_is_forced(town, sheet, splits, bridge, found)
   found
@@ -109,9 +116,13 @@ fn only_match(town: Town, sheet: Sheet, splits: [List<Split>], bridge: Int) -> I
 // The toll's bridge, if the island needs that toll and it can go on only one of the bridges there.
 fn only_way(town: Town, sheet: Sheet, splits: [List<Split>], island: Int, toll: Int) -> Int? {
   proved require covers_answer(town, sheet, splits), 0 <= island < splits.size
+  proved require lists_all_ways(town, sheet, splits)
   require 1 <= toll <= town.bridges.size
   claim if result is some(bridge) { is_forced(town, sheet, bridge, toll) }
+  claim if result is some(bridge) { is_only_way(town, sheet, island, bridge, toll) }
 
+  proof lists_show_what_suits(town, sheet, splits)
+  proof list_shows_what_an_island_takes(town, sheet, island, splits[island], toll)
   if not splits[island].all(split => split.has(toll)) { return none }
   found = try only(0, town.bridges.size, bridge => {
     town.bridges[bridge].touches(island) and can_go_on(town, sheet, splits, bridge, toll)
@@ -143,6 +154,10 @@ fn only(from: Int, to: Int, passes: pure fn(Int) -> Bool) -> Int? {
 // A subtraction is easier to follow than a comparison of two islands, so it's given where it
 // applies.
 fn plainest_reason(town: Town, sheet: Sheet, bridge: Int) -> Reason {
+  proved require 0 <= bridge < town.bridges.size == sheet.tolls.size, sheet.tolls[bridge] is none
+  claim result is :only_match
+    or (result is :last_bridge(island) and is_last_blank(town, sheet, island, bridge))
+
   for island in [town.bridges[bridge].a, town.bridges[bridge].b] {
     if blank_bridges(town, sheet, island).size == 1 { return :last_bridge(island) }
   }

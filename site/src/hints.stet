@@ -1,10 +1,14 @@
 // Chooses a hint, and puts it into words.
-import ./deduce { Step, next_step, open_tolls }
+import ./deduce { next_step, open_tolls }
 import ./puzzle { Puzzle }
+import ./reasons { Step, is_justified, is_last_blank, is_only_way }
+import ./rules { agrees, written_at }
 import ./sheet { Sheet }
 import ./splits { possible_splits }
 import ./town { Town, island_name }
 import ./wording { numbers_text, pairing_rule, runs_text, split_text }
+
+part lemmas/hints
 
 pub type Hint = mistake(bridge: Int) | step(Step)
 
@@ -19,6 +23,16 @@ pub fn hint_for(puzzle: Puzzle, sheet: Sheet) -> Hint? {
 
   claim if result is some(:mistake(bridge)) {
     sheet.tolls[bridge] is some(toll) and puzzle.answer.tolls[bridge] != toll
+  }
+
+  // The reason that it gives is true, and a subtraction comes out right.
+  claim if result is some(:step(step)) { is_justified(puzzle.town, sheet, step) }
+  claim if result is some(:step(step)) and step.reason is :last_bridge(island) {
+    step.toll == puzzle.town.totals[island] - written_at(puzzle.town, sheet, island)
+  } by {
+    if result is some(:step(step)) and step.reason is :last_bridge(island) {
+      last_blank_takes_the_rest(puzzle, sheet, island, step.bridge)
+    }
   }
 
   for bridge, written in sheet.tolls {
@@ -37,6 +51,20 @@ pub fn Hint.bridge(self) -> Int {
 
 // The islands whose ledgers the hint reasons from.
 pub fn Hint.islands(self, town: Town) -> List<Int> {
+  // They're the ones that its words are true of. A mistake's place isn't given away.
+  claim if self is :mistake(_) { result.is_empty() }
+  claim every sheet: Sheet {
+    if self is :step(step) and is_justified(town, sheet, step) {
+      ends = town.bridges[step.bridge]
+      match step.reason {
+        :last_bridge(_) => result.size == 1 and is_last_blank(town, sheet, result[0], step.bridge)
+        :only_way(_) =>
+          result.size == 1 and is_only_way(town, sheet, result[0], step.bridge, step.toll)
+        :only_match => result == [ends.a, ends.b]
+      }
+    }
+  }
+
   :step(step) = self else return []
   match step.reason {
     :last_bridge(island) | :only_way(island) => [island]

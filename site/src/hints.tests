@@ -76,3 +76,48 @@ test "a start with one bridge has only toll 1" {
   expect hint.explanation(Place {}.puzzle().town, Sheet(7))
     == ["Dock is the start, so toll 1 stands alone there. It goes on the only bridge, Dock–Eel."]
 }
+
+test "each hint names the islands that its reason is about, and ends with its own bridge" {
+  set_time_limit(120s)
+  for place in all_places() {
+    puzzle = place.puzzle()
+    town = puzzle.town
+    var sheet = Sheet(town.last_toll())
+    while hint_for(puzzle, sheet) is some(hint) and hint is :step(step) {
+      ends = town.bridges[step.bridge]
+      (a, b) = (island_name(ends.a), island_name(ends.b))
+      (nudge, lines) = (hint.nudge(town), hint.explanation(town, sheet))
+      match step.reason {
+        :last_bridge(island) => {
+          expect nudge == "Look at {island_name(island)}. It has only one blank bridge."
+          expect lines.size == 1 and lines[0].starts_with(island_name(island))
+          expect lines[0].ends_with("leaves {step.toll} for {a}–{b}.")
+            or lines[0].ends_with(
+              "toll {step.toll} stands alone there. It goes on the only bridge, {a}–{b}."
+            )
+        }
+        :only_way(island) => {
+          (here, across) = if island == ends.a { (a, b) } else { (b, a) }
+          expect nudge == "Look at {here}. It needs a toll that only one of its neighbors can take."
+          expect lines.size == 2 and lines[0] == account(town, sheet, island)
+          expect lines[1].starts_with("It can’t do without {step.toll}.")
+          expect lines[1].ends_with("only {across} can use that toll, so it goes on {a}–{b}.")
+        }
+        :only_match => {
+          expect nudge == "Look at {a} and {b}. Which toll could be in both of their ledgers?"
+          expect lines[..2] == [account(town, sheet, ends.a), account(town, sheet, ends.b)]
+          expect lines[2].ends_with("is {step.toll}, so it goes on {a}–{b}.")
+        }
+      }
+
+      sheet.write(step.bridge, step.toll)
+    }
+  }
+}
+
+test "a mistake's bridge is named only in the explanation" {
+  expect Hint.mistake(3).nudge(ladder())
+    == "At least one of your tolls is wrong. I’d go back over them, if I were you."
+  expect Hint.mistake(3).explanation(ladder(), sheet_of([0, 0, 0, 2, 0, 0, 0]))
+    == ["That isn’t what he paid on Brine–Eel. I was under it at the time."]
+}

@@ -36,11 +36,27 @@ pub spec fn agrees(sheet: Sheet, answer: Sheet) -> Bool {
 }
 
 // The sum of the tolls that are written on an island's bridges.
+pub spec fn written_at(town: Town, sheet: Sheet, island: Int) -> Int {
+  require sheet.tolls.size == town.bridges.size
+
+  touching = range_list(0, town.bridges.size).filter(index => town.bridges[index].touches(island))
+  touching.sum(index => sheet.tolls[index] else 0)
+}
+
 pub fn takings(town: Town, sheet: Sheet, island: Int) -> Int {
+  require sheet.tolls.size == town.bridges.size
+  claim result == written_at(town, sheet, island)
+
   town.bridges_at(island).sum(bridge => sheet.tolls[bridge] else 0)
 }
 
 pub fn blank_bridges(town: Town, sheet: Sheet, island: Int) -> List<Int> {
+  require sheet.tolls.size == town.bridges.size
+  claim every bridge in result { 0 <= bridge < town.bridges.size }
+  claim every bridge, ends in town.bridges {
+    result.has(bridge) == (ends.touches(island) and sheet.tolls[bridge] is none)
+  }
+
   town.bridges_at(island).filter(bridge => sheet.tolls[bridge] is none)
 }
 

@@ -77,3 +77,27 @@ proof fn only_way_is_forced(
     }
   }
 }
+
+proof fn list_shows_what_an_island_takes(
+  town: Town,
+  sheet: Sheet,
+  island: Int,
+  listed: [Split],
+  toll: Int,
+) {
+  require lists_ways(town, sheet, island, listed)
+  claim can_take(listed, toll) == could_take(town, sheet, island, toll)
+  claim listed.all(split => split.has(toll)) == needs(town, sheet, island, toll)
+}
+
+proof fn lists_show_what_suits(town: Town, sheet: Sheet, splits: [List<Split>]) {
+  require lists_all_ways(town, sheet, splits)
+  claim every bridge, ends in town.bridges {
+    every toll in 1..=town.bridges.size {
+      can_go_on(town, sheet, splits, bridge, toll) == suits(town, sheet, bridge, toll)
+    }
+  } by {
+    list_shows_what_an_island_takes(town, sheet, ends.a, splits[ends.a], toll)
+    list_shows_what_an_island_takes(town, sheet, ends.b, splits[ends.b], toll)
+  }
+}

@@ -1,0 +1,62 @@
+// The reasons that a hint can give, and what has to be true for the troll to give each one.
+import ./sheet { Sheet }
+import ./splits { Split, is_way }
+import ./town { Town }
+
+pub type Reason =
+  // The island has one blank bridge, which takes what's left of its total.
+  | last_bridge(island: Int)
+  // The island needs this toll, and only one neighbor can take it.
+  | only_way(island: Int)
+  // The islands at the bridge's two ends have only this toll in common.
+  | only_match
+
+pub data Step { bridge: Int, toll: Int, reason: Reason }
+
+// Whether a step's reason is true. It takes only the ledgers and the sheet to see that.
+pub spec fn is_justified(town: Town, sheet: Sheet, step: Step) -> Bool {
+  suits(town, sheet, step.bridge, step.toll) and match step.reason {
+    :last_bridge(island) => is_last_blank(town, sheet, island, step.bridge)
+    :only_way(island) => is_only_way(town, sheet, island, step.bridge, step.toll)
+    :only_match => is_only_match(town, sheet, step.bridge, step.toll)
+  }
+}
+
+pub spec fn is_last_blank(town: Town, sheet: Sheet, island: Int, bridge: Int) -> Bool {
+  0 <= bridge < town.bridges.size == sheet.tolls.size and every other, ends in town.bridges {
+    (ends.touches(island) and sheet.tolls[other] is none) == (other == bridge)
+  }
+}
+
+pub spec fn is_only_way(town: Town, sheet: Sheet, island: Int, bridge: Int, toll: Int) -> Bool {
+  0 <= bridge < town.bridges.size
+    and needs(town, sheet, island, toll)
+    and every other, ends in town.bridges {
+      (ends.touches(island) and suits(town, sheet, other, toll)) == (other == bridge)
+    }
+}
+
+pub spec fn is_only_match(town: Town, sheet: Sheet, bridge: Int, toll: Int) -> Bool {
+  1 <= toll <= town.bridges.size and every other in 1..=town.bridges.size {
+    suits(town, sheet, bridge, other) == (other == toll)
+  }
+}
+
+// Whether the bridge is blank, the toll is unplaced, and the islands at both ends could take it.
+pub spec fn suits(town: Town, sheet: Sheet, bridge: Int, toll: Int) -> Bool {
+  0 <= bridge < town.bridges.size == sheet.tolls.size
+    and sheet.tolls[bridge] is none
+    and not sheet.has(toll)
+    and could_take(town, sheet, town.bridges[bridge].a, toll)
+    and could_take(town, sheet, town.bridges[bridge].b, toll)
+}
+
+pub spec fn could_take(town: Town, sheet: Sheet, island: Int, toll: Int) -> Bool {
+  any split: Split { is_way(town, sheet, island, split) and split.has(toll) }
+}
+
+pub spec fn needs(town: Town, sheet: Sheet, island: Int, toll: Int) -> Bool {
+  every split: Split {
+    if is_way(town, sheet, island, split) { split.has(toll) }
+  }
+}
