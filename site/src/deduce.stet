@@ -1,10 +1,11 @@
 // Works a town out as a person would, one certain bridge at a time. It never sees the answer.
 import ./reasons {
-  Reason, Step, could_take, is_justified, is_last_blank, is_only_match, is_only_way, needs, suits,
+  Reason, Step, could_take, follows, is_stuck, is_justified, is_last_blank, is_only_match,
+  is_only_way, needs, suits,
 }
 import ./rules { agrees, blank_bridges, is_answer }
 import ./sheet { Sheet }
-import ./splits { Split, is_split_of, lists_ways, possible_splits }
+import ./splits { Split, is_split_of, is_way, lists_ways, possible_splits, real_tolls_are_a_way }
 import ./town { Town }
 
 part lemmas/deduce
@@ -42,30 +43,90 @@ spec fn lists_all_ways(town: Town, sheet: Sheet, splits: [List<Split>]) -> Bool 
     and every island, listed in splits { lists_ways(town, sheet, island, listed) }
 }
 
+spec fn is_sound(town: Town, sheet: Sheet, step: Step) -> Bool {
+  is_forced(town, sheet, step.bridge, step.toll)
+    and is_justified(town, sheet, step)
+    and follows(town, sheet, step.bridge, step.toll)
+}
+
+spec fn has_no_match(town: Town, sheet: Sheet) -> Bool {
+  every bridge in 0..town.bridges.size {
+    every toll in 1..=town.bridges.size { not is_only_match(town, sheet, bridge, toll) }
+  }
+}
+
+spec fn has_no_way(town: Town, sheet: Sheet, island: Int) -> Bool {
+  every bridge in 0..town.bridges.size {
+    every toll in 1..=town.bridges.size { not is_only_way(town, sheet, island, bridge, toll) }
+  }
+}
+
 // The easiest step that follows from what's written, if there is one.
 pub fn next_step(town: Town, sheet: Sheet) -> Step? {
   require sheet.tolls.size == town.bridges.size
   claim if result is some(step) { is_forced(town, sheet, step.bridge, step.toll) }
   claim if result is some(step) { is_justified(town, sheet, step) }
+  claim if result is some(step) {
+    follows(town, sheet, step.bridge, step.toll)
+  } else {
+    is_stuck(town, sheet)
+  }
 
   splits = splits_by_island(town, sheet)
+  var steps = steps_by_matching(town, sheet, splits)
+  for island in 0..town.island_count() {
+    invariant every step in steps { is_sound(town, sheet, step) }
+    invariant if steps.is_empty() {
+      has_no_match(town, sheet) and every earlier in 0..island { has_no_way(town, sheet, earlier) }
+    }
+
+    steps.append(steps_from_island(town, sheet, splits, island))
+  }
+
+  steps.min_by(step => effort(town, splits, step))
+}
+
+fn steps_by_matching(town: Town, sheet: Sheet, splits: [List<Split>]) -> List<Step> {
+  proved require covers_answer(town, sheet, splits), lists_all_ways(town, sheet, splits)
+  claim every step in result { is_sound(town, sheet, step) }
+  claim if result.is_empty() { has_no_match(town, sheet) }
+
   var steps = List<Step>()
   for bridge in 0..town.bridges.size {
+    invariant every step in steps { is_sound(town, sheet, step) }
+    invariant if steps.is_empty() {
+      every earlier in 0..bridge {
+        every toll in 1..=town.bridges.size { not is_only_match(town, sheet, earlier, toll) }
+      }
+    }
+
     toll = only_match(town, sheet, splits, bridge) else continue
     steps.push(Step { bridge, toll, reason: plainest_reason(town, sheet, bridge) })
   }
 
-  for island in 0..town.island_count() {
-    invariant every step in steps { is_forced(town, sheet, step.bridge, step.toll) }
-    invariant every step in steps { is_justified(town, sheet, step) }
+  steps
+}
 
-    for toll in 1..=town.last_toll() {
-      bridge = only_way(town, sheet, splits, island, toll) else continue
-      steps.push(Step { bridge, toll, reason: :only_way(island) })
+fn steps_from_island(town: Town, sheet: Sheet, splits: [List<Split>], island: Int) -> List<Step> {
+  proved require covers_answer(town, sheet, splits), lists_all_ways(town, sheet, splits)
+  proved require 0 <= island < splits.size
+  claim every step in result { is_sound(town, sheet, step) }
+  claim if result.is_empty() { has_no_way(town, sheet, island) }
+
+  var steps = List<Step>()
+  for toll in 1..=town.last_toll() {
+    invariant every step in steps { is_sound(town, sheet, step) }
+    invariant if steps.is_empty() {
+      every bridge in 0..town.bridges.size {
+        every earlier in 1..toll { not is_only_way(town, sheet, island, bridge, earlier) }
+      }
     }
+
+    bridge = only_way(town, sheet, splits, island, toll) else continue
+    steps.push(Step { bridge, toll, reason: :only_way(island) })
   }
 
-  steps.min_by(step => effort(town, splits, step))
+  steps
 }
 
 fn splits_by_island(town: Town, sheet: Sheet) -> List<List<Split>> {
@@ -105,7 +166,7 @@ fn only_match(town: Town, sheet: Sheet, splits: [List<Split>], bridge: Int) -> I
   proved require covers_answer(town, sheet, splits), 0 <= bridge < town.bridges.size
   proved require lists_all_ways(town, sheet, splits)
   claim if result is some(toll) { is_forced(town, sheet, bridge, toll) }
-  claim if result is some(toll) { is_only_match(town, sheet, bridge, toll) }
+  claim every toll: Int { (result == toll) == is_only_match(town, sheet, bridge, toll) }
 
   proof lists_show_what_suits(town, sheet, splits)
   found = try only(1, town.last_toll() + 1, toll => can_go_on(town, sheet, splits, bridge, toll))
@@ -119,7 +180,9 @@ fn only_way(town: Town, sheet: Sheet, splits: [List<Split>], island: Int, toll: 
   proved require lists_all_ways(town, sheet, splits)
   require 1 <= toll <= town.bridges.size
   claim if result is some(bridge) { is_forced(town, sheet, bridge, toll) }
-  claim if result is some(bridge) { is_only_way(town, sheet, island, bridge, toll) }
+  claim every bridge: Int {
+    (result == bridge) == is_only_way(town, sheet, island, bridge, toll)
+  }
 
   proof lists_show_what_suits(town, sheet, splits)
   proof list_shows_what_an_island_takes(town, sheet, island, splits[island], toll)
@@ -138,10 +201,16 @@ fn only(from: Int, to: Int, passes: pure fn(Int) -> Bool) -> Int? {
     from <= one < to and every n in from..to { passes(n) == (n == one) }
   }
 
+  claim every one in from..to {
+    if result is none and passes(one) {
+      any other in from..to { other != one and passes(other) }
+    }
+  }
+
   var found: Int? = none
   for n in from..to {
     invariant every earlier in from..n { passes(earlier) == (found == earlier) }
-    invariant if found is some(one) { from <= one < n }
+    invariant if found is some(one) { from <= one < n and passes(one) }
 
     if not passes(n) { continue }
     if found is not none { return none }
@@ -179,6 +248,20 @@ fn effort(town: Town, splits: [List<Split>], step: Step) -> Int {
   }
 }
 
+// Whether a player who has only right tolls can't get stuck before writing all of this sheet's.
+pub spec fn is_always_reached(town: Town, sheet: Sheet) -> Bool {
+  every other: Sheet {
+    if is_dead_end(town, other) { agrees(sheet, other) }
+  }
+}
+
+// Whether a sheet is part of an answer, and nothing more follows from it.
+pub spec fn is_dead_end(town: Town, sheet: Sheet) -> Bool {
+  is_stuck(town, sheet) and any answer: Sheet {
+    any stops: List<Int> { is_answer(town, answer, stops) and agrees(sheet, answer) }
+  }
+}
+
 // Takes steps from a blank sheet for as long as there are any.
 pub fn work_out(town: Town) -> Sheet {
   // So if this fills the sheet, the town can't have a second answer.
@@ -189,9 +272,15 @@ pub fn work_out(town: Town) -> Sheet {
   }
 
   claim result.tolls.size == town.bridges.size
+  claim is_always_reached(town, result)
 
   var sheet = Sheet(town.bridges.size)
-  while next_step(town, sheet) is some(step) { sheet.write(step.bridge, step.toll) }
+  while next_step(town, sheet) is some(step) {
+    invariant is_always_reached(town, sheet)
+
+    proof step_is_always_reached(town, sheet, step.bridge, step.toll)
+    sheet.write(step.bridge, step.toll)
+  }
 
   sheet
 }

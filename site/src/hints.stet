@@ -25,6 +25,10 @@ pub fn hint_for(puzzle: Puzzle, sheet: Sheet) -> Hint? {
     sheet.tolls[bridge] is some(toll) and puzzle.answer.tolls[bridge] != toll
   }
 
+  // There's a hint until the town is solved, and it's about a mistake whenever there is one.
+  claim (result is none) == (sheet == puzzle.answer)
+  claim (result is some(:mistake(_))) == not agrees(sheet, puzzle.answer)
+
   // The reason that it gives is true, and a subtraction comes out right.
   claim if result is some(:step(step)) { is_justified(puzzle.town, sheet, step) }
   claim if result is some(:step(step)) and step.reason is :last_bridge(island) {

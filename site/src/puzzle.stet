@@ -1,6 +1,7 @@
 // A puzzle is a town that has exactly one answer, which can be found without guessing.
 import ./deduce { work_out }
-import ./rules { is_answer, solved_walk }
+import ./reasons { is_stuck }
+import ./rules { agrees, is_answer, solved_walk }
 import ./sheet { Sheet }
 import ./town { Town }
 
@@ -14,6 +15,10 @@ pub type Puzzle {
     every walk: List<Int> {
       if is_answer(@town, other, walk) { other == @answer }
     }
+  }
+  // Whichever right tolls a player has, another follows from them.
+  claim every sheet: Sheet {
+    if agrees(sheet, @answer) and is_stuck(@town, sheet) { sheet == @answer }
   }
 
 pub fn Puzzle.from_town(town: Town) -> Puzzle? {

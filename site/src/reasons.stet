@@ -22,6 +22,18 @@ pub spec fn is_justified(town: Town, sheet: Sheet, step: Step) -> Bool {
   }
 }
 
+// Whether one step of reasoning puts this toll on this bridge.
+pub spec fn follows(town: Town, sheet: Sheet, bridge: Int, toll: Int) -> Bool {
+  has_one_way = any island in 0..town.totals.size { is_only_way(town, sheet, island, bridge, toll) }
+  is_only_match(town, sheet, bridge, toll) or has_one_way
+}
+
+pub spec fn is_stuck(town: Town, sheet: Sheet) -> Bool {
+  every bridge in 0..town.bridges.size {
+    every toll in 1..=town.bridges.size { not follows(town, sheet, bridge, toll) }
+  }
+}
+
 pub spec fn is_last_blank(town: Town, sheet: Sheet, island: Int, bridge: Int) -> Bool {
   0 <= bridge < town.bridges.size == sheet.tolls.size and every other, ends in town.bridges {
     (ends.touches(island) and sheet.tolls[other] is none) == (other == bridge)

@@ -1,4 +1,4 @@
-// Why each kind of step is certain.
+// Why each kind of step is certain, and why right tolls never lead to a dead end.
 part of deduce
 
 proof fn real_toll_can_go_on(
@@ -99,5 +99,97 @@ proof fn lists_show_what_suits(town: Town, sheet: Sheet, splits: [List<Split>]) 
   } by {
     list_shows_what_an_island_takes(town, sheet, ends.a, splits[ends.a], toll)
     list_shows_what_an_island_takes(town, sheet, ends.b, splits[ends.b], toll)
+  }
+}
+
+proof fn real_toll_suits(
+  town: Town,
+  sheet: Sheet,
+  answer: Sheet,
+  stops: List<Int>,
+  bridge: Int,
+  toll: Int,
+) {
+  require is_answer(town, answer, stops), agrees(sheet, answer), 0 <= bridge < town.bridges.size
+  require sheet.tolls[bridge] is none, answer.tolls[bridge] == toll
+  claim suits(town, sheet, bridge, toll)
+
+  ends = town.bridges[bridge]
+  prove every island in [ends.a, ends.b] { could_take(town, sheet, island, toll) } by {
+    real_tolls_are_a_way(town, answer, stops, island)
+    more_tolls_leave_fewer_ways(town, sheet, answer, island)
+  }
+}
+
+proof fn more_tolls_leave_fewer_ways(town: Town, sheet: Sheet, fuller: Sheet, island: Int) {
+  require agrees(sheet, fuller)
+  claim every split: Split {
+    if is_way(town, fuller, island, split) { is_way(town, sheet, island, split) }
+  }
+}
+
+proof fn what_suits_did_before(town: Town, sheet: Sheet, fuller: Sheet, bridge: Int, toll: Int) {
+  require agrees(sheet, fuller), suits(town, fuller, bridge, toll)
+  claim suits(town, sheet, bridge, toll)
+
+  more_tolls_leave_fewer_ways(town, sheet, fuller, town.bridges[bridge].a)
+  more_tolls_leave_fewer_ways(town, sheet, fuller, town.bridges[bridge].b)
+}
+
+// Right tolls only rule out a step's rivals, so it's still there to be taken.
+proof fn step_outlasts_right_tolls(
+  town: Town,
+  sheet: Sheet,
+  fuller: Sheet,
+  bridge: Int,
+  toll: Int,
+) {
+  require follows(town, sheet, bridge, toll),
+    agrees(sheet, fuller),
+    suits(town, fuller, bridge, toll)
+  claim follows(town, fuller, bridge, toll)
+
+  prove if is_only_match(town, sheet, bridge, toll) {
+    is_only_match(town, fuller, bridge, toll)
+  } by {
+    prove every rival in 1..=town.bridges.size {
+      if suits(town, fuller, bridge, rival) { rival == toll }
+    } by {
+      what_suits_did_before(town, sheet, fuller, bridge, rival)
+    }
+  }
+
+  prove every island in 0..town.totals.size {
+    if is_only_way(town, sheet, island, bridge, toll) {
+      is_only_way(town, fuller, island, bridge, toll)
+    }
+  } by {
+    more_tolls_leave_fewer_ways(town, sheet, fuller, island)
+    prove every rival, ends in town.bridges {
+      if ends.touches(island) and suits(town, fuller, rival, toll) { rival == bridge }
+    } by {
+      what_suits_did_before(town, sheet, fuller, rival, toll)
+    }
+  }
+}
+
+proof fn step_is_always_reached(town: Town, sheet: Sheet, bridge: Int, toll: Int) {
+  require is_always_reached(town, sheet)
+  require is_forced(town, sheet, bridge, toll), follows(town, sheet, bridge, toll)
+  claim every other: Sheet {
+    if is_dead_end(town, other) { agrees(sheet, other) and other.tolls[bridge] == toll }
+  } by {
+    prove agrees(sheet, other)
+    prove every answer: Sheet {
+      every stops: List<Int> {
+        if is_answer(town, answer, stops) and agrees(other, answer) { other.tolls[bridge] == toll }
+      }
+    } by {
+      prove answer.tolls[bridge] == toll
+      if other.tolls[bridge] is none {
+        real_toll_suits(town, other, answer, stops, bridge, toll)
+        step_outlasts_right_tolls(town, sheet, other, bridge, toll)
+      }
+    }
   }
 }

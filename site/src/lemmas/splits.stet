@@ -159,3 +159,29 @@ proof fn lone_tolls_come_off(town: Town, island: Int, split: Split) {
   claim pairs.sum() == town.totals[island] - first.sum() - last.sum()
   claim are_pairs(pairs, 1 + first.size, town.bridges.size - last.size)
 }
+
+proof fn passing_tolls_pair_up(stops: [Int], island: Int, low: Int, high: Int) {
+  require only_passes(stops, island, low, high)
+  decreases high + 1 - low
+  claim are_pairs(paid(stops, island, low, high), low, high)
+
+  if low <= high {
+    passing_tolls_pair_up(stops, island, if stops[low] == island { low + 2 } else { low + 1 }, high)
+  }
+}
+
+pub proof fn real_tolls_are_a_way(town: Town, answer: Sheet, stops: List<Int>, island: Int) {
+  require is_answer(town, answer, stops), 0 <= island < town.totals.size
+  claim any split: Split { is_way(town, answer, island, split) }
+
+  count = town.bridges.size
+  low = if island == town.start { 2 } else { 1 }
+  high = if island == town.finish { count - 1 } else { count }
+  tolls = paid(stops, island, 1, count)
+  paid_matches_ledger(town, answer, stops, island)
+  only_the_ends_are_unpaired(stops, island)
+  passing_tolls_pair_up(stops, island, low, high)
+  prove tolls[low - 1..tolls.size - (count - high)] == paid(stops, island, low, high)
+  prove is_way(town, answer, island, tolls)
+  prove tolls.size <= count and every toll in tolls { 1 <= toll <= count }
+}
