@@ -9,6 +9,12 @@ expect faults(ladder(), sheet_of([0, 3, 0, 0, 4, 0, 0])) == [:gap(3)]
 expect faults(ladder(), sheet_of([2, 0, 0, 1, 0, 0, 0])) == [:turns_back(1)]
 expect faults(bow_tie(), sheet_of([2, 0, 4, 3, 0, 0, 0])) == [:turns_back(3)]
 
+test "a gap marks both its tolls, and any other fault in the walk marks one" {
+  expect marked_bridges(ladder(), sheet_of([0, 3, 0, 1, 4, 0, 0])) == [1, 4]
+  expect marked_bridges(ladder(), sheet_of([0, 1, 5, 0, 7, 0, 0])) == [1, 4]
+  expect marked_bridges(bow_tie(), sheet_of([2, 0, 4, 3, 0, 0, 0])) == [3]
+}
+
 test "a ledger is wrong once it's used up too soon, or is full and falls short" {
   expect balance(ladder(), sheet_of([0, 3, 0, 0, 0, 0, 0]), 3) == :owing(2)
   expect balance(ladder(), sheet_of([0, 3, 0, 0, 0, 2, 0]), 3) == :balanced

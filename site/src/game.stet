@@ -35,6 +35,7 @@ pub live sheet = @work.sheet
 pub live is_solved = solved_walk(@town, @sheet) is not none
 pub live hints_bought = Int(@progress.record_of(@place).hints_bought)
 pub live faults = audit.faults(@town, @sheet)
+pub live marked_bridges = audit.marked_bridges(@town, @sheet)
 
 pub live hint: Hint? = if @purchase is some(bought) and bought.sheet == @sheet {
   bought.hint

@@ -68,7 +68,7 @@ view Spot(target: Selection, center: Point, radius: Int, children: view(), ...g)
 
 view Tollgate(town: Town, bridge: Int) {
   written = replay.shown_sheet.tolls[bridge]
-  is_wrong = written is some(toll) and game.faults.any(fault => fault.blames(town, toll))
+  is_wrong = game.marked_bridges.has(bridge)
   notes = game.work.notes[bridge].sorted()
   warning = if is_wrong { ", breaks the walk" } else { "" }
   center = bridge_center(town, bridge)

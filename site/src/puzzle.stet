@@ -3,7 +3,7 @@ import ./deduce { work_out }
 import ./reasons { is_stuck }
 import ./rules { agrees, is_answer, solved_walk }
 import ./sheet { Sheet }
-import ./town { Town }
+import ./town { Town, has_no_twins }
 
 pub type Puzzle {
   pub readonly town: Town,
@@ -20,8 +20,12 @@ pub type Puzzle {
   claim every sheet: Sheet {
     if agrees(sheet, @answer) and is_stuck(@town, sheet) { sheet == @answer }
   }
+  // The marks and the arrows rely on two bridges meeting at just one island.
+  claim has_no_twins(@town)
 
 pub fn Puzzle.from_town(town: Town) -> Puzzle? {
+  // Twins could swap their tolls, so this loses no town that has just one answer.
+  if town.has_twins() { return none }
   answer = work_out(town)
   stops = try solved_walk(town, answer)
   Puzzle { town, answer, stops }

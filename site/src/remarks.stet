@@ -1,5 +1,5 @@
 // What the troll says without being asked.
-import ./audit { Fault }
+import ./faults { Fault }
 import ./rules { blank_bridges, takings }
 import ./sheet { Sheet }
 import ./town { Town, island_name, rising_total }

@@ -18,6 +18,27 @@ pub fn Town.island_count(self) -> Int { @totals.size }
 
 pub fn Town.last_toll(self) -> Int { @bridges.size }
 
+// Two bridges are twins if they join the same two islands.
+pub spec fn has_no_twins(town: Town) -> Bool {
+  every index, bridge in town.bridges {
+    every other, ends in town.bridges {
+      if bridge.touches(ends.a) and bridge.touches(ends.b) { index == other }
+    }
+  }
+}
+
+pub fn Town.has_twins(self) -> Bool {
+  claim result == not has_no_twins(self)
+
+  for index, bridge in @bridges {
+    for other, ends in @bridges {
+      if index != other and bridge.touches(ends.a) and bridge.touches(ends.b) { return true }
+    }
+  }
+
+  false
+}
+
 pub type Role = start | finish | both_ends | on_the_way
 
 pub fn Town.role_of(self, island: Int) -> Role {
