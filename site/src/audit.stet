@@ -2,7 +2,7 @@
 // away.
 import ./faults {
   Fault, breaks_at, full_sheet_with_no_fault_is_an_answer, has_blank, has_fault,
-  right_tolls_have_no_fault, stands,
+  right_tolls_have_no_fault, stands, stands_where_he_stood,
 }
 import ./rules { agrees, blank_bridges, is_answer, takings, written_at }
 import ./sheet { Sheet }
@@ -133,10 +133,47 @@ pub proof fn full_wrong_sheet_is_marked(town: Town, sheet: Sheet) {
 
 // The island that the peddler leaves by a bridge, if the tolls around it show which way he went.
 pub fn crossed_from(town: Town, sheet: Sheet, bridge: Int) -> Int? {
+  require 0 <= bridge < sheet.tolls.size == town.bridges.size
+
+  // An arrow runs along its own bridge, the way that the sheet has him go.
+  claim if result is some(island) {
+    ends = town.bridges[bridge]
+    ends.touches(island)
+      and sheet.tolls[bridge] is some(toll)
+      and (stands(town, sheet, toll - 1, island)
+        or stands(town, sheet, toll, ends.across_from(island)))
+  }
+
+  // A toll has one just when it's next to another or to an end of the walk, and has no fault.
+  claim if has_no_twins(town) {
+    (result is not none)
+      == (sheet.tolls[bridge] is some(toll)
+        and not breaks_at(town, sheet, toll)
+        and any island: Int {
+          stands(town, sheet, toll - 1, island) or stands(town, sheet, toll, island)
+        })
+  }
+
   toll = try sheet.tolls[bridge]
   if fault_at(town, sheet, toll) is not none { return none }
   if stop_after(town, sheet, toll - 1) is some(stop) { return stop }
   town.bridges[bridge].across_from(try stop_after(town, sheet, toll))
+}
+
+pub proof fn arrows_on_right_tolls_point_his_way(
+  town: Town,
+  sheet: Sheet,
+  answer: Sheet,
+  stops: List<Int>,
+  bridge: Int,
+  toll: Int,
+) {
+  require has_no_twins(town), is_answer(town, answer, stops), agrees(sheet, answer)
+  require 0 <= bridge < sheet.tolls.size, sheet.tolls[bridge] == toll
+  claim if crossed_from(town, sheet, bridge) is some(island) { island == stops[toll - 1] }
+
+  stands_where_he_stood(town, sheet, answer, stops, toll - 1)
+  stands_where_he_stood(town, sheet, answer, stops, toll)
 }
 
 // Where the sheet has the peddler stand between this toll and the next.

@@ -18,7 +18,7 @@ proof fn right_toll_joins_its_stops(
   prove answer.has(toll)
 }
 
-proof fn stands_where_he_stood(
+pub proof fn stands_where_he_stood(
   town: Town,
   sheet: Sheet,
   answer: Sheet,
