@@ -1,4 +1,5 @@
 import test_tabs { BrowserTab, css, wait }
+import ./layout { Point }
 import ./playing { open_muted, pennyford_tolls, put_all, shown_tolls, text_of }
 
 with test_tabs
@@ -35,6 +36,51 @@ test "the slider pauses the walk after any toll" {
   tab.click("Play")
   wait(2s)
   expect figures(tab) == ["5", "15", "13"]
+}
+
+// Where he stands after each toll.
+const stops: List<(Text, Point)> = [
+  ("Dock", Point { x: 84.0, y: 260.0 }),
+  ("Eel", Point { x: 260.0, y: 260.0 }),
+  ("Alder", Point { x: 84.0, y: 84.0 }),
+  ("Brine", Point { x: 260.0, y: 84.0 }),
+  ("Eel", Point { x: 260.0, y: 260.0 }),
+  ("Fen", Point { x: 436.0, y: 260.0 }),
+  ("Coot", Point { x: 436.0, y: 84.0 }),
+  ("Brine", Point { x: 260.0, y: 84.0 }),
+]
+
+fn walker_position(tab: BrowserTab) -> Point? {
+  transform = try tab.attribute(css("#walker"), "transform")
+  (x, y) = (try (try transform.strip_prefix("translate(")).strip_suffix(")")).cut(' ')
+  Point { x: try x.to_float(), y: try (try y).to_float() }
+}
+
+// Whether he's on the half of a bridge that's nearer to `here`. The map rounds to a tenth.
+fn is_on_near_half(walker: Point, here: Point, there: Point) -> Bool {
+  middle = here.toward(there, 0.5)
+  here.distance_to(walker) + walker.distance_to(middle) < here.distance_to(middle) + 0.2
+}
+
+test "each frame has him by the latest toll's bridge, and shows just the tolls paid so far" {
+  set_time_limit(120s)
+  tab = solve_pennyford()
+  var seen: List<Int> = [0]
+  for _ in 0..180 {
+    wait(100ms)
+    paid = figures(tab)[0].to_int() else panic("the latest toll isn't shown")
+    if seen.last() != paid { seen.push(paid) }
+    expect shown_tolls(tab) == pennyford_tolls.map(toll => if toll <= paid { toll } else { 0 })
+
+    (name, here) = stops[paid]
+    walker = walker_position(tab) else panic("the peddler isn't on the map")
+    expect text_of(tab, ".underfoot .name") == name and tab.count(css(".wrong")) == 0
+    expect [max(paid - 1, 0), min(paid + 1, 7)].any(
+      next => is_on_near_half(walker, here, stops[next].1)
+    )
+  }
+
+  expect seen == [0, 1, 2, 3, 4, 5, 6, 7] and tab.is_visible("Replay")
 }
 
 test "a full sheet that's wrong starts no replay" {

@@ -1,5 +1,7 @@
 // The story of the walk. A moment in it is the number of bridges `walked`, which may be a fraction.
 import ./layout { Point, island_center }
+import ./puzzle { Puzzle }
+import ./rules { joins, solved_walk }
 import ./sheet { Sheet }
 import ./town { Town }
 
@@ -13,15 +15,41 @@ pub fn Plight.gloom(self) -> F64 { F64(Int(self)) / F64(Int(Plight.ruined)) }
 
 // It's the last toll that ruins him, however many there are.
 pub fn plight(paid: Int, last_toll: Int) -> Plight {
+  require 0 <= paid <= last_toll, last_toll > 0
+  claim (result == :ruined) == (paid == last_toll)
+  claim if paid == 0 { result == :jaunty }
+
   Plight.all[paid * (Plight.all.size - 1) / last_toll]
+}
+
+pub proof fn he_never_cheers_up(paid: Int, paid_later: Int, last_toll: Int) {
+  require 0 <= paid <= paid_later <= last_toll, last_toll > 0
+  claim Int(plight(paid, last_toll)) <= Int(plight(paid_later, last_toll))
+}
+
+// The claims on floats need a limit to the town's size, and leave a little room for rounding.
+pub spec fn is_moment(town: Town, walked: F64) -> Bool {
+  town.bridges.size <= 1000 and 0.0 <= walked <= 1000.0 and walked <= F64(town.bridges.size)
 }
 
 // He pays in the middle of each bridge.
 pub fn tolls_paid(town: Town, walked: F64) -> Int {
+  claim 0 <= result <= town.bridges.size
+  claim if is_moment(town, walked) { (F64(result) - walked).abs() <= 0.500001 } by {
+    prove F64(result) == walked.round()
+    prove (walked.round() - walked).abs() <= 0.500001
+  }
+
   walked.round().to_int_clamped(0, town.last_toll())
 }
 
 pub fn sheet_so_far(sheet: Sheet, paid: Int) -> Sheet {
+  // It has the tolls that have been paid, each on its own bridge, and no others.
+  claim result.tolls.size == sheet.tolls.size
+  claim every bridge, written in sheet.tolls {
+    result.tolls[bridge] == (if written is some(toll) and toll <= paid { written } else { none })
+  }
+
   var so_far = Sheet(sheet.tolls.size)
   for bridge, written in sheet.tolls {
     if written is some(toll) and toll <= paid { so_far.write(bridge, toll) }
@@ -37,13 +65,47 @@ pub fn pace(town: Town, walked: F64) -> F64 {
   average * (1.25 - 0.5 * walked / length)
 }
 
+// He's `fraction` of the way over this toll's bridge, from one island to the other.
+pub data Crossing { toll: Int, from: Int, to: Int, fraction: F64 }
+
+pub fn crossing(town: Town, stops: [Int], walked: F64) -> Crossing {
+  require stops.size == town.bridges.size + 1
+  claim 1 <= result.toll <= town.bridges.size
+  claim result.from == stops[result.toll - 1] and result.to == stops[result.toll]
+
+  // So he takes the tolls in order, and never leaves the bridge.
+  claim if is_moment(town, walked) { result.fraction == walked - F64(result.toll - 1) }
+  claim if is_moment(town, walked) { -0.000001 <= result.fraction <= 1.000001 }
+
+  crossed = walked.floor().to_int_clamped(0, town.last_toll() - 1)
+  Crossing {
+    toll: crossed + 1,
+    from: stops[crossed],
+    to: stops[crossed + 1],
+    fraction: walked - F64(crossed),
+  }
+}
+
+// The replay follows the puzzle's own stops, but the tolls on the map are the player's.
+pub proof fn he_crosses_the_bridge_that_has_the_toll(puzzle: Puzzle, sheet: Sheet, walked: F64) {
+  require sheet.tolls.size == puzzle.town.bridges.size
+  require solved_walk(puzzle.town, sheet) is not none
+
+  now = crossing(puzzle.town, puzzle.stops, walked)
+  claim any index, bridge in puzzle.town.bridges {
+    sheet.tolls[index] == now.toll and joins(bridge, now.from, now.to)
+  }
+
+  prove sheet == puzzle.answer
+  prove puzzle.answer.has(now.toll)
+}
+
 pub data Stance { position: Point, faces_left: Bool }
 
 pub fn stance(town: Town, stops: [Int], walked: F64) -> Stance {
-  crossed = walked.floor().to_int_clamped(0, town.last_toll() - 1)
-  from = island_center(town, stops[crossed])
-  to = island_center(town, stops[crossed + 1])
-  Stance { position: from.toward(to, walked - F64(crossed)), faces_left: to.x < from.x }
+  now = crossing(town, stops, walked)
+  (from, to) = (island_center(town, now.from), island_center(town, now.to))
+  Stance { position: from.toward(to, now.fraction), faces_left: to.x < from.x }
 }
 
 // Neighboring towns get different tellings.

@@ -2,7 +2,7 @@
 import ./sheet { Sheet }
 import ./town { Bridge, Town }
 
-spec fn joins(bridge: Bridge, from: Int, to: Int) -> Bool {
+pub spec fn joins(bridge: Bridge, from: Int, to: Int) -> Bool {
   (bridge.a == from and bridge.b == to) or (bridge.a == to and bridge.b == from)
 }
 

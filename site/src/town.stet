@@ -72,4 +72,15 @@ pub fn island_name(island: Int) -> Text { island_names[island] }
 pub fn Bridge.name(self) -> Text { "{island_name(@a)}–{island_name(@b)}" }
 
 // What so many payments come to, when each is a coin more than the last.
-pub fn rising_total(count: Int) -> Int { count * (count + 1) / 2 }
+pub fn rising_total(count: Int) -> Int {
+  claim if count >= 0 { result == range_list(1, count + 1).sum() } by { rising_sum(count) }
+
+  count * (count + 1) / 2
+}
+
+proof fn rising_sum(count: Int) {
+  require count >= 0
+  claim 2 * range_list(1, count + 1).sum() == count * (count + 1)
+
+  if count > 0 { rising_sum(count - 1) }
+}
