@@ -48,6 +48,13 @@ pub live is_hint_explained = @hint is not none and @purchase?.is_explained == tr
 pub live can_erase = @selection is :bridge(bridge)
   and (@sheet.tolls[bridge] is not none or not @work.notes[bridge].is_empty())
 
+// The proofs are about one sheet of one town, so a hint must never outlive either.
+tested claim @sheet.tolls.size == @town.bridges.size
+tested claim if @hint is some(shown) { hint_for(@puzzle, @sheet) == shown }
+
+// Nothing stays picked on a solved town, where it could spoil the replay.
+tested claim if @is_solved { @selection == :nothing and @typed is none }
+
 fn first_place() -> Place {
   place_named(router.query("town") else "") else place_named(@progress.last_town) else Place {}
 }

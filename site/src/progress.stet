@@ -36,6 +36,9 @@ pub fn Record.standing(self) -> Standing {
 
 // A star stays, even if hints are bought when the town is played again.
 pub fn Record.mark_solved(edit self) {
+  claim @was_solved and @has_star == (old @has_star or old @hints_bought == 0)
+  claim identical(self, Record { ..old self, was_solved: @was_solved, has_star: @has_star })
+
   @was_solved = true
   if @hints_bought == 0 { @has_star = true }
 }

@@ -31,7 +31,12 @@ pub fn Sheet.write(edit self, bridge: Int, toll: Int) {
   @tolls[bridge] = toll
 }
 
-pub fn Sheet.erase(edit self, bridge: Int) { @tolls[bridge] = none }
+pub fn Sheet.erase(edit self, bridge: Int) {
+  require 0 <= bridge < @tolls.size
+  claim @tolls == (old @tolls).with_item_at(bridge, none)
+
+  @tolls[bridge] = none
+}
 
 pub fn Sheet.bridge_with(self, toll: Int) -> Int? { @tolls.find(some(toll)) }
 

@@ -42,6 +42,10 @@ pub fn Town.has_twins(self) -> Bool {
 pub type Role = start | finish | both_ends | on_the_way
 
 pub fn Town.role_of(self, island: Int) -> Role {
+  // The troll says that all of an island's tolls pair up only if it's on the way.
+  claim (result is :start | :both_ends) == (island == @start)
+  claim (result is :finish | :both_ends) == (island == @finish)
+
   match (island == @start, island == @finish) {
     (true, true) => :both_ends
     (true, false) => :start

@@ -1,4 +1,4 @@
-import test_tabs { css }
+import test_tabs { css, open_tab }
 import ./playing { open_muted, pennyford_tolls, put, put_all, shown_tolls, text_of }
 
 with test_tabs
@@ -36,4 +36,39 @@ test "a town earns a star only if it's solved with no hints" {
   tab.click("Towns")
   expect tab.is_visible("Hamlet 1, Pennyford, {label}")
   expect text_of(tab, "#tally").starts_with("1 of 60 solved.")
+}
+
+test "a hint stays behind in its own town, though the next one's sheet is just as blank" {
+  tab = open_muted("/")
+  tab.click("Buy a hint for 1 coin")
+  expect tab.is_visible("Tell me more")
+  tab.click("Towns")
+  tab.click("Hamlet 2, Grumblewick")
+  expect tab.is_visible("Buy a hint for 1 coin") and tab.count(css(".hinted")) == 0
+}
+
+test "clearing a town doesn't clear its debt, and having the sums done costs no star" {
+  (help, label) =
+    each(("Buy a hint for 1 coin", "solved"), ("Do the sums for me", "solved with no hints"))
+  tab = open_muted("/")
+  tab.click(help)
+  put(tab, 0, 3)
+  tab.click("Clear")
+  put_all(tab, pennyford_tolls)
+  tab.click("Towns")
+  expect tab.is_visible("Hamlet 1, Pennyford, {label}")
+}
+
+test "tabs that take turns in two towns lose none of each other's work or debts" {
+  (first, second, third) =
+    (open_muted("/?town=pennyford"), open_tab("/?town=grumblewick"), open_tab("/?town=pennyford"))
+  put(first, 0, 3)
+  put(second, 0, 4)
+  put(third, 1, 2)
+  for tab in [first, second, third] { tab.click(css("#ask")) }
+  for tab in [first, second] { tab.reload() }
+  expect shown_tolls(first) == [3, 2, 0, 0, 0, 0, 0]
+    and text_of(first, "#debt") == "You owe 3 coins"
+  expect shown_tolls(second) == [4, 0, 0, 0, 0, 0, 0]
+    and text_of(second, "#debt") == "You owe 1 coin"
 }
