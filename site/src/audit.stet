@@ -172,6 +172,7 @@ pub proof fn arrows_on_right_tolls_point_his_way(
   require 0 <= bridge < sheet.tolls.size, sheet.tolls[bridge] == toll
   claim if crossed_from(town, sheet, bridge) is some(island) { island == stops[toll - 1] }
 
+  // The arrow is drawn from the stop before the toll, or the one after, and both are his real ones.
   stands_where_he_stood(town, sheet, answer, stops, toll - 1)
   stands_where_he_stood(town, sheet, answer, stops, toll)
 }

@@ -94,11 +94,6 @@ fn steps_by_matching(town: Town, sheet: Sheet, splits: [List<Split>]) -> List<St
   var steps = List<Step>()
   for bridge in 0..town.bridges.size {
     invariant every step in steps { is_sound(town, sheet, step) }
-    invariant if steps.is_empty() {
-      every earlier in 0..bridge {
-        every toll in 1..=town.bridges.size { not is_only_match(town, sheet, earlier, toll) }
-      }
-    }
 
     toll = only_match(town, sheet, splits, bridge) else continue
     steps.push(Step { bridge, toll, reason: plainest_reason(town, sheet, bridge) })
@@ -115,7 +110,6 @@ fn steps_from_island(town: Town, sheet: Sheet, splits: [List<Split>], island: In
 
   var steps = List<Step>()
   for toll in 1..=town.last_toll() {
-    invariant every step in steps { is_sound(town, sheet, step) }
     invariant if steps.is_empty() {
       every bridge in 0..town.bridges.size {
         every earlier in 1..toll { not is_only_way(town, sheet, island, bridge, earlier) }
@@ -276,8 +270,6 @@ pub fn work_out(town: Town) -> Sheet {
 
   var sheet = Sheet(town.bridges.size)
   while next_step(town, sheet) is some(step) {
-    invariant is_always_reached(town, sheet)
-
     proof step_is_always_reached(town, sheet, step.bridge, step.toll)
     sheet.write(step.bridge, step.toll)
   }

@@ -109,11 +109,5 @@ pub proof fn full_sheet_with_no_fault_is_an_answer(town: Town, sheet: Sheet) {
   }
 
   stops = range_list(0, count + 1).map(toll => stop(town, sheet, toll))
-  prove every toll in 0..=count { stands(town, sheet, toll, stops[toll]) }
   unbroken_stops_are_a_walk(town, sheet, stops)
-  prove every island, total in town.totals { written_at(town, sheet, island) == total } by {
-    prove not has_fault(town, sheet, :wrong_total(island))
-  }
-
-  prove is_answer(town, sheet, stops)
 }

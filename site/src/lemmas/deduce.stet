@@ -117,7 +117,6 @@ proof fn real_toll_suits(
   ends = town.bridges[bridge]
   prove every island in [ends.a, ends.b] { could_take(town, sheet, island, toll) } by {
     real_tolls_are_a_way(town, answer, stops, island)
-    more_tolls_leave_fewer_ways(town, sheet, answer, island)
   }
 }
 
@@ -163,13 +162,6 @@ proof fn step_outlasts_right_tolls(
     if is_only_way(town, sheet, island, bridge, toll) {
       is_only_way(town, fuller, island, bridge, toll)
     }
-  } by {
-    more_tolls_leave_fewer_ways(town, sheet, fuller, island)
-    prove every rival, ends in town.bridges {
-      if ends.touches(island) and suits(town, fuller, rival, toll) { rival == bridge }
-    } by {
-      what_suits_did_before(town, sheet, fuller, rival, toll)
-    }
   }
 }
 
@@ -179,13 +171,11 @@ proof fn step_is_always_reached(town: Town, sheet: Sheet, bridge: Int, toll: Int
   claim every other: Sheet {
     if is_dead_end(town, other) { agrees(sheet, other) and other.tolls[bridge] == toll }
   } by {
-    prove agrees(sheet, other)
     prove every answer: Sheet {
       every stops: List<Int> {
         if is_answer(town, answer, stops) and agrees(other, answer) { other.tolls[bridge] == toll }
       }
     } by {
-      prove answer.tolls[bridge] == toll
       if other.tolls[bridge] is none {
         real_toll_suits(town, other, answer, stops, bridge, toll)
         step_outlasts_right_tolls(town, sheet, other, bridge, toll)

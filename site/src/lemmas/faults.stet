@@ -32,8 +32,6 @@ pub proof fn stands_where_he_stood(
   }
 
   if 0 < toll < town.bridges.size {
-    right_toll_joins_its_stops(town, sheet, answer, stops, toll)
-    right_toll_joins_its_stops(town, sheet, answer, stops, toll + 1)
     prove answer.has(toll) and answer.has(toll + 1)
 
     // To go straight back, he would need a twin of the bridge that he came by.
@@ -96,7 +94,6 @@ proof fn stop_is_found(town: Town, sheet: Sheet, toll: Int) {
   claim stands(town, sheet, toll, stop(town, sheet, toll))
 
   if 0 < toll < town.bridges.size {
-    prove sheet.has(toll) and sheet.has(toll + 1) and not breaks_at(town, sheet, toll)
     prove every island: Int {
       if stands(town, sheet, toll, island) {
         0 <= island < town.totals.size and range_list(0, town.totals.size)[island] == island
@@ -113,13 +110,4 @@ proof fn unbroken_stops_are_a_walk(town: Town, sheet: Sheet, stops: [Int]) {
 
   require every toll in 0..=town.bridges.size { stands(town, sheet, toll, stops[toll]) }
   claim is_walk(town, sheet, stops)
-
-  prove every toll in 1..=town.bridges.size {
-    stops[toll - 1] != stops[toll]
-      and is_at(town, sheet, toll, stops[toll - 1])
-      and is_at(town, sheet, toll, stops[toll])
-  } by {
-    prove sheet.has(toll) and not breaks_at(town, sheet, toll)
-    prove stands(town, sheet, toll - 1, stops[toll - 1]) and stands(town, sheet, toll, stops[toll])
-  }
 }

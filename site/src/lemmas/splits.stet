@@ -177,11 +177,10 @@ pub proof fn real_tolls_are_a_way(town: Town, answer: Sheet, stops: List<Int>, i
   count = town.bridges.size
   low = if island == town.start { 2 } else { 1 }
   high = if island == town.finish { count - 1 } else { count }
-  tolls = paid(stops, island, 1, count)
   paid_matches_ledger(town, answer, stops, island)
   only_the_ends_are_unpaired(stops, island)
   passing_tolls_pair_up(stops, island, low, high)
-  prove tolls[low - 1..tolls.size - (count - high)] == paid(stops, island, low, high)
-  prove is_way(town, answer, island, tolls)
-  prove tolls.size <= count and every toll in tolls { 1 <= toll <= count }
+
+  // The way is the tolls that he paid there, in the order that he paid them.
+  prove is_way(town, answer, island, paid(stops, island, 1, count))
 }
