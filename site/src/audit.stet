@@ -58,6 +58,10 @@ fn fault_at(town: Town, sheet: Sheet, toll: Int) -> Fault? {
   }
 
   claim if result is some(:gap(first)) { first == toll }
+  claim if has_fault(town, sheet, :gap(toll)) {
+    result == Fault.gap(toll) or (toll == 1 and result == Fault.wrong_start)
+  }
+
   claim if result is none and has_no_twins(town) { not breaks_at(town, sheet, toll) }
 
   bridge = town.bridges[try sheet.bridge_with(toll)]
@@ -86,6 +90,13 @@ pub fn marked_bridges(town: Town, sheet: Sheet) -> List<Int> {
   claim every bridge, written in sheet.tolls {
     if has_no_twins(town) and written is some(toll) and breaks_at(town, sheet, toll) {
       result.has(bridge)
+    }
+  }
+
+  // A gap marks its second toll too, unless the first is toll 1 and that has missed the start.
+  claim every bridge, written in sheet.tolls {
+    if written is some(toll) and has_fault(town, sheet, :gap(toll - 1)) {
+      result.has(bridge) or (toll == 2 and has_fault(town, sheet, :wrong_start))
     }
   }
 
