@@ -80,3 +80,14 @@ test "a hint about a toll that an island needs lights that island, and not its n
   tab.click("Tell me more")
   expect tab.name_of(css(".gate.hinted")) == "Gull–Kiln bridge, blank"
 }
+
+test "asking for a new hint doesn't rub out the toll that was just typed" {
+  tab = open_muted("/?town=farthingmarsh")
+  put(tab, 0, 1)
+  for button in ["Buy a hint for 1 coin", "Tell me more", "Rub it out"] { tab.click(button) }
+  tab.click(css("#bridge-0"))
+  tab.press("1")
+  tab.click("Buy a hint for 2 coins")
+  expect shown_tolls(tab)[0] == 1
+  expect tab.is_visible("Rub it out") and text_of(tab, "#debt") == "You owe 1 coin"
+}
