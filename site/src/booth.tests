@@ -91,3 +91,23 @@ test "asking for a new hint doesn't rub out the toll that was just typed" {
   expect shown_tolls(tab)[0] == 1
   expect tab.is_visible("Rub it out") and text_of(tab, "#debt") == "You owe 1 coin"
 }
+
+// A press first writes the half-typed toll, which can end a hint or bring one back.
+test "the troll's button does nothing that it didn't offer, whatever is half typed" {
+  set_time_limit(120s)
+  tab = open_muted("/?town=farthingmarsh")
+  (wrong_bridge, right_bridge) = (0, 5)
+  first_try = each(wrong_bridge, right_bridge)
+  put(tab, first_try, 1)
+  for _ in 0..each(0..=2) { tab.click(css("#ask")) }
+  if each(false, true) { tab.click("Undo") }
+  bridge = each(wrong_bridge, right_bridge)
+  tab.click(css("#bridge-{bridge}"))
+  tab.press("1")
+
+  (offered, debt) = (text_of(tab, "#ask"), text_of(tab, "#debt"))
+  tab.click(offered)
+  if not offered.starts_with("Buy") { expect text_of(tab, "#debt") == debt }
+  if offered != "Rub it out" { expect shown_tolls(tab)[bridge] == 1 }
+  if offered != "Write it in" { expect shown_tolls(tab).all(toll => toll <= 1) }
+}
