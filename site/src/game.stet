@@ -129,11 +129,13 @@ pub fn start_over() {
 
 // The first press buys a nudge, the second has it explained, and the third acts on it.
 pub fn ask_troll() {
-  // Letting go writes a half-typed toll, which may end the hint that the player was asking about.
-  was_offered_one = @hint is none
+  // Letting go writes a half-typed toll, which may change what the troll was offering.
+  offered = @hint
   select(:nothing)
+  if @hint != offered { return }
+
   match @hint {
-    none => if was_offered_one { buy_hint() }
+    none => buy_hint()
     some(_) if not @is_hint_explained => if edit @purchase is some(bought) {
       bought.is_explained = true
     }
