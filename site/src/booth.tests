@@ -111,3 +111,11 @@ test "the troll's button does nothing that it didn't offer, whatever is half typ
   if offered != "Rub it out" { expect shown_tolls(tab)[bridge] == 1 }
   if offered != "Write it in" { expect shown_tolls(tab).all(toll => toll <= 1) }
 }
+
+// The words here are short enough that the button stays under the pointer.
+test "a double click on Write it in doesn't buy the next hint" {
+  tab = open_muted("/")
+  for button in ["Buy a hint for 1 coin", "Tell me more"] { tab.click(button) }
+  tab.double_click("Write it in")
+  expect shown_tolls(tab)[5] == 1 and text_of(tab, "#debt") == "You owe 1 coin"
+}
