@@ -119,3 +119,20 @@ test "a double click on Write it in doesn't buy the next hint" {
   tab.double_click("Write it in")
   expect shown_tolls(tab)[5] == 1 and text_of(tab, "#debt") == "You owe 1 coin"
 }
+
+fn coins_in(words: Str) -> Int { words.split(' ').list().sum(word => word.to_int() else 0) }
+
+// Where the second click lands depends on the length of the troll's words, so this tries each hint.
+test "a double click costs just the price that showed when it began" {
+  set_time_limit(120s)
+  tab = open_muted("/")
+  put_all(tab, [2, 1])
+  stage = each(0..=2)
+  while text_of(tab, "#count") != "6 of 7 placed" {
+    for _ in 0..stage { tab.press("h") }
+    (price, debt) = (coins_in(text_of(tab, "#ask")), coins_in(text_of(tab, "#debt")))
+    tab.double_click(css("#ask"))
+    expect coins_in(text_of(tab, "#debt")) == debt + price
+    while not text_of(tab, "#ask").starts_with("Buy") { tab.press("h") }
+  }
+}
