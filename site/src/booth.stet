@@ -9,12 +9,18 @@ pub view Booth() {
   <section class="panel" aria-label="The troll">
     <Speech mood={mood()} lines={lines()}/>
     <footer>
-      <button id="ask" class="primary" on.click={game.ask_troll()}>{offer()}</button>
+      <button id="ask" class="primary" on.click={ask(event)}>{offer()}</button>
       if game.hints_bought > 0 {
         <small id="debt">"You owe {coins(rising_total(game.hints_bought))}"</small>
       }
     </footer>
   </section>
+}
+
+fn ask(click: PointerEvent) {
+  // The second half of a double click comes before anyone could have read a new price.
+  if click.click_count > 1 and game.hint is none { return }
+  game.ask_troll()
 }
 
 fn offer() -> Text {
