@@ -136,3 +136,10 @@ test "a double click costs just the price that showed when it began" {
     while not text_of(tab, "#ask").starts_with("Buy") { tab.press("h") }
   }
 }
+
+test "a hint that's been paid for is still there after a reload" {
+  tab = open_muted("/")
+  tab.click("Buy a hint for 1 coin")
+  tab.reload()
+  expect text_of(tab, "#ask") == "Tell me more"
+}
