@@ -1,0 +1,46 @@
+// Nothing that a player has made or paid for is lost.
+import test_tabs { BrowserTab, css, open_tab }
+import ./playing { open_muted, put, text_of }
+
+with test_tabs
+
+// It has 13 bridges, so a typed 1 may be half of a toll.
+const village = "/?town=farthingmarsh"
+
+fn choose(tab: BrowserTab, name: Str) {
+  tab.click("Towns")
+  tab.click(css(".place[data-tip={name}]"))
+}
+
+type Interruption = reload | other_address | other_town | same_town
+
+// Each ends back in the village.
+fn interrupt(tab: BrowserTab, interruption: Interruption) {
+  match interruption {
+    :reload => tab.reload()
+    :other_address => for address in ["/?town=pennyford", village] { tab.visit(address) }
+    :other_town => for name in ["Pennyford", "Farthingmarsh"] { choose(tab, name) }
+    :same_town => choose(tab, "Farthingmarsh")
+  }
+}
+
+fn booth(tab: BrowserTab) -> Text { text_of(tab, "#speech, #ask, #debt, .hinted") }
+
+test "a hint outlasts any interruption, as far as it had been told" {
+  set_time_limit(120s)
+  tab = open_muted(village)
+  put(tab, each(0, 5), 1)
+  for _ in 0..each(1, 2) { tab.click(css("#ask")) }
+  told = booth(tab)
+  interrupt(tab, Interruption.all[each(0..Interruption.all.size)])
+  expect booth(tab) == told
+}
+
+test "a hint shows in every tab, and outlasts a note that's made in one" {
+  (first, second) = (open_muted(village), open_tab(village))
+  first.click("Buy a hint for 1 coin")
+  told = booth(first)
+  second.click("Pencil")
+  put(second, 0, 9)
+  expect booth(first) == told and booth(second) == told
+}
