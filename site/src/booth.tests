@@ -143,3 +143,12 @@ test "a hint that's been paid for is still there after a reload" {
   tab.reload()
   expect text_of(tab, "#ask") == "Tell me more"
 }
+
+test "no hint is sold if the half-typed toll solves the town" {
+  tab = open_muted("/?town=farthingmarsh")
+  put_all(tab, [13, 12, 6, 5, 7, 0, 8, 9, 11, 4, 2, 10, 3])
+  tab.click(css("#bridge-5"))
+  tab.press("1")
+  tab.click("Buy a hint for 1 coin")
+  expect text_of(tab, "#speech").ends_with("Have a star, you miser.")
+}

@@ -7,24 +7,20 @@ import ./audit
 import ./hints { Hint, hint_for }
 import ./progress { Progress, Record }
 import ./rules { solved_walk }
-import ./sheet { Sheet }
 import ./sound
 import ./work { Work }
 
 pub type Selection = nothing | bridge(Int) | island(Int) | coin(Int)
 
-// A hint is only good for the sheet that it was bought for.
-data Purchase { hint: Hint, sheet: Sheet, is_explained: Bool = false }
-
 live saved = storage.slot("progress", Progress {}, on.outside_change: follow_other_tab())
 pub live progress = @saved.value
 
 pub var place = first_place()
+live record = @progress.record_of(@place)
 pub var work = saved_work()
 pub var selection = Selection.nothing
 pub var history = undo.History<Work>.new()
 pub var is_penciling = false
-var purchase: Purchase? = none
 
 // A digit that's been typed on the picked bridge, and may be the first of two.
 pub var typed: Int? = none
@@ -33,17 +29,17 @@ pub live puzzle = @place.puzzle()
 pub live town = @puzzle.town
 pub live sheet = @work.sheet
 pub live is_solved = solved_walk(@town, @sheet) is not none
-pub live hints_bought = Int(@progress.record_of(@place).hints_bought)
+pub live hints_bought = Int(@record.hints_bought)
 pub live faults = audit.faults(@town, @sheet)
 pub live marked_bridges = audit.marked_bridges(@town, @sheet)
 
-pub live hint: Hint? = if @purchase is some(bought) and bought.sheet == @sheet {
-  bought.hint
+pub live hint: Hint? = if @record.purchase is some(bought) and bought.tolls == @sheet.tolls {
+  hint_for(@puzzle, @sheet)
 } else {
   none
 }
 
-pub live is_hint_explained = @hint is not none and @purchase?.is_explained == true
+pub live is_hint_explained = @hint is not none and @record.purchase?.is_explained == true
 
 pub live can_erase = @selection is :bridge(bridge)
   and (@sheet.tolls[bridge] is not none or not @work.notes[bridge].is_empty())
@@ -132,22 +128,15 @@ pub fn ask_troll() {
   // Letting go writes a half-typed toll, which may change what the troll was offering.
   offered = @hint
   select(:nothing)
-  if @hint != offered { return }
+  if @hint != offered or @is_solved { return }
 
+  written = @sheet
   match @hint {
-    none => buy_hint()
-    some(_) if not @is_hint_explained => if edit @purchase is some(bought) {
-      bought.is_explained = true
-    }
+    none => change_record(it => it.buy_hint(written))
+    some(_) if not @is_hint_explained => change_record(it => it.explain_hint())
     some(:mistake(bridge)) => change(it => it.erase(bridge))
     some(:step(step)) => change(it => it.write(step.bridge, step.toll))
   }
-}
-
-fn buy_hint() {
-  found = hint_for(@puzzle, @sheet) else return
-  @purchase = Purchase { hint: found, sheet: @sheet }
-  change_record(it => it.hints_bought = it.hints_bought.saturating_add(1))
 }
 
 pub fn step_back() {
@@ -187,7 +176,7 @@ fn change_record(make_change: pure fn(edit Record)) {
   })
 }
 
-fn saved_work() -> Work { @progress.record_of(@place).work(@place.rank.bridge_count) }
+fn saved_work() -> Work { @record.work(@place.rank.bridge_count) }
 
 // The history goes too, or Undo would erase what the other tab did.
 fn follow_other_tab() {
@@ -198,5 +187,4 @@ fn load() {
   @work = saved_work()
   @history.clear()
   let_go()
-  @purchase = none
 }

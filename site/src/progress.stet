@@ -1,12 +1,18 @@
 // What's kept in the browser from one visit to the next.
 import json { Json }
 import ./atlas { Place, all_places }
+import ./sheet { Sheet }
 import ./work { Work }
+
+// A hint is only good for the tolls that it was bought for, and is worked out from them.
+pub data Purchase { tolls: List<Int?>, is_explained: Bool = false }
+pub Purchase is Json
 
 pub data Record {
   tolls: List<Int?> = [],
   notes: List<List<Int>> = [],
   hints_bought: u16 = 0,
+  purchase: Purchase? = none,
   was_solved: Bool = false,
   has_star: Bool = false,
 }
@@ -32,6 +38,19 @@ pub fn Record.standing(self) -> Standing {
   if @has_star { return :starred }
   if @was_solved { return :solved }
   if @tolls.all(toll => toll is none) and @notes.flatten().is_empty() { :untouched } else { :begun }
+}
+
+pub fn Record.buy_hint(edit self, sheet: Sheet) {
+  claim Int(@hints_bought) == min(Int(old @hints_bought) + 1, Int(u16.max_value()))
+  claim @purchase is some(bought) and bought.tolls == sheet.tolls and not bought.is_explained
+  claim identical(self, Record { ..old self, hints_bought: @hints_bought, purchase: @purchase })
+
+  @hints_bought = @hints_bought.saturating_add(1)
+  @purchase = Purchase { tolls: sheet.tolls }
+}
+
+pub fn Record.explain_hint(edit self) {
+  if edit @purchase is some(bought) { bought.is_explained = true }
 }
 
 // A star stays, even if hints are bought when the town is played again.

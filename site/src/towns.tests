@@ -64,8 +64,9 @@ test "tabs that take turns in two towns lose none of each other's work or debts"
     (open_muted("/?town=pennyford"), open_tab("/?town=grumblewick"), open_tab("/?town=pennyford"))
   put(first, 0, 3)
   put(second, 0, 4)
+  for tab in [first, second] { tab.click("Buy a hint for 1 coin") }
   put(third, 1, 2)
-  for tab in [first, second, third] { tab.click(css("#ask")) }
+  third.click("Buy a hint for 2 coins")
   for tab in [first, second] { tab.reload() }
   expect shown_tolls(first) == [3, 2, 0, 0, 0, 0, 0]
     and text_of(first, "#debt") == "You owe 3 coins"
