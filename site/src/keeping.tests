@@ -1,6 +1,6 @@
 // Nothing that a player has made or paid for is lost.
 import test_tabs { BrowserTab, css, open_tab }
-import ./playing { open_muted, put, text_of }
+import ./playing { open_muted, put, shown_tolls, text_of }
 
 with test_tabs
 
@@ -43,4 +43,11 @@ test "a hint shows in every tab, and outlasts a note that's made in one" {
   second.click("Pencil")
   put(second, 0, 9)
   expect booth(first) == told and booth(second) == told
+}
+
+test "a toll that could have had a second digit is kept when another town is chosen" {
+  tab = open_muted(village)
+  tab.press_in(css("#bridge-5"), "1")
+  interrupt(tab, :other_town)
+  expect shown_tolls(tab)[5] == 1
 }
