@@ -51,3 +51,21 @@ test "a toll that could have had a second digit is kept when another town is cho
   interrupt(tab, :other_town)
   expect shown_tolls(tab)[5] == 1
 }
+
+test "a half-typed toll or note outlasts any interruption" {
+  set_time_limit(120s)
+  (is_note, contents) = each((false, "toll 1"), (true, "maybe 1"))
+  tab = open_muted(village)
+  if is_note { tab.click("Pencil") }
+  tab.press_in(css("#bridge-0"), "1")
+  interrupt(tab, Interruption.all[each(0..Interruption.all.size)])
+  expect tab.name_of(css("#bridge-0")) == "Alder–Brine bridge, {contents}"
+}
+
+test "undoing Clear brings back a half-typed toll with the rest" {
+  tab = open_muted(village)
+  put(tab, 1, 12)
+  tab.press_in(css("#bridge-0"), "1")
+  for button in ["Clear", "Undo"] { tab.click(button) }
+  expect shown_tolls(tab)[..2] == [1, 12]
+}
