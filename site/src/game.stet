@@ -56,6 +56,7 @@ fn first_place() -> Place {
 }
 
 pub fn open(chosen: Place) {
+  finish_typing()
   @place = chosen
   load()
   save()
@@ -98,6 +99,14 @@ pub fn finish_typing() {
   if @typed is some(toll) and @selection is :bridge(bridge) { put(bridge, toll) }
 }
 
+// A page that's been hidden may be closed without another word.
+task finish_typing_on_leaving {
+  loop {
+    await Window.wait_for(["visibilitychange", "pagehide"])
+    finish_typing()
+  }
+}
+
 fn put(bridge: Int, toll: Int) {
   @typed = none
   if @is_penciling {
@@ -119,6 +128,7 @@ pub fn erase() {
 }
 
 pub fn start_over() {
+  finish_typing()
   let_go()
   change(it => it = Work(it.notes.size))
 }

@@ -54,7 +54,7 @@ test "a toll that could have had a second digit is kept when another town is cho
 
 test "a half-typed toll or note outlasts any interruption" {
   set_time_limit(120s)
-  (is_note, contents) = each((false, "toll 1"), (true, "maybe 1"))
+  (is_note, contents) = each((false, "toll 1, breaks the walk"), (true, "maybe 1"))
   tab = open_muted(village)
   if is_note { tab.click("Pencil") }
   tab.press_in(css("#bridge-0"), "1")
