@@ -69,3 +69,12 @@ test "undoing Clear brings back a half-typed toll with the rest" {
   for button in ["Clear", "Undo"] { tab.click(button) }
   expect shown_tolls(tab)[..2] == [1, 12]
 }
+
+test "Clear can still be undone after choosing the town that's already open" {
+  tab = open_muted(village)
+  put(tab, 1, 12)
+  tab.click("Clear")
+  interrupt(tab, :same_town)
+  tab.press("ctrl+z")
+  expect shown_tolls(tab)[1] == 12
+}
