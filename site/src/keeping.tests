@@ -78,3 +78,24 @@ test "Clear can still be undone after choosing the town that's already open" {
   tab.press("ctrl+z")
   expect shown_tolls(tab)[1] == 12
 }
+
+type Aside = dialog | same_town | hidden | hint_in_other_tab | other_town_in_other_tab
+
+test "Undo outlasts whatever leaves the town open and its work as it was" {
+  tab = open_muted(village)
+  put(tab, 1, 12)
+  tab.click("Clear")
+  match Aside.all[each(0..Aside.all.size)] {
+    :dialog => for button in ["Towns", "Close", "How to play", "Close"] { tab.click(button) }
+    :same_town => choose(tab, "Farthingmarsh")
+    :hidden => {
+      tab.hide()
+      tab.show()
+    }
+    :hint_in_other_tab => open_tab(village).click("Buy a hint for 1 coin")
+    :other_town_in_other_tab => put(open_tab("/?town=pennyford"), 0, 3)
+  }
+
+  tab.press("ctrl+z")
+  expect shown_tolls(tab)[1] == 12
+}
