@@ -57,8 +57,11 @@ fn first_place() -> Place {
 
 pub fn open(chosen: Place) {
   finish_typing()
-  @place = chosen
-  load()
+  if chosen != @place {
+    @place = chosen
+    load()
+  }
+
   save()
   router.replace("?town={chosen.name().lower_ascii()}")
 }
