@@ -99,3 +99,16 @@ test "Undo outlasts whatever leaves the town open and its work as it was" {
   tab.press("ctrl+z")
   expect shown_tolls(tab)[1] == 12
 }
+
+// A tab that's frozen, or is waiting behind the Back button, may not hear of another's save.
+fn miss_a_save(tab: BrowserTab, saved: Str) {
+  tab.store(:local, "progress", saved, is_heard: false)
+}
+
+test "a move in a tab that missed a save doesn't wipe that save" {
+  tab = open_muted("/")
+  miss_a_save(tab, `{"towns":{"Pennyford":{"tolls":[3,2,7,null,null,null,null]}}}`)
+  put(tab, 5, 1)
+  tab.reload()
+  expect shown_tolls(tab)[..3] == [3, 2, 7]
+}
