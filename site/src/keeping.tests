@@ -1,6 +1,6 @@
 // Nothing that a player has made or paid for is lost.
 import test_tabs { BrowserTab, css, open_tab }
-import ./playing { open_muted, put, shown_tolls, text_of }
+import ./playing { open_muted, put, put_all, shown_tolls, text_of }
 
 with test_tabs
 
@@ -111,4 +111,38 @@ test "a move in a tab that missed a save doesn't wipe that save" {
   put(tab, 5, 1)
   tab.reload()
   expect shown_tolls(tab)[..3] == [3, 2, 7]
+}
+
+type Deed = write | erase | undo | clear | buy_hint | open_town
+
+test "a tab that missed a save catches up, whatever is done in it" {
+  tab = open_muted("/")
+  put(tab, 0, 3)
+  newer = `{"tolls":[3,2,7,null,null,null,null],"notes":[[],[],[],[4,5]],"hints_bought":2}`
+  miss_a_save(tab, "\{\"towns\":\{\"Pennyford\":{newer},\"Grumblewick\":{newer}}}")
+  match Deed.all[each(0..Deed.all.size)] {
+    :write => put(tab, 5, 7)
+    :erase => tab.press_in(css("#bridge-0"), "backspace")
+    :undo => tab.click("Undo")
+    :clear => tab.click("Clear")
+    :buy_hint => tab.click("Buy a hint for 1 coin")
+    :open_town => choose(tab, "Grumblewick")
+  }
+
+  for _ in 0..2 {
+    expect shown_tolls(tab) == [3, 2, 7, 0, 0, 0, 0] and text_of(tab, ".notes") == "4 5"
+    expect text_of(tab, "#debt") == "You owe 3 coins" and tab.is_disabled("Undo")
+    tab.reload()
+  }
+}
+
+test "work that couldn't be saved stays in the tab, and is saved once there's room" {
+  tab = open_muted(village)
+  tab.set_storage_full(true)
+  put_all(tab, [13, 12])
+  interrupt(tab, :other_town)
+  tab.set_storage_full(false)
+  put(tab, 2, 6)
+  tab.reload()
+  expect shown_tolls(tab)[..3] == [13, 12, 6]
 }
