@@ -182,11 +182,10 @@ fn save() {
 }
 
 fn change_record(make_change: pure fn(edit Record)) {
-  name = @place.name()
-  @saved.change(it => {
-    it.last_town = name
-    make_change(edit it.towns.get_or_insert(name, Record {}))
-  })
+  (name, seen) = (@place.name(), @record)
+  var changed = copy seen
+  make_change(edit changed)
+  @saved.change(it => it.update(name, seen, changed))
 }
 
 fn saved_work() -> Work { @record.work(@place.rank.bridge_count) }

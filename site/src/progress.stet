@@ -25,6 +25,18 @@ pub Progress is Json
 
 pub fn Progress.record_of(self, place: Place) -> Record { @towns.get(place.name()) else Record {} }
 
+// Saves a change to the record that a tab had `seen`, unless another tab has changed it since.
+pub fn Progress.update(edit self, name: Text, seen: Record, changed: Record) {
+  spec is_current = ((old @towns).get(name) else Record {}) == seen
+  claim if is_current { @towns.get(name) == changed } else { @towns == old @towns }
+  claim every other, record in old @towns {
+    if other != name { @towns.get(other) == record }
+  }
+
+  @last_town = name
+  if (@towns.get(name) else Record {}) == seen { @towns[name] = changed }
+}
+
 // The next town that's unsolved, going round the atlas, or simply the next if they're all solved.
 pub fn Progress.next_after(self, place: Place) -> Place {
   var places = all_places()
