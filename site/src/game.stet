@@ -12,7 +12,16 @@ import ./work { Work }
 
 pub type Selection = nothing | bridge(Int) | island(Int) | coin(Int)
 
-live saved = storage.slot("progress", Progress {}, on.outside_change: follow_other_tab())
+// Only `:unsent` outlasts a crash. It starts from whatever earlier releases left in `:local`.
+live saved_earlier = storage.slot("progress", Progress {})
+
+live saved = storage.slot(
+  "progress",
+  @saved_earlier.value,
+  area: :unsent,
+  on.outside_change: follow_other_tab(),
+)
+
 pub live progress = @saved.value
 
 pub var place = first_place()

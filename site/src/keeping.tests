@@ -102,7 +102,7 @@ test "Undo outlasts whatever leaves the town open and its work as it was" {
 
 // A tab that's frozen, or is waiting behind the Back button, may not hear of another's save.
 fn miss_a_save(tab: BrowserTab, saved: Str) {
-  tab.store(:local, "progress", saved, is_heard: false)
+  tab.store(:unsent, "progress", saved, is_heard: false)
 }
 
 test "a move in a tab that missed a save doesn't wipe that save" {

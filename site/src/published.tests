@@ -2,7 +2,7 @@
 // If a test here fails, mend the code and not the list. A new town gets a new name and a new row.
 import test_tabs { css, open_blank_tab, open_tab }
 import ./atlas { all_places, place_named }
-import ./playing { text_of }
+import ./playing { put, shown_tolls, text_of }
 import ./town { Bridge }
 
 // Each town's walk, by the initials of its islands.
@@ -119,4 +119,20 @@ test "work that the first release saved comes back on the same bridges" with tes
   expect tab.is_visible("Alder–Dock bridge, toll 5") and tab.is_visible("Brine–Fen bridge, toll 1")
   expect tab.is_visible("Alder–Brine bridge, maybe 4 or 6")
   expect text_of(tab, "#debt") == "You owe 3 coins"
+}
+
+test "the first release's stars and other towns outlast a new save" with test_tabs {
+  tab = open_blank_tab()
+  saved = `{"towns":{"Pennyford":{"tolls":[3,null,null,null,null,null,null]},`
+    + `"Grumblewick":{"was_solved":true,"has_star":true}},"last_town":"Pennyford"}`
+  tab.store(:local, "progress", saved)
+  tab.visit("/")
+  put(tab, 1, 2)
+  tab.reload()
+  expect shown_tolls(tab) == [3, 2, 0, 0, 0, 0, 0]
+  tab.click("Towns")
+  expect tab.is_visible("Hamlet 2, Grumblewick, solved with no hints")
+
+  // A rollback still finds what it saved.
+  expect tab.stored(:local, "progress") == saved
 }
