@@ -59,7 +59,7 @@ dialog.scroll h2 { margin: 0; font: italic 700 1.5rem var(--font-heading) }
 dialog.scroll h3 { margin: 0; font: 700 1.1rem var(--font-heading) }
 
 @media (prefers-reduced-motion: reduce) {
-  .page * { animation: none !important; transition: none !important }
+  .page *, .page::after { animation: none !important; transition: none !important }
 }
 
 @media (max-width: 54rem) {
