@@ -14,8 +14,14 @@ text { fill: var(--ink); text-anchor: middle; dominant-baseline: central; font-w
 .gate, .island { cursor: pointer; outline: none; -webkit-tap-highlight-color: transparent }
 .ring { fill: transparent; stroke: transparent; stroke-width: 4; transition: stroke .15s }
 @media (hover: hover) { g:hover > .ring { stroke: #fff7 } }
+g[aria-pressed="true"] > .ring, g.held > .ring { stroke: #fff; filter: drop-shadow(0 0 3px #0a303c) }
+g.hinted > .ring { stroke: #ff9d2e; stroke-width: 6; filter: drop-shadow(0 0 5px #ffd23e); animation: beckon .8s 6 alternate }
+
+/* These come last, so that no other mark hides the player's place. */
 g:focus-visible > .ring { stroke: #fff; stroke-dasharray: 6 5 }
-g[aria-pressed="true"] > .ring, g.held > .ring { stroke: #fff; stroke-dasharray: none; filter: drop-shadow(0 0 3px #0a303c) }
+g[aria-pressed="true"] > .ring { stroke: #fff; stroke-dasharray: none }
+
+@keyframes beckon { to { stroke-width: 11 } }
 
 .toll, .typed, .unpaid { font-size: 26px }
 .unpaid { fill: #9b8a70 }
@@ -35,10 +41,6 @@ g[aria-pressed="true"] > .ring, g.held > .ring { stroke: #fff; stroke-dasharray:
 .wrong .rim { stroke-dasharray: 4 4 }
 .wrong .toll { fill: #fff }
 .arrow { fill: var(--ink); stroke: var(--paper); stroke-width: 2; stroke-linejoin: round }
-
-g.hinted > .ring { stroke: #ff9d2e; stroke-width: 6; filter: drop-shadow(0 0 5px #ffd23e); animation: beckon .8s 6 alternate }
-
-@keyframes beckon { to { stroke-width: 11 } }
 
 /* An island's writing fades while the peddler is on it, so that he stands out. */
 #walker { pointer-events: none }
