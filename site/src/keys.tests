@@ -67,3 +67,17 @@ test "holding H down buys only one hint" {
   for _ in 0..6 { tab.key_repeat("h") }
   expect text_of(tab, "#debt") == "You owe 1 coin"
 }
+
+test "in a narrow window, the map covers no control that has the focus" {
+  set_time_limit(120s)
+  tab = open_muted("/?town={each("pennyford", "groatmere")}")
+  tab.resize(each(360, 480), 740)
+  press_all(tab, "h h right")
+  tab.focus("Do the sums for me")
+  coins = List.filled_by(tab.count(css(".gate")), index => "Toll {index + 1}")
+  for control in (coins + ["Pencil", "Write it in"]).reversed() {
+    tab.press("shift+tab")
+    expect tab.is_focused(control)
+    expect not tab.bounding_box(control).overlaps(tab.bounding_box(css(".river")))
+  }
+}
