@@ -72,4 +72,7 @@ dialog.scroll h3 { margin: 0; font: 700 1.1rem var(--font-heading) }
 @media (max-width: 30rem) and (min-height: 44rem) {
   .river { position: sticky; top: 0; z-index: 2; margin-inline: -.5rem; padding-inline: .25rem; background: url(./waves.svg) var(--water); transition: background-color 1.5s }
   .page::after { z-index: 3 }
+
+  /* A control that takes the focus comes out from under the map, which is at most this tall. */
+  :root:has(.desk :focus-visible) { scroll-padding-top: min(100vw, var(--map-height) + .5rem) }
 }
