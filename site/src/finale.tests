@@ -83,6 +83,37 @@ test "each frame has him by the latest toll's bridge, and shows just the tolls p
   expect seen == [0, 1, 2, 3, 4, 5, 6, 7] and tab.is_visible("Replay")
 }
 
+test "he loses one thing after another, and the day darkens each time" {
+  tab = solve_pennyford()
+  parts = [".tune", ".pan", "rect.pack", ".hat", ".coat", ".barefoot", ".tear"]
+  story: List<(Int, List<Text>)> = [
+    (0, [".tune", ".pan", "rect.pack", ".hat", ".coat"]),
+    (2, [".pan", "rect.pack", ".hat", ".coat"]),
+    (3, ["rect.pack", ".hat", ".coat"]),
+    (4, [".hat", ".coat"]),
+    (5, [".coat", ".tear"]),
+    (6, [".coat", ".barefoot", ".tear"]),
+    (7, [".barefoot", ".tear"]),
+  ]
+
+  var gloom_before = -1.0
+  for (paid, drawn) in story {
+    tab.type("Bridges crossed", "{paid}")
+    for part in parts {
+      expect (tab.count(css("#walker {part}")) > 0) == drawn.has(part)
+    }
+
+    gloom = gloom_of(tab) else panic("the page has no gloom")
+    expect gloom > gloom_before
+    gloom_before = gloom
+  }
+}
+
+fn gloom_of(tab: BrowserTab) -> F64? {
+  style = try tab.attribute(css(".page"), "style")
+  (try style.strip_prefix("--gloom:")).replace(";", "").trim().to_float()
+}
+
 test "a full sheet that's wrong starts no replay" {
   tab = open_muted("/")
   put_all(tab, [2, 3, 7, 4, 6, 1, 5])

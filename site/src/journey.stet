@@ -27,6 +27,12 @@ pub proof fn he_never_cheers_up(paid: Int, paid_later: Int, last_toll: Int) {
   claim Int(plight(paid, last_toll)) <= Int(plight(paid_later, last_toll))
 }
 
+// So he can't stay jaunty all the way and lose everything at the last bridge.
+pub proof fn he_skips_no_plight(paid: Int, last_toll: Int) {
+  require 0 <= paid < last_toll, last_toll >= 6
+  claim Int(plight(paid + 1, last_toll)) <= Int(plight(paid, last_toll)) + 1
+}
+
 // The claims on floats need a limit to the town's size, and leave a little room for rounding.
 pub spec fn is_moment(town: Town, walked: F64) -> Bool {
   town.bridges.size <= 1000 and 0.0 <= walked <= 1000.0 and walked <= F64(town.bridges.size)
