@@ -150,6 +150,12 @@ test "solving a town again keeps its star" {
   expect tab.is_visible("Hamlet 1, Pennyford, solved with no hints")
 }
 
+test "the troll's last bill adds up the rising prices" {
+  tab = open_muted("/")
+  for _ in 0..7 * 3 { tab.press("h") }
+  expect text_of(tab, "#speech").ends_with("And you owe me 28 coins for 7 hints.")
+}
+
 test "the replay waits to be asked if the person prefers less motion" {
   tab = open_muted("/")
   tab.set_reduced_motion(true)

@@ -79,6 +79,15 @@ test "Clear can still be undone after choosing the town that's already open" {
   expect shown_tolls(tab)[1] == 12
 }
 
+test "each kind of move is saved as soon as it's made" {
+  tab = open_muted("/")
+  moves = ["3", "backspace", "ctrl+z", "ctrl+shift+z", "p", "4"]
+  for key in moves[..each(1..=moves.size)] { tab.press_in(css("#bridge-0"), key) }
+  before = tab.name_of(css("#bridge-0"))
+  tab.reload()
+  expect tab.name_of(css("#bridge-0")) == before
+}
+
 type Aside = dialog | same_town | hidden | hint_in_other_tab | other_town_in_other_tab
 
 test "Undo outlasts whatever leaves the town open and its work as it was" {

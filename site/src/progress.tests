@@ -19,6 +19,9 @@ test "any record gives work that fits the town" (record: Record) {
   expect work.sheet.tolls.size == 7 and work.notes.flatten().all(toll => 1 <= toll <= 7)
 }
 
+expect Record { tolls: [none, none], notes: [[], []] }.standing() == :untouched
+expect Record { tolls: [none, none], notes: [[], [2]] }.standing() == :begun
+
 test "the next town skips those that are solved, and goes round from the last" {
   var progress = Progress {}
   last = Place { rank: :capital, number: 12 }

@@ -12,6 +12,10 @@ expect runs_text([2, 3, 4, 5, 9, 11, 12]) == "2–5, 9, 11–12"
 expect pairing_rule(bow_tie(), 1)
   == "Brine is the start and the finish, so tolls 1 and 7 stand alone there, and only the rest pair up."
 
+// This round trip's home has just the two lone tolls.
+expect pairing_rule(Place { rank: :hamlet, number: 4 }.puzzle().town, 4)
+  == "Eel is the start and the finish, so tolls 1 and 7 stand alone there."
+
 // The visits on which the peddler would pay just these tolls, if he could.
 fn visits(town: Town, island: Int, tolls: [Int]) -> Text? {
   var terms = List<Text>(), arrival: Int? = none
