@@ -148,9 +148,9 @@ pub fn start_over() {
 // The first press buys a nudge, the second has it explained, and the third acts on it.
 pub fn ask_troll() {
   // Letting go writes a half-typed toll, which may change what the troll was offering.
-  offered = @hint
+  offered = (@hint, @hints_bought)
   select(:nothing)
-  if @hint != offered or @is_solved { return }
+  if (@hint, @hints_bought) != offered or @is_solved { return }
 
   written = @sheet
   match @hint {

@@ -122,24 +122,25 @@ test "a move in a tab that missed a save doesn't wipe that save" {
   expect shown_tolls(tab)[..3] == [3, 2, 7]
 }
 
-type Deed = write | erase | undo | clear | buy_hint | open_town
+type Deed = write | erase | undo | clear | buy_hint | type_and_buy | open_town
 
 test "a tab that missed a save catches up, whatever is done in it" {
-  tab = open_muted("/")
+  tab = open_muted(village)
   put(tab, 0, 3)
   newer = `{"tolls":[3,2,7,null,null,null,null],"notes":[[],[],[],[4,5]],"hints_bought":2}`
-  miss_a_save(tab, "\{\"towns\":\{\"Pennyford\":{newer},\"Grumblewick\":{newer}}}")
+  miss_a_save(tab, "\{\"towns\":\{\"Farthingmarsh\":{newer},\"Grumblewick\":{newer}}}")
   match Deed.all[each(0..Deed.all.size)] {
     :write => put(tab, 5, 7)
     :erase => tab.press_in(css("#bridge-0"), "backspace")
     :undo => tab.click("Undo")
     :clear => tab.click("Clear")
     :buy_hint => tab.click("Buy a hint for 1 coin")
+    :type_and_buy => for key in ["1", "h"] { tab.press_in(css("#bridge-5"), key) }
     :open_town => choose(tab, "Grumblewick")
   }
 
   for _ in 0..2 {
-    expect shown_tolls(tab) == [3, 2, 7, 0, 0, 0, 0] and text_of(tab, ".notes") == "4 5"
+    expect shown_tolls(tab)[..7] == [3, 2, 7, 0, 0, 0, 0] and text_of(tab, ".notes") == "4 5"
     expect text_of(tab, "#debt") == "You owe 3 coins" and tab.is_disabled("Undo")
     tab.reload()
   }
