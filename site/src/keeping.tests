@@ -1,16 +1,11 @@
 // Nothing that a player has made or paid for is lost.
 import test_tabs { BrowserTab, css, open_tab }
-import ./playing { open_muted, put, put_all, shown_tolls, text_of }
+import ./playing { choose, open_muted, put, put_all, shown_tolls, text_of }
 
 with test_tabs
 
 // It has 13 bridges, so a typed 1 may be half of a toll.
 const village = "/?town=farthingmarsh"
-
-fn choose(tab: BrowserTab, name: Str) {
-  tab.click("Towns")
-  tab.click(css(".place[data-tip={name}]"))
-}
 
 type Interruption = reload | other_address | other_town | same_town
 

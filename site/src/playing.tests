@@ -15,6 +15,24 @@ pub fn open_muted(address: Str) -> BrowserTab {
   tab
 }
 
+// An area's keys are known only to a page that's open, so this loads it twice.
+pub fn open_saved(saved: Str) -> BrowserTab {
+  tab = open_muted("/")
+  tab.store(:unsent, "progress", saved, is_heard: false)
+  tab.reload()
+  tab
+}
+
+pub fn choose(tab: BrowserTab, name: Str) {
+  tab.click("Towns")
+  tab.click(css(".place[data-tip={name}]"))
+}
+
+pub fn erase(tab: BrowserTab, bridge: Int) {
+  tab.click(css("#bridge-{bridge}"))
+  tab.press("backspace")
+}
+
 pub fn put(tab: BrowserTab, bridge: Int, toll: Int) {
   tab.click(css("#bridge-{bridge}"))
   tab.click(css("#coin-{toll}"))
