@@ -1,8 +1,9 @@
 // Random play, against a plain model of which paid hint should show.
 import random
 import test_tabs { BrowserTab, css, open_tab }
-import ./atlas { place_named }
-import ./hints { Hint, hint_for }
+import ./atlas { all_places, place_named }
+import ./audit
+import ./hints { Hint, hint_for, last_to_apply }
 import ./playing { choose, erase, open_muted, put, shown_tolls, text_of }
 import ./puzzle { Puzzle }
 import ./reasons { Step }
@@ -46,8 +47,8 @@ fn should_show(town: Town, tolls: [Int], has_red: Bool, paid: Paid) -> Bool {
 }
 
 // Returns which of the hints is on show.
-fn check_booth(tab: BrowserTab, town: Town, kept: [Paid], sold: Int) -> Int? {
-  (tolls, has_red) = (shown_tolls(tab), tab.count(css(".wrong")) > 0)
+fn check_booth(tab: BrowserTab, town: Town, tolls: [Int], kept: [Paid], sold: Int) -> Int? {
+  has_red = tab.count(css(".wrong")) > 0
   (button, rings) = (text_of(tab, "#ask"), tab.texts(css(".hinted .name")))
   shown = kept.find_last_where(paid => should_show(town, tolls, has_red, paid)) else {
     expect button.starts_with("Buy a hint for {sold + 1} coin") and rings.is_empty()
@@ -84,8 +85,8 @@ fn play(name: Str, puzzle: Puzzle, seed: Int) {
       tab.click("Solve it again")
     }
 
-    shown = check_booth(tab, puzzle.town, kept, sold)
     tolls = shown_tolls(tab)
+    shown = check_booth(tab, puzzle.town, tolls, kept, sold)
     bridge = rng.below(tolls.size)
     match odds[rng.below(odds.size)] {
       :ask => {
@@ -118,4 +119,41 @@ test "whatever is played, the latest paid hint that applies shows, and none is s
   name = each("Pennyford", "Drizzlebury", "Farthingmarsh")
   puzzle = (place_named(name) else panic("{name} has gone")).puzzle()
   play(name, puzzle, each(0..4))
+}
+
+// Only the large towns have every kind of reason, and they're too slow to play like that.
+test "in every town, a hint applies to another sheet just when the model says so" {
+  set_time_limit(120s)
+  var rng = random.new(1), reasons_that_stood = Set<Text>()
+  for place in all_places() {
+    puzzle = place.puzzle()
+    (town, count) = (puzzle.town, puzzle.town.last_toll())
+    var sheet = sheet_of(List.filled(count, 0))
+    while hint_for(puzzle, sheet) is some(hint) and hint is :step(step) {
+      for _ in 0..6 {
+        var other = copy sheet
+        bridge = rng.below(count)
+        if rng.chance(0.3) {
+          other.erase(bridge)
+        } else {
+          other.write(bridge, 1 + rng.below(count))
+        }
+
+        tolls = other.tolls.map(toll => toll else 0)
+        has_red = not audit.faults(town, other).is_empty()
+        stands = should_show(town, tolls, has_red, Paid { hint, toll: 0 })
+        expect (last_to_apply(puzzle, other, [hint]) == 0) == stands
+        if stands {
+          reasons_that_stood.add(hint.nudge(town).cut('.').1 else "")
+          expect hint.explanation(town, other)
+            .join(" ")
+            .ends_with("{town.bridges[step.bridge].name()}.")
+        }
+      }
+
+      sheet.write(step.bridge, step.toll)
+    }
+  }
+
+  expect reasons_that_stood.size == 3
 }

@@ -27,7 +27,7 @@ fn offer() -> Text {
   match game.hint {
     none => "Buy a hint for {coins(game.hints_bought + 1)}"
     some(_) if not game.is_hint_explained => "Tell me more"
-    some(:mistake(_)) => "Rub it out"
+    some(:mistake(_, _)) => "Rub it out"
     some(:step(_)) => "Write it in"
   }
 }

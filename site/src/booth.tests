@@ -52,7 +52,7 @@ test "a hint finds a wrong toll that breaks no rule yet" {
   expect shown_tolls(tab) == [0, 0, 7, 0, 0, 0, 0]
 }
 
-test "a hint goes when the tolls change, and Undo brings it back for free" {
+test "a hint goes when its bridge is filled, and Undo brings it back for free" {
   tab = open_muted("/")
   tab.click("Buy a hint for 1 coin")
   put(tab, 5, 1)

@@ -1,9 +1,9 @@
 // Works a town out as a person would, one certain bridge at a time. It never sees the answer.
 import ./reasons {
-  Reason, Step, could_take, follows, is_stuck, is_justified, is_last_blank, is_only_match,
-  is_only_way, needs, suits,
+  Reason, Step, could_take, follows, gives_its_toll, is_stuck, is_justified, is_last_blank,
+  is_only_match, is_only_way, needs, suits,
 }
-import ./rules { agrees, blank_bridges, is_answer }
+import ./rules { agrees, blank_bridges, is_answer, takings }
 import ./sheet { Sheet }
 import ./splits { Split, is_split_of, is_way, lists_ways, possible_splits, real_tolls_are_a_way }
 import ./town { Town }
@@ -84,6 +84,39 @@ pub fn next_step(town: Town, sheet: Sheet) -> Step? {
   }
 
   steps.min_by(step => effort(town, splits, step))
+}
+
+// Those of some earlier steps whose reasons still give their tolls.
+pub fn steps_that_stand(town: Town, sheet: Sheet, steps: [Step]) -> List<Step> {
+  require sheet.tolls.size == town.bridges.size
+  require steps.all(step => 0 <= step.bridge < town.bridges.size)
+  require steps.all(step => 1 <= step.toll <= town.bridges.size)
+  claim every step: Step {
+    result.has(step) == (steps.has(step) and gives_its_toll(town, sheet, step))
+  }
+
+  // This is asked after every move, and listing the splits is slow.
+  if steps.is_empty() { return [] }
+
+  splits = splits_by_island(town, sheet)
+  steps.filter(step => stands(town, sheet, splits, step))
+}
+
+fn stands(town: Town, sheet: Sheet, splits: [List<Split>], step: Step) -> Bool {
+  proved require covers_answer(town, sheet, splits), lists_all_ways(town, sheet, splits)
+  proved require 0 <= step.bridge < town.bridges.size, 1 <= step.toll <= town.bridges.size
+  claim result == gives_its_toll(town, sheet, step)
+
+  ends = town.bridges[step.bridge]
+  match step.reason {
+    :last_bridge(island) => ends.touches(island)
+      and sheet.tolls[step.bridge] is none
+      and blank_bridges(town, sheet, island).all(blank => blank == step.bridge)
+      and step.toll == town.totals[island] - takings(town, sheet, island)
+    :only_way(island) =>
+      ends.touches(island) and only_way(town, sheet, splits, island, step.toll) == step.bridge
+    :only_match => only_match(town, sheet, splits, step.bridge) == step.toll
+  }
 }
 
 fn steps_by_matching(town: Town, sheet: Sheet, splits: [List<Split>]) -> List<Step> {

@@ -4,7 +4,7 @@ import storage
 import extra/undo
 import ./atlas { Place, place_named }
 import ./audit
-import ./hints { Hint, hint_for }
+import ./hints { Hint, last_to_apply }
 import ./progress { Progress, Record }
 import ./rules { solved_walk }
 import ./sound
@@ -42,20 +42,18 @@ pub live hints_bought = Int(@record.hints_bought)
 pub live faults = audit.faults(@town, @sheet)
 pub live marked_bridges = audit.marked_bridges(@town, @sheet)
 
-pub live hint: Hint? = if @record.purchase is some(bought) and bought.tolls == @sheet.tolls {
-  hint_for(@puzzle, @sheet)
-} else {
-  none
-}
-
-pub live is_hint_explained = @hint is not none and @record.purchase?.is_explained == true
+live upgraded_record = @record.upgraded(@puzzle)
+live hint_index = @upgraded_record.hint_on_show(@puzzle, @sheet)
+live paid_hint = @hint_index.map(index => @upgraded_record.hints[index])
+pub live hint: Hint? = @paid_hint?.hint
+pub live is_hint_explained = @paid_hint?.is_explained == true
 
 pub live can_erase = @selection is :bridge(bridge)
   and (@sheet.tolls[bridge] is not none or not @work.notes[bridge].is_empty())
 
-// The proofs are about one sheet of one town, so a hint must never outlive either.
+// The proofs are about one sheet of one town, so the hint on show has to be right for this one.
 tested claim @sheet.tolls.size == @town.bridges.size
-tested claim if @hint is some(shown) { hint_for(@puzzle, @sheet) == shown }
+tested claim if @hint is some(shown) { last_to_apply(@puzzle, @sheet, [shown]) == 0 }
 
 // Nothing stays picked on a solved town, where it could spoil the replay.
 tested claim if @is_solved { @selection == :nothing and @typed is none }
@@ -148,16 +146,16 @@ pub fn start_over() {
 // The first press buys a nudge, the second has it explained, and the third acts on it.
 pub fn ask_troll() {
   // Letting go writes a half-typed toll, which may change what the troll was offering.
-  offered = (@hint, @hints_bought)
+  offered = (@paid_hint, @hints_bought)
   select(:nothing)
-  if (@hint, @hints_bought) != offered or @is_solved { return }
+  if (@paid_hint, @hints_bought) != offered or @is_solved { return }
 
-  written = @sheet
-  match @hint {
-    none => change_record(it => it.buy_hint(written))
-    some(_) if not @is_hint_explained => change_record(it => it.explain_hint())
-    some(:mistake(bridge)) => change(it => it.erase(bridge))
-    some(:step(step)) => change(it => it.write(step.bridge, step.toll))
+  (asked, written) = (@puzzle, @sheet)
+  index = @hint_index else return change_record(it => it.buy_hint(asked, written))
+  if not @is_hint_explained { return change_record(it => it.explain_hint(index)) }
+  match @upgraded_record.hints[index].hint {
+    :mistake(bridge, _) => change(it => it.erase(bridge))
+    :step(step) => change(it => it.write(step.bridge, step.toll))
   }
 }
 
@@ -192,7 +190,7 @@ fn save() {
 
 fn change_record(make_change: pure fn(edit Record)) {
   (name, seen) = (@place.name(), @record)
-  var changed = copy seen
+  var changed = copy @upgraded_record
   make_change(edit changed)
   @saved.change(it => it.update(name, seen, changed))
 }

@@ -1,7 +1,10 @@
-// Chooses a hint, and puts it into words.
-import ./deduce { next_step, open_tolls }
+// Chooses a hint, says when it applies, and puts it into words.
+import json { Json }
+import ./audit
+import ./deduce { next_step, open_tolls, steps_that_stand }
+import ./faults { Fault, has_fault, right_tolls_have_no_fault }
 import ./puzzle { Puzzle }
-import ./reasons { Step, is_justified, is_last_blank, is_only_way }
+import ./reasons { Step, gives_its_toll, is_justified, is_last_blank, is_only_way }
 import ./rules { agrees, written_at }
 import ./sheet { Sheet }
 import ./splits { possible_splits }
@@ -10,7 +13,73 @@ import ./wording { numbers_text, pairing_rule, runs_text, split_text }
 
 part lemmas/hints
 
-pub type Hint = mistake(bridge: Int) | step(Step)
+pub type Hint = mistake(bridge: Int, toll: Int) | step(Step)
+pub Hint is Json
+
+// When a hint that's been paid for should show.
+pub spec fn applies(puzzle: Puzzle, sheet: Sheet, hint: Hint) -> Bool {
+  require sheet.tolls.size == puzzle.town.bridges.size
+
+  is_due(puzzle, sheet, hint)
+    and if hint is :step(step) {
+      gives_its_toll(puzzle.town, sheet, step)
+        and every fault: Fault { not has_fault(puzzle.town, sheet, fault) }
+    } else {
+      true
+    }
+}
+
+// Whether acting on a hint would put a bridge right. A saved one may have been edited by hand.
+fn is_due(puzzle: Puzzle, sheet: Sheet, hint: Hint) -> Bool {
+  require sheet.tolls.size == puzzle.town.bridges.size
+
+  0 <= hint.bridge() < sheet.tolls.size and match hint {
+    :mistake(bridge, toll) => sheet.tolls[bridge] == toll and puzzle.answer.tolls[bridge] != toll
+    :step(step) =>
+      sheet.tolls[step.bridge] is none and puzzle.answer.tolls[step.bridge] == step.toll
+  }
+}
+
+// The position of the last of these hints that applies.
+pub fn last_to_apply(puzzle: Puzzle, sheet: Sheet, hints: [Hint]) -> Int? {
+  require sheet.tolls.size == puzzle.town.bridges.size
+  claim if result is some(last) {
+    0 <= last < hints.size and applies(puzzle, sheet, hints[last])
+  }
+
+  claim every index, hint in hints {
+    if applies(puzzle, sheet, hint) { result is some(last) and index <= last }
+  }
+
+  // Whatever was saved, it never gives a wrong toll, and never calls a right one wrong.
+  claim if result is some(last) {
+    match hints[last] {
+      :mistake(bridge, toll) => sheet.tolls[bridge] == toll and puzzle.answer.tolls[bridge] != toll
+      :step(step) =>
+        sheet.tolls[step.bridge] is none and puzzle.answer.tolls[step.bridge] == step.toll
+    }
+  }
+
+  steps = hints.filter_map(hint => {
+    if hint is :step(step) and is_due(puzzle, sheet, hint) { step } else { none }
+  })
+
+  standing = steps_that_stand(puzzle.town, sheet, steps)
+  is_unmarked = has_no_fault(puzzle, sheet)
+  hints.find_last_where(hint => {
+    is_due(puzzle, sheet, hint) and match hint {
+      :mistake(_, _) => true
+      :step(step) => is_unmarked and standing.has(step)
+    }
+  })
+}
+
+fn has_no_fault(puzzle: Puzzle, sheet: Sheet) -> Bool {
+  require sheet.tolls.size == puzzle.town.bridges.size
+  claim result == every fault: Fault { not has_fault(puzzle.town, sheet, fault) }
+
+  audit.faults(puzzle.town, sheet).is_empty()
+}
 
 // A wrong toll comes first, since nothing that's deduced from one can be trusted.
 pub fn hint_for(puzzle: Puzzle, sheet: Sheet) -> Hint? {
@@ -21,13 +90,13 @@ pub fn hint_for(puzzle: Puzzle, sheet: Sheet) -> Hint? {
     sheet.tolls[step.bridge] is none and puzzle.answer.tolls[step.bridge] == step.toll
   }
 
-  claim if result is some(:mistake(bridge)) {
-    sheet.tolls[bridge] is some(toll) and puzzle.answer.tolls[bridge] != toll
+  claim if result is some(:mistake(bridge, toll)) {
+    sheet.tolls[bridge] == toll and puzzle.answer.tolls[bridge] != toll
   }
 
   // There's a hint until the town is solved, and it's about a mistake whenever there is one.
   claim (result is none) == (sheet == puzzle.answer)
-  claim (result is some(:mistake(_))) == not agrees(sheet, puzzle.answer)
+  claim (result is some(:mistake(_, _))) == not agrees(sheet, puzzle.answer)
 
   // The reason that it gives is true, and a subtraction comes out right.
   claim if result is some(:step(step)) { is_justified(puzzle.town, sheet, step) }
@@ -39,8 +108,15 @@ pub fn hint_for(puzzle: Puzzle, sheet: Sheet) -> Hint? {
     }
   }
 
+  // It applies as soon as it's bought.
+  claim if result is some(hint) { applies(puzzle, sheet, hint) } by {
+    if result is some(:step(_)) { right_tolls_are_faultless(puzzle, sheet) }
+  }
+
   for bridge, written in sheet.tolls {
-    if written is not none and written != puzzle.answer.tolls[bridge] { return :mistake(bridge) }
+    if written is some(toll) and puzzle.answer.tolls[bridge] != toll {
+      return :mistake(bridge, toll)
+    }
   }
 
   :step(try next_step(puzzle.town, sheet))
@@ -48,7 +124,7 @@ pub fn hint_for(puzzle: Puzzle, sheet: Sheet) -> Hint? {
 
 pub fn Hint.bridge(self) -> Int {
   match self {
-    :mistake(bridge) => bridge
+    :mistake(bridge, _) => bridge
     :step(step) => step.bridge
   }
 }
@@ -56,9 +132,10 @@ pub fn Hint.bridge(self) -> Int {
 // The islands whose ledgers the hint reasons from.
 pub fn Hint.islands(self, town: Town) -> List<Int> {
   // They're the ones that its words are true of. A mistake's place isn't given away.
-  claim if self is :mistake(_) { result.is_empty() }
+  claim if self is :mistake(_, _) { result.is_empty() }
   claim every sheet: Sheet {
-    if self is :step(step) and is_justified(town, sheet, step) {
+    if self is :step(step)
+        and (is_justified(town, sheet, step) or gives_its_toll(town, sheet, step)) {
       ends = town.bridges[step.bridge]
       match step.reason {
         :last_bridge(_) => result.size == 1 and is_last_blank(town, sheet, result[0], step.bridge)

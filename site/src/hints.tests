@@ -14,7 +14,7 @@ fn follow_hints(puzzle: Puzzle, take sheet: Sheet) -> Sheet {
     }
 
     match hint {
-      :mistake(bridge) => sheet.erase(bridge)
+      :mistake(bridge, _) => sheet.erase(bridge)
       :step(step) => sheet.write(step.bridge, step.toll)
     }
   }
@@ -116,8 +116,8 @@ test "each hint names the islands that its reason is about, and ends with its ow
 }
 
 test "a mistake's bridge is named only in the explanation" {
-  expect Hint.mistake(3).nudge(ladder())
+  expect Hint.mistake(3, 2).nudge(ladder())
     == "At least one of your tolls is wrong. I’d go back over them, if I were you."
-  expect Hint.mistake(3).explanation(ladder(), sheet_of([0, 0, 0, 2, 0, 0, 0]))
+  expect Hint.mistake(3, 2).explanation(ladder(), sheet_of([0, 0, 0, 2, 0, 0, 0]))
     == ["That isn’t what he paid on Brine–Eel. I was under it at the time."]
 }

@@ -1,10 +1,15 @@
 // What's kept in the browser from one visit to the next.
 import json { Json }
 import ./atlas { Place, all_places }
+import ./hints { Hint, applies, hint_for, last_to_apply }
+import ./puzzle { Puzzle }
 import ./sheet { Sheet }
 import ./work { Work }
 
-// A hint is only good for the tolls that it was bought for, and is worked out from them.
+pub data PaidHint { hint: Hint, is_explained: Bool = false }
+pub PaidHint is Json
+
+// Earlier releases kept just one hint, as the tolls that it was bought for.
 pub data Purchase { tolls: List<Int?>, is_explained: Bool = false }
 pub Purchase is Json
 
@@ -12,6 +17,8 @@ pub data Record {
   tolls: List<Int?> = [],
   notes: List<List<Int>> = [],
   hints_bought: u16 = 0,
+  // Those bought since the town was last solved, oldest first.
+  hints: List<PaidHint> = [],
   purchase: Purchase? = none,
   was_solved: Bool = false,
   has_star: Bool = false,
@@ -52,26 +59,85 @@ pub fn Record.standing(self) -> Standing {
   if @tolls.all(toll => toll is none) and @notes.flatten().is_empty() { :untouched } else { :begun }
 }
 
-pub fn Record.buy_hint(edit self, sheet: Sheet) {
-  claim Int(@hints_bought) == min(Int(old @hints_bought) + 1, Int(u16.max_value()))
-  claim @purchase is some(bought) and bought.tolls == sheet.tolls and not bought.is_explained
-  claim identical(self, Record { ..old self, hints_bought: @hints_bought, purchase: @purchase })
+// Where the hint that should show is, among those that have been paid for.
+pub fn Record.hint_on_show(self, puzzle: Puzzle, sheet: Sheet) -> Int? {
+  require sheet.tolls.size == puzzle.town.bridges.size
+  claim if result is some(shown) {
+    0 <= shown < @hints.size and applies(puzzle, sheet, @hints[shown].hint)
+  }
 
-  @hints_bought = @hints_bought.saturating_add(1)
-  @purchase = Purchase { tolls: sheet.tolls }
+  claim every index, paid in @hints {
+    if applies(puzzle, sheet, paid.hint) { result is some(shown) and index <= shown }
+  }
+
+  last_to_apply(puzzle, sheet, @hints.map(paid => paid.hint))
 }
 
-pub fn Record.explain_hint(edit self) {
-  if edit @purchase is some(bought) { bought.is_explained = true }
+pub fn Record.buy_hint(edit self, puzzle: Puzzle, sheet: Sheet) {
+  require sheet.tolls.size == puzzle.town.bridges.size
+  spec is_needed = sheet != puzzle.answer
+    and every paid in old @hints { not applies(puzzle, sheet, paid.hint) }
+  claim if is_needed {
+    Int(@hints_bought) == min(Int(old @hints_bought) + 1, Int(u16.max_value()))
+      and @hints.last() is some(bought)
+      and @hints == old @hints + [bought]
+      and applies(puzzle, sheet, bought.hint)
+      and not bought.is_explained
+  } else {
+    identical(self, old self)
+  }
+
+  claim identical(self, Record { ..old self, hints_bought: @hints_bought, hints: @hints })
+
+  // Nobody pays for a hint that they have.
+  claim if @hints_bought != old @hints_bought {
+    @hints.last() is some(bought) and every paid in old @hints { paid.hint != bought.hint }
+  }
+
+  if @hint_on_show(puzzle, sheet) is not none { return }
+  hint = hint_for(puzzle, sheet) else return
+  @hints_bought = @hints_bought.saturating_add(1)
+  @hints.push(PaidHint { hint })
+}
+
+pub fn Record.explain_hint(edit self, index: Int) {
+  require 0 <= index < @hints.size
+  spec explained = PaidHint { hint: (old @hints)[index].hint, is_explained: true }
+  claim @hints == (old @hints).with_item_at(index, explained)
+  claim identical(self, Record { ..old self, hints: @hints })
+
+  @hints[index].is_explained = true
 }
 
 // A star stays, even if hints are bought when the town is played again.
 pub fn Record.mark_solved(edit self) {
   claim @was_solved and @has_star == (old @has_star or old @hints_bought == 0)
-  claim identical(self, Record { ..old self, was_solved: @was_solved, has_star: @has_star })
+  claim @hints.is_empty()
+  claim identical(self, Record {
+    ..old self,
+    was_solved: @was_solved,
+    has_star: @has_star,
+    hints: @hints,
+  })
 
   @was_solved = true
   if @hints_bought == 0 { @has_star = true }
+  @hints.clear()
+}
+
+// Turns an earlier release's purchase into its hint, unless the town has been solved since.
+pub fn Record.upgraded(take self, puzzle: Puzzle) -> Record {
+  claim identical(result, Record { ..old self, hints: result.hints, purchase: none })
+  claim every paid in old @hints { result.hints.has(paid) }
+
+  bought = @purchase.take() else return self
+  count = puzzle.town.bridges.size
+  sheet = Record { tolls: bought.tolls }.work(count).sheet
+  if @work(count).sheet != puzzle.answer and hint_for(puzzle, sheet) is some(hint) {
+    @hints.push(PaidHint { hint, is_explained: bought.is_explained })
+  }
+
+  self
 }
 
 // A record may have been edited by hand, so whatever doesn't fit the town is left out.

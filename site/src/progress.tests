@@ -30,3 +30,11 @@ test "the next town skips those that are solved, and goes round from the last" {
   for place in all_places() { progress.towns[place.name()] = Record { was_solved: true } }
   expect progress.next_after(last) == Place { rank: :hamlet, number: 1 }
 }
+
+test "any record's hints are safe to look through, whatever was typed into it" (record: Record) {
+  puzzle = Place {}.puzzle()
+  (upgraded, sheet) = (record.upgraded(puzzle), record.work(7).sheet)
+  if upgraded.hint_on_show(puzzle, sheet) is some(shown) {
+    expect not upgraded.hints[shown].hint.explanation(puzzle.town, sheet).is_empty()
+  }
+}

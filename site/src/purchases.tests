@@ -114,3 +114,17 @@ test "a hint that an earlier release left in a solved town has ended" {
   tab.click("Solve it again")
   expect offer_and_debt(tab) == ("Buy a hint for 2 coins", "You owe 1 coin")
 }
+
+test "a saved hint that's false, or isn't about this town, never shows" {
+  hint = each(
+    `{"mistake":[0,3]}`,
+    `{"mistake":[70,2]}`,
+    `{"step":{"bridge":5,"toll":2,"reason":"only_match"}}`,
+    `{"step":{"bridge":-1,"toll":1,"reason":"only_match"}}`,
+    `{"step":{"bridge":5,"toll":1,"reason":{"last_bridge":4}}}`,
+    `{"step":{"bridge":5,"toll":1,"reason":{"only_way":70}}}`,
+  )
+  record = "\{\"tolls\":[3],\"hints_bought\":1,\"hints\":[\{\"hint\":{hint}}]}"
+  tab = open_saved("\{\"towns\":\{\"Pennyford\":{record}}}")
+  expect offer_and_debt(tab) == ("Buy a hint for 2 coins", "You owe 1 coin")
+}

@@ -1,4 +1,6 @@
 // The reasons that a hint can give, and what has to be true for the troll to give each one.
+import json { Json }
+import ./rules { written_at }
 import ./sheet { Sheet }
 import ./splits { Split, is_way }
 import ./town { Town }
@@ -11,12 +13,27 @@ pub type Reason =
   // The islands at the bridge's two ends have only this toll in common.
   | only_match
 
+pub Reason is Json
+
 pub data Step { bridge: Int, toll: Int, reason: Reason }
+pub Step is Json
 
 // Whether a step's reason is true. It takes only the ledgers and the sheet to see that.
 pub spec fn is_justified(town: Town, sheet: Sheet, step: Step) -> Bool {
   suits(town, sheet, step.bridge, step.toll) and match step.reason {
     :last_bridge(island) => is_last_blank(town, sheet, island, step.bridge)
+    :only_way(island) => is_only_way(town, sheet, island, step.bridge, step.toll)
+    :only_match => is_only_match(town, sheet, step.bridge, step.toll)
+  }
+}
+
+// Whether a step's reason gives its toll, when it's read against a sheet that may have wrong tolls.
+// A subtraction takes only its own island into account.
+pub spec fn gives_its_toll(town: Town, sheet: Sheet, step: Step) -> Bool {
+  match step.reason {
+    :last_bridge(island) => 0 <= island < town.totals.size
+      and is_last_blank(town, sheet, island, step.bridge)
+      and step.toll == town.totals[island] - written_at(town, sheet, island)
     :only_way(island) => is_only_way(town, sheet, island, step.bridge, step.toll)
     :only_match => is_only_match(town, sheet, step.bridge, step.toll)
   }

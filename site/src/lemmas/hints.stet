@@ -1,4 +1,4 @@
-// Why a hint's subtraction comes out right.
+// Why a new hint applies: its subtraction comes out right, and nothing is marked red.
 part of hints
 
 proof fn last_blank_takes_the_rest(puzzle: Puzzle, sheet: Sheet, island: Int, bridge: Int) {
@@ -18,5 +18,12 @@ proof fn last_blank_takes_the_rest(puzzle: Puzzle, sheet: Sheet, island: Int, br
       index => sheet.tolls[index] else 0,
       index => puzzle.answer.tolls[index] else 0,
     )
+  }
+}
+
+proof fn right_tolls_are_faultless(puzzle: Puzzle, sheet: Sheet) {
+  require agrees(sheet, puzzle.answer)
+  claim every fault: Fault { not has_fault(puzzle.town, sheet, fault) } by {
+    right_tolls_have_no_fault(puzzle.town, sheet, puzzle.answer, puzzle.stops, fault)
   }
 }
