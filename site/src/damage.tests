@@ -1,6 +1,6 @@
 // What can't be read of a save costs as little as it can, and the page says so.
-import test_tabs { BrowserTab, css }
-import ./playing { choose, open_saved, put, shown_tolls }
+import test_tabs { BrowserTab, TabStorageArea, css }
+import ./playing { choose, open_muted, open_saved, put, shown_tolls, text_of }
 
 with test_tabs
 
@@ -39,4 +39,77 @@ test "a save that can't be read at all is reported before a move replaces it" {
   put(tab, 0, 3)
   tab.reload()
   expect shown_tolls(tab)[0] == 3 and not tab.is_visible(all_lost)
+}
+
+// Earlier releases saved in `:local`.
+fn open_saved_in(area: TabStorageArea, saved: Str) -> BrowserTab {
+  tab = open_muted("/?town=muddlemere")
+  tab.store(area, "progress", saved, is_heard: false)
+  tab.reload()
+  tab
+}
+
+fn mentions_damage(tab: BrowserTab) -> Bool { tab.has_text(css("body"), "couldn’t be read") }
+
+const starred = `"Pennyford":{"tolls":[3,2,7,4,6,1,5],"was_solved":true,"has_star":true}`
+const begun = `"Muddlemere":{"tolls":[null,4],"hints_bought":2}`
+
+fn expect_others_outlast_a_move(tab: BrowserTab) {
+  put(tab, 0, 3)
+  tab.reload()
+  expect shown_tolls(tab)[..2] == [3, 4] and text_of(tab, "#debt") == "You owe 3 coins"
+  expect_pennyford_starred(tab)
+}
+
+const bad_records: List<Text> = [
+  `null`,
+  `7`,
+  `"x"`,
+  `[]`,
+  `{"tolls":[1.5]}`,
+  `{"tolls":[1],"tolls":[2]}`,
+  `{"notes":[3]}`,
+  `{"hints_bought":-1}`,
+  `{"hints_bought":65536}`,
+  `{"hints":[{"hint":"riddle"}]}`,
+  `{"purchase":{}}`,
+  `{"has_star":1}`,
+  `{"tolls":["\ud800"]}`,
+  "\{\"tolls\":{"[".repeat(500)}{"]".repeat(500)}}",
+]
+
+test "however records are damaged, their towns are named and the others lose nothing" {
+  set_time_limit(120s)
+  bad = bad_records[each(0..bad_records.size)]
+  saved = "\{\"towns\":\{{starred},\"Grumblewick\":{bad},{begun},\"Pinchbury\":{bad}}}"
+  tab = open_saved_in(each(TabStorageArea.unsent, TabStorageArea.local), saved)
+  expect tab.is_visible(lost("Grumblewick and Pinchbury")) and not tab.is_visible(all_lost)
+  expect_others_outlast_a_move(tab)
+  expect not mentions_damage(tab)
+}
+
+test "damage that's in no town's record costs no town" {
+  (extra_town, rest) =
+    each(("", `,"last_town":5`), (`,"Atlantis":7`, ""), (`,"Grumblewick":{},"Grumblewick":{}`, ""))
+  tab = open_saved_in(:unsent, "\{\"towns\":\{{starred},{begun}{extra_town}}{rest}}")
+  expect not mentions_damage(tab)
+  expect_others_outlast_a_move(tab)
+}
+
+test "whatever makes a whole save unreadable, the page says so and play goes on" {
+  saved = each("", "null", "[]", `{"towns":7}`, `{"towns":{"Pennyford":{"tolls":[3,,]}}}`)
+  tab = open_saved_in(each(TabStorageArea.unsent, TabStorageArea.local), saved)
+  expect tab.is_visible(all_lost)
+  put(tab, 0, 3)
+  tab.reload()
+  expect shown_tolls(tab)[0] == 3 and not mentions_damage(tab)
+}
+
+test "a record that's damaged while the page is open is named too" {
+  tab = open_saved_in(:unsent, "\{\"towns\":\{{starred},{begun}}}")
+  damaged = "\{\"towns\":\{{starred},{begun},\"Grumblewick\":7}}"
+  tab.store(:unsent, "progress", damaged, is_heard: each(true, false))
+  put(tab, 2, 5)
+  expect tab.is_visible(lost("Grumblewick"))
+  expect_others_outlast_a_move(tab)
 }
