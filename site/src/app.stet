@@ -7,6 +7,7 @@ import ./keys
 import ./ledger { Ledgers }
 import ./map { TownMap }
 import ./masthead { Masthead }
+import ./notices { Notices }
 import ./purse { Purse }
 import ./replay
 
@@ -32,6 +33,7 @@ view Page() {
         }
       </div>
     </main>
+    <Notices/>
     <Tooltips/>
   </div>
 }

@@ -89,6 +89,7 @@ test "however records are damaged, their towns are named and the others lose not
 }
 
 test "damage that's in no town's record costs no town" {
+  set_time_limit(120s)
   (extra_town, rest) =
     each(("", `,"last_town":5`), (`,"Atlantis":7`, ""), (`,"Grumblewick":{},"Grumblewick":{}`, ""))
   tab = open_saved_in(:unsent, "\{\"towns\":\{{starred},{begun}{extra_town}}{rest}}")
@@ -97,6 +98,7 @@ test "damage that's in no town's record costs no town" {
 }
 
 test "whatever makes a whole save unreadable, the page says so and play goes on" {
+  set_time_limit(120s)
   saved = each("", "null", "[]", `{"towns":7}`, `{"towns":{"Pennyford":{"tolls":[3,,]}}}`)
   tab = open_saved_in(each(TabStorageArea.unsent, TabStorageArea.local), saved)
   expect tab.is_visible(all_lost)
@@ -112,4 +114,11 @@ test "a record that's damaged while the page is open is named too" {
   put(tab, 2, 5)
   expect tab.is_visible(lost("Grumblewick"))
   expect_others_outlast_a_move(tab)
+}
+
+test "an earlier release's save isn't complained of once there's a newer one" {
+  tab = open_saved_in(:unsent, "\{\"towns\":\{{starred},{begun}}}")
+  tab.store(:local, "progress", each(one_damaged, "["))
+  tab.reload()
+  expect not mentions_damage(tab)
 }

@@ -5,7 +5,7 @@ import extra/undo
 import ./atlas { Place, place_named }
 import ./audit
 import ./hints { Hint, last_to_apply }
-import ./progress { Progress, Record }
+import ./progress { Progress, Record, read_progress }
 import ./rules { solved_walk }
 import ./sound
 import ./work { Work }
@@ -13,16 +13,19 @@ import ./work { Work }
 pub type Selection = nothing | bridge(Int) | island(Int) | coin(Int)
 
 // Only `:unsent` outlasts a crash. It starts from whatever earlier releases left in `:local`.
-live saved_earlier = storage.slot("progress", Progress {})
+live saved_earlier = storage.slot("progress", Progress {}, from_text: read_progress)
 
 live saved = storage.slot(
   "progress",
   @saved_earlier.value,
+  from_text: read_progress,
   area: :unsent,
   on.outside_change: follow_other_tab(),
 )
 
 pub live progress = @saved.value
+pub live is_save_unreadable = @saved.is_unreadable
+  or (@saved.found is none and @saved_earlier.is_unreadable)
 
 pub var place = first_place()
 live record = @progress.record_of(@place)

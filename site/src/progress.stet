@@ -27,8 +27,36 @@ pub data Record {
 pub Record is Json
 
 // Towns are known by their names.
-pub data Progress { towns: Map<Text, Record> = Map(), last_town: Text = "" }
-pub Progress is Json
+pub data Progress {
+  towns: Map<Text, Record> = Map(),
+  last_town: Text = "",
+  // The towns whose records couldn't be read. The next save leaves them out.
+  damaged_towns: List<Text> = [],
+}
+
+pub Progress is Json {
+  is_saved = true
+  skip damaged_towns
+}
+
+pub fn read_progress(text: Str) -> Progress? {
+  json.try_decode<Progress>(text) else try salvage(text)
+}
+
+// Reads each record by itself, so that a damaged one costs only its own town.
+fn salvage(text: Str) -> Progress? {
+  lenient = json.Options { allow_duplicates: true, keep_deeper_raw: true }
+  save = json.parse_with(text, lenient) catch _ { return none }
+  records = save.at("towns")
+  var towns = Map<Text, Record>()
+  for entry in try records.as_object() {
+    if json.try_decode<Record>(entry.value.json()) is some(record) { towns[entry.name] = record }
+  }
+
+  names = all_places().map(place => place.name())
+  damaged_towns = names.filter(name => records.get(name) is not none and not towns.has(name))
+  Progress { towns, last_town: save.at("last_town").as_text() else "", damaged_towns }
+}
 
 pub fn Progress.record_of(self, place: Place) -> Record { @towns.get(place.name()) else Record {} }
 

@@ -38,3 +38,11 @@ test "any record's hints are safe to look through, whatever was typed into it" (
     expect not upgraded.hints[shown].hint.explanation(puzzle.town, sheet).is_empty()
   }
 }
+
+test "any save that's whole is read just as it was written" (
+  towns: Map<Text, Record>,
+  last_town: Text,
+) {
+  progress = Progress { towns, last_town }
+  expect read_progress(json.encode(progress)) == progress
+}
