@@ -1,6 +1,6 @@
 // Nothing that a player has made or paid for is lost.
 import test_tabs { BrowserTab, css, open_tab }
-import ./playing { choose, open_muted, put, put_all, shown_tolls, text_of }
+import ./playing { choose, dropped_move, open_muted, put, put_all, shown_tolls, text_of }
 
 with test_tabs
 
@@ -124,7 +124,8 @@ test "a tab that missed a save catches up, whatever is done in it" {
   put(tab, 0, 3)
   newer = `{"tolls":[3,2,7,null,null,null,null],"notes":[[],[],[],[4,5]],"hints_bought":2}`
   miss_a_save(tab, "\{\"towns\":\{\"Farthingmarsh\":{newer},\"Grumblewick\":{newer}}}")
-  match Deed.all[each(0..Deed.all.size)] {
+  deed = Deed.all[each(0..Deed.all.size)]
+  match deed {
     :write => put(tab, 5, 7)
     :erase => tab.press_in(css("#bridge-0"), "backspace")
     :undo => tab.click("Undo")
@@ -134,6 +135,7 @@ test "a tab that missed a save catches up, whatever is done in it" {
     :open_town => choose(tab, "Grumblewick")
   }
 
+  expect tab.is_visible(dropped_move) == (deed != :open_town)
   for _ in 0..2 {
     expect shown_tolls(tab)[..7] == [3, 2, 7, 0, 0, 0, 0] and text_of(tab, ".notes") == "4 5"
     expect text_of(tab, "#debt") == "You owe 3 coins" and tab.is_disabled("Undo")

@@ -8,6 +8,8 @@ import test_tabs { BrowserTab, css, open_tab }
 
 pub const pennyford_tolls: List<Int> = [3, 2, 7, 4, 6, 1, 5]
 
+pub const dropped_move = "Another tab had saved newer work, so your last move wasn’t kept."
+
 // A test that makes a sound has to run in Chromium, which is much slower. Those in app.tests do.
 pub fn open_muted(address: Str) -> BrowserTab {
   tab = open_tab(address)
