@@ -5,6 +5,7 @@ import extra/undo
 import ./atlas { Place, place_named }
 import ./audit
 import ./hints { Hint, last_to_apply }
+import ./notices
 import ./progress { Progress, Record, read_progress }
 import ./rules { solved_walk }
 import ./sound
@@ -20,10 +21,12 @@ live saved = storage.slot(
   @saved_earlier.value,
   from_text: read_progress,
   area: :unsent,
+  shows_notice: false,
   on.outside_change: follow_other_tab(),
 )
 
 pub live progress = @saved.value
+pub live has_unsaved_work = @saved.has_failed
 pub live is_save_unreadable = @saved.is_unreadable
   or (@saved.found is none and @saved_earlier.is_unreadable)
 
@@ -72,7 +75,7 @@ pub fn open(chosen: Place) {
     load()
   }
 
-  save()
+  save(is_move: false)
   router.replace("?town={chosen.name().lower_ascii()}")
 }
 
@@ -182,20 +185,21 @@ fn after_change() {
   save()
 }
 
-fn save() {
+fn save(is_move: Bool = true) {
   (latest, solves_town) = (@work, @is_solved)
-  change_record(it => {
+  change_record(is_move: is_move, it => {
     it.tolls = latest.sheet.tolls
     it.notes = latest.notes
     if solves_town { it.mark_solved() }
   })
 }
 
-fn change_record(make_change: pure fn(edit Record)) {
+fn change_record(is_move: Bool = true, make_change: pure fn(edit Record)) {
   (name, seen) = (@place.name(), @record)
   var changed = copy @upgraded_record
   make_change(edit changed)
-  @saved.change(it => it.update(name, seen, changed))
+  was_kept = @saved.change(it => it.update(name, seen, changed))
+  if is_move and not was_kept { notices.report_dropped_move() }
 }
 
 fn saved_work() -> Work { @record.work(@place.rank.bridge_count) }

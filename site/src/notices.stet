@@ -1,4 +1,4 @@
-// Tells the player when work has been lost.
+// Tells the player when work has been lost, or would be.
 import widgets/toasts { ToastList }
 import ./game
 
@@ -17,7 +17,19 @@ pub view Notices() {
     warn("Your saved work in {names} couldn’t be read, so you start afresh there.")
   }
 
+  // A toast could be dismissed.
+  if game.has_unsaved_work {
+    <p id="unsaved" role="alert">
+      <strong>"Your latest work isn’t saved. Reloading or closing this tab will lose it."</strong>
+      " If storage is full, make room, and your next move will save it. If this warning stays "
+      "after that, this tab can’t save again, so reload it."
+    </p>
+  }
   <ToastList/>
+}
+
+pub fn report_dropped_move() {
+  warn("Another tab had saved newer work, so your last move wasn’t kept.")
 }
 
 // It stays until it's dismissed.

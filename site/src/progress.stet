@@ -61,15 +61,19 @@ fn salvage(text: Str) -> Progress? {
 pub fn Progress.record_of(self, place: Place) -> Record { @towns.get(place.name()) else Record {} }
 
 // Saves a change to the record that a tab had `seen`, unless another tab has changed it since.
-pub fn Progress.update(edit self, name: Text, seen: Record, changed: Record) {
+// Returns whether it did.
+pub fn Progress.update(edit self, name: Text, seen: Record, changed: Record) -> Bool {
   spec is_current = ((old @towns).get(name) else Record {}) == seen
+  claim result == is_current
   claim if is_current { @towns.get(name) == changed } else { @towns == old @towns }
   claim every other, record in old @towns {
     if other != name { @towns.get(other) == record }
   }
 
   @last_town = name
-  if (@towns.get(name) else Record {}) == seen { @towns[name] = changed }
+  if (@towns.get(name) else Record {}) != seen { return false }
+  @towns[name] = changed
+  true
 }
 
 // The next town that's unsolved, going round the atlas, or simply the next if they're all solved.

@@ -2,7 +2,7 @@
 import json
 import random
 import test_tabs { BrowserTab, css, open_tab, wait }
-import ./playing { choose, dropped_move, open_muted, put, shown_tolls, text_of }
+import ./playing { choose, dropped_move, open_muted, open_saved, put, shown_tolls, text_of }
 import ./progress { Progress }
 
 with test_tabs
@@ -47,47 +47,79 @@ fn saved_tolls(tab: BrowserTab, town: Str) -> List<Int> {
   List.filled_by(7, bridge => if bridge < tolls.size { tolls[bridge] else 0 } else { 0 })
 }
 
-// A tab that's behind can still save, unless another tab does first.
-type Standing = saved | behind | stuck
+data Save { tolls: Map<Text, List<Int>> = Map(), last_town: Text = "" }
+
+// A tab's `work` can replace only the save that it `started_from`.
+data Unsaved { started_from: Save, work: Save }
+data Model { stored: Save = Save {}, unsaved: [Unsaved?; 2] = [none, none], is_full: Bool = false }
+
+fn Model.save(edit self, index: Int, tab: BrowserTab) {
+  var held = copy @unsaved[index] else Unsaved { started_from: @stored, work: @stored }
+  held.work.tolls[town_in(tab)] = shown_tolls(tab)
+  held.work.last_town = town_in(tab)
+
+  // A move can put things back as they're stored, which takes no room.
+  is_saved = held.started_from == @stored and (not @is_full or held.work == @stored)
+  if is_saved { @stored = held.work }
+  @unsaved[index] = if is_saved { none } else { held }
+}
+
+fn town_in(tab: BrowserTab) -> Text { text_of(tab, "#place").cut(' ').0 }
 
 test "whenever storage fills or clears, just the tabs that hold unsaved work warn" {
   set_time_limit(120s)
   tabs = [open_muted("/"), open_tab("/")]
-  var rng = random.new(each(0..4)), is_full = false
-  var standings = [Standing.saved, Standing.saved]
+  var rng = random.new(each(0..4)), model = Model {}
   for _ in 0..30 {
     mover = rng.below(2)
     tab = tabs[mover]
     match rng.below(8) {
       0 | 1 => {
-        is_full = not is_full
-        for each_tab in tabs { each_tab.set_storage_full(is_full) }
+        model.is_full = not model.is_full
+        for each_tab in tabs { each_tab.set_storage_full(model.is_full) }
       }
       2 => {
         tab.reload()
-        standings[mover] = :saved
+        model.unsaved[mover] = none
       }
       else => {
         if rng.chance(0.3) {
           choose(tab, if rng.chance(0.5) { "Pennyford" } else { "Grumblewick" })
+          model.save(mover, tab)
         }
 
         bridge = rng.below(3)
         put(tab, bridge, shown_tolls(tab)[bridge] % 7 + 1)
-        if standings[mover] != :stuck {
-          standings[mover] = if is_full { :behind } else { :saved }
-        }
-
-        if standings[mover] == :saved and standings[1 - mover] == :behind {
-          standings[1 - mover] = :stuck
-        }
+        model.save(mover, tab)
       }
     }
 
     for index, each_tab in tabs {
-      expect warns(each_tab) == (standings[index] != :saved)
-      town = text_of(each_tab, "#place").cut(' ').0
-      expect warns(each_tab) or shown_tolls(each_tab) == saved_tolls(each_tab, town)
+      expect warns(each_tab) == (model.unsaved[index] is not none)
+      expect warns(each_tab) or shown_tolls(each_tab) == saved_tolls(each_tab, town_in(each_tab))
     }
   }
+}
+
+test "the warning stays in sight on a phone, and covers no control that has the focus" {
+  set_time_limit(120s)
+  tab = open_muted("/?town=pinchbury")
+  tab.resize(360, 740)
+  tab.set_storage_full(true)
+  put(tab, 0, 3)
+  for control in ["Toll 30", "Clear", "Buy a hint for 1 coin", "Do the sums for me"] {
+    tab.focus(control)
+    (focused, warning) = (tab.bounding_box(control), tab.bounding_box(css("#unsaved")))
+    expect focused.y + focused.height <= warning.y and warning.y + warning.height <= 741.0
+  }
+}
+
+test "a notice doesn't cover the warning" {
+  tab = open_saved("[")
+  tab.resize(360, 740)
+  tab.set_storage_full(true)
+  put(tab, 0, 3)
+  wait(1s)
+  notice = tab.bounding_box(css(".toast"))
+  expect notice.y + notice.height <= tab.bounding_box(css("#unsaved")).y
 }
