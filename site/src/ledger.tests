@@ -1,5 +1,5 @@
 import test_tabs { css }
-import ./playing { open_muted, put_all }
+import ./playing { open_muted, pennyford_tolls, put_all }
 
 with test_tabs
 
@@ -36,4 +36,14 @@ test "a busy island's ways are counted, and not listed" {
   tab.click("Do the sums for me")
   tab.click(css("#island-9"))
   expect tab.texts(css(".ways li")) == ["There are still {count} ways. Try a quieter island."]
+}
+
+test "the sums are still done in the next town" {
+  tab = open_muted("/")
+  tab.click("Do the sums for me")
+  put_all(tab, pennyford_tolls)
+  tab.click("Next town")
+  expect tab.is_checked("Do the sums for me")
+  tab.click(css("#island-0"))
+  expect tab.texts(css(".ledger h3")) == ["Alder"] and tab.texts(css(".ways li")) == ["(3+4)"]
 }
