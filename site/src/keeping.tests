@@ -1,6 +1,8 @@
 // Nothing that a player has made or paid for is lost.
 import test_tabs { BrowserTab, css, open_tab }
-import ./playing { choose, dropped_move, open_muted, put, put_all, shown_tolls, text_of }
+import ./playing {
+  choose, dropped_move, open_muted, pennyford_tolls, put, put_all, shown_tolls, text_of,
+}
 
 with test_tabs
 
@@ -152,4 +154,37 @@ test "work that couldn't be saved stays in the tab, and is saved once there's ro
   put(tab, 2, 6)
   tab.reload()
   expect shown_tolls(tab)[..3] == [13, 12, 6]
+}
+
+fn switches(tab: BrowserTab) -> List<Bool> {
+  pressed = ["Pencil", "Sound"].map(name => tab.attribute(name, "aria-pressed") == "true")
+  pressed + [tab.is_checked("Do the sums for me")]
+}
+
+// Each takes the desk away for a while, to show a solved town.
+type Detour = solve_again | next_town | solved_town | solved_in_other_tab
+
+test "every switch stays as it's set for the rest of the visit" {
+  set_time_limit(120s)
+  tab = open_muted("/")
+  tab.set_frame_rate(4)
+  detour = Detour.all[each(0..Detour.all.size)]
+  if detour == :solved_town {
+    put_all(tab, pennyford_tolls)
+    tab.click("Next town")
+  }
+
+  for _ in 0..each(1, 2) {
+    for name in ["Pencil", "Do the sums for me"] { tab.click(name) }
+  }
+
+  before = switches(tab)
+  match detour {
+    :solve_again | :next_town => for _ in 0..7 * 3 { tab.press("h") }
+    :solved_town => choose(tab, "Pennyford")
+    :solved_in_other_tab => put_all(open_tab("/"), pennyford_tolls)
+  }
+
+  tab.click(if detour == :next_town { "Next town" } else { "Solve it again" })
+  expect switches(tab) == before
 }
