@@ -8,9 +8,10 @@ import ./wording { pairing_rule, split_text }
 // A longer list would be no help to anyone.
 const most_ways_listed = 12
 
-pub view Ledgers() {
-  var shows_ways = false
+// This outlasts the view, which goes whenever a solved town is on the page.
+var shows_ways = false
 
+pub view Ledgers() {
   <section class="panel" aria-label="Ledgers">
     <header>
       <h2>"Ledgers"</h2>
@@ -18,7 +19,7 @@ pub view Ledgers() {
         <input type="checkbox" role="switch" checked={edit @shows_ways}/>"Do the sums for me"
       </label>
     </header>
-    for island in picked_islands() { <Ledger island={island} shows_ways={@shows_ways}/> }
+    for island in picked_islands() { <Ledger island={island}/> }
     if picked_islands().is_empty() {
       <small>"Pick an island or a bridge to open the books."</small>
     }
@@ -33,14 +34,14 @@ fn picked_islands() -> List<Int> {
   }
 }
 
-view Ledger(island: Int, shows_ways: Bool) {
+view Ledger(island: Int) {
   <article class="ledger">
     <header>
       <h3>{island_name(island)}</h3>
       <span class="sum">{sum_text(island)}</span>
     </header>
     <small>{pairing_rule(game.town, island)}</small>
-    if shows_ways { <Ways island={island}/> }
+    if @shows_ways { <Ways island={island}/> }
   </article>
 }
 
