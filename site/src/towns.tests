@@ -73,3 +73,18 @@ test "tabs that take turns in two towns lose none of each other's work or debts"
   expect shown_tolls(second) == [4, 0, 0, 0, 0, 0, 0]
     and text_of(second, "#debt") == "You owe 1 coin"
 }
+
+test "solving a town again without a hint earns no star, and leaves its debt" {
+  tab = open_muted("/")
+  tab.click("Buy a hint for 1 coin")
+  put_all(tab, pennyford_tolls)
+  tab.click("Solve it again")
+  expect text_of(tab, "#debt") == "You owe 1 coin"
+  put_all(tab, pennyford_tolls)
+  for _ in 0..2 {
+    expect text_of(tab, "#speech").ends_with("And you owe me 1 coin for 1 hint.")
+    tab.click("Towns")
+    expect tab.is_visible("Hamlet 1, Pennyford, solved")
+    tab.reload()
+  }
+}
