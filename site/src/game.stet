@@ -27,8 +27,9 @@ live saved = storage.slot(
 
 pub live progress = @saved.value
 pub live has_unsaved_work = @saved.has_failed
-pub live is_save_unreadable = @saved.is_unreadable
-  or (@saved.found is none and @saved_earlier.is_unreadable)
+
+pub live is_save_unreadable =
+  @saved.is_unreadable or (@saved.found is none and @saved_earlier.is_unreadable)
 
 pub var place = first_place()
 live record = @progress.record_of(@place)

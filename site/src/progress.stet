@@ -13,15 +13,16 @@ pub PaidHint is Json
 pub data Purchase { tolls: List<Int?>, is_explained: Bool = false }
 pub Purchase is Json
 
-pub data Record {
-  tolls: List<Int?> = [],
-  notes: List<List<Int>> = [],
-  hints_bought: u16 = 0,
+// Other files can't write the debt, the hints or the star, so the claims here cover every change.
+pub type Record {
+  pub tolls: List<Int?> = [],
+  pub notes: List<List<Int>> = [],
+  pub readonly hints_bought: u16 = 0,
   // Those bought since the town was last solved, oldest first.
-  hints: List<PaidHint> = [],
+  pub readonly hints: List<PaidHint> = [],
   purchase: Purchase? = none,
-  was_solved: Bool = false,
-  has_star: Bool = false,
+  pub readonly was_solved: Bool = false,
+  pub readonly has_star: Bool = false,
 }
 
 pub Record is Json
