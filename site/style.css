@@ -60,7 +60,7 @@ dialog.scroll h3 { margin: 0; font: 700 1.1rem var(--font-heading) }
 
 /* Toasts, and a control that takes the focus, keep clear of the warning about unsaved work. */
 :root:has(#unsaved) { scroll-padding-bottom: 8rem }
-:root:has(#unsaved) .toasts { --toasts-inset: auto 1rem 8rem auto }
+.toasts.lifted { --toasts-inset: auto 1rem 8rem auto }
 
 @media (prefers-reduced-motion: reduce) {
   .page *, .page::after { animation: none !important; transition: none !important }

@@ -25,7 +25,7 @@ pub view Notices() {
       "after that, this tab can’t save again, so reload it."
     </p>
   }
-  <ToastList/>
+  <ToastList class.lifted={game.has_unsaved_work}/>
 }
 
 pub fn report_dropped_move() {
