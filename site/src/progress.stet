@@ -13,7 +13,7 @@ pub PaidHint is Json
 pub data Purchase { tolls: List<Int?>, is_explained: Bool = false }
 pub Purchase is Json
 
-// Other files can't write the debt, the hints or the star, so the claims here cover every change.
+// Other files change the debt, the hints and the star only by the methods here, which have claims.
 pub type Record {
   pub tolls: List<Int?> = [],
   pub notes: List<List<Int>> = [],
