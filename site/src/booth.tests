@@ -1,5 +1,5 @@
 import test_tabs { css }
-import ./playing { open_muted, pennyford_tolls, put, put_all, shown_tolls, text_of }
+import ./playing { choose, open_muted, pennyford_tolls, put, put_all, shown_tolls, text_of }
 
 with test_tabs
 
@@ -151,4 +151,21 @@ test "no hint is sold if the half-typed toll solves the town" {
   tab.press("1")
   tab.click("Buy a hint for 1 coin")
   expect text_of(tab, "#speech").ends_with("Have a star, you miser.")
+}
+
+test "a warning about the star shows just while a town has no star and no debt" {
+  warning = "A hint costs this town's star."
+  tab = open_muted("/")
+  put(tab, 0, 3)
+  expect tab.is_visible(warning)
+  if each(false, true) {
+    tab.click("Buy a hint for 1 coin")
+    expect not tab.is_visible(warning)
+  }
+
+  put_all(tab, pennyford_tolls)
+  tab.click("Solve it again")
+  expect not tab.is_visible(warning)
+  choose(tab, "Grumblewick")
+  expect tab.is_visible(warning)
 }

@@ -46,6 +46,7 @@ pub live town = @puzzle.town
 pub live sheet = @work.sheet
 pub live is_solved = solved_walk(@town, @sheet) is not none
 pub live hints_bought = Int(@record.hints_bought)
+pub live has_star = @record.has_star
 pub live faults = audit.faults(@town, @sheet)
 pub live marked_bridges = audit.marked_bridges(@town, @sheet)
 
