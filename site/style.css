@@ -66,6 +66,11 @@ dialog.scroll h3 { margin: 0; font: 700 1.1rem var(--font-heading) }
   .page *, .page::after { animation: none !important; transition: none !important }
 }
 
+/* A wide desk is a short one, with room for a hint and both of a bridge's ledgers. */
+@media (min-width: 75rem) {
+  main { grid-template-columns: minmax(0, 1fr) 36rem }
+}
+
 @media (max-width: 54rem) {
   :root { --map-height: max(18rem, 58dvh) }
   main { grid-template-columns: minmax(0, 1fr); align-content: start; gap: .5rem; max-width: 40rem; padding-inline: .5rem }

@@ -27,3 +27,10 @@
 .tools button[aria-pressed="true"] { background: var(--river); color: #fff }
 
 .penciling .coin:not(.placed) { border-color: var(--faded-ink); background: #fff; box-shadow: none; font-style: italic }
+
+/* The wide desk has every town's coins in two rows at most. */
+@media (min-width: 75rem) {
+  .coins { grid-template-columns: repeat(15, 1fr); gap: .3rem .2rem }
+  .coins.few { grid-template-columns: repeat(13, 1fr) }
+  .tools button { flex-direction: row; gap: .35rem }
+}
