@@ -2,37 +2,38 @@ import ./deduce { difficulty }
 import ./town { Town }
 
 // Counts the answers by trying every walk. It shares no code with the rules or the deductions.
-fn count_walks(town: Town, here: Int, edit crossed: List<Int>, edit owed: List<Int>) -> Int {
+fn count_walks(town: Town, here: Int, edit crossed: List<Int>, edit owed: List<Int?>) -> Int {
   toll = crossed.size + 1
   if toll > town.bridges.size {
-    return if owed.all(rest => rest == 0) { 1 } else { 0 }
+    return if owed.all(rest => rest is none or rest == 0) { 1 } else { 0 }
   }
 
-  if owed.any(rest => rest != 0 and rest < toll) { return 0 }
+  if owed.any(rest => rest is some(coins) and coins != 0 and coins < toll) { return 0 }
 
   var count = 0
   for index, bridge in town.bridges {
     if crossed.has(index) or (bridge.a != here and bridge.b != here) { continue }
     crossed.push(index)
-    for end in [bridge.a, bridge.b] { owed[end] -= toll }
+    for end in [bridge.a, bridge.b] { owed[end] = owed[end].map(rest => rest - toll) }
     if [bridge.a, bridge.b].all(end => can_settle(town, crossed, end, owed[end])) {
       count += count_walks(town, bridge.a + bridge.b - here, edit crossed, edit owed)
     }
 
-    for end in [bridge.a, bridge.b] { owed[end] += toll }
+    for end in [bridge.a, bridge.b] { owed[end] = owed[end].map(rest => rest + toll) }
     _ = crossed.pop()
   }
 
   count
 }
 
-fn can_settle(town: Town, crossed: [Int], island: Int, owed: Int) -> Bool {
+fn can_settle(town: Town, crossed: [Int], island: Int, owed: Int?) -> Bool {
+  rest = owed else return true
   var left = 0
   for index, bridge in town.bridges {
     if not crossed.has(index) and (bridge.a == island or bridge.b == island) { left += 1 }
   }
 
-  left * crossed.size <= owed <= left * town.bridges.size
+  left * crossed.size <= rest <= left * town.bridges.size
 }
 
 test "a search of every walk finds one answer to each town" {

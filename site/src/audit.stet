@@ -8,17 +8,19 @@ import ./rules { agrees, blank_bridges, is_answer, takings, written_at }
 import ./sheet { Sheet }
 import ./town { Town, has_no_twins }
 
-pub type Balance = owing(Int) | balanced | wrong
+pub type Balance = owing(Int) | balanced | wrong | smudged
 
 pub fn balance(town: Town, sheet: Sheet, island: Int) -> Balance {
   require sheet.tolls.size == town.bridges.size, 0 <= island < town.totals.size
   claim (result == :wrong) == has_fault(town, sheet, :wrong_total(island))
+  claim (result == :smudged) == (town.totals[island] is none)
   claim if result == :balanced { not has_blank(town, sheet, island) }
   claim if result is :owing(owed) {
-    has_blank(town, sheet, island) and owed == town.totals[island] - written_at(town, sheet, island)
+    has_blank(town, sheet, island) and town.totals[island] == owed + written_at(town, sheet, island)
   }
 
-  rest = town.totals[island] - takings(town, sheet, island)
+  total = town.totals[island] else return :smudged
+  rest = total - takings(town, sheet, island)
   if blank_bridges(town, sheet, island).is_empty() {
     if rest == 0 { :balanced } else { :wrong }
   } else {

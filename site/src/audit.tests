@@ -1,6 +1,6 @@
 import ./atlas { Place, TownNumber }
 import ./rules { solved_walk }
-import ./samples { bow_tie, ladder, sheet_of }
+import ./samples { bow_tie, ladder, sheet_of, wearymouth }
 
 expect faults(ladder(), Sheet(7)) == []
 expect faults(ladder(), sheet_of([0, 1, 0, 0, 0, 0, 0])) == [:wrong_start]
@@ -20,6 +20,12 @@ test "a ledger is wrong once it's used up too soon, or is full and falls short" 
   expect balance(ladder(), sheet_of([0, 3, 0, 0, 0, 2, 0]), 3) == :balanced
   expect balance(ladder(), sheet_of([0, 5, 0, 0, 0, 0, 0]), 3) == :wrong
   expect balance(ladder(), sheet_of([0, 3, 0, 0, 0, 1, 0]), 3) == :wrong
+}
+
+test "a smudged ledger is never owing, balanced or wrong" {
+  (by_brine, by_fen) = each((0, 0), (10, 0), (10, 11), (12, 11))
+  sheet = sheet_of([0, 0, 0, by_brine, 0, 0, by_fen, 0, 0, 0, 0, 0, 0])
+  expect balance(wearymouth(), sheet, 2) == :smudged and faults(wearymouth(), sheet) == []
 }
 
 test "two consecutive tolls show the way that he went, and a toll by itself doesn't" {

@@ -1,7 +1,7 @@
 // Works a town out as a person would, one certain bridge at a time. It never sees the answer.
 import ./reasons {
   Reason, Step, could_take, follows, gives_its_toll, is_stuck, is_justified, is_last_blank,
-  is_only_match, is_only_way, needs, suits,
+  is_left_over, is_only_match, is_only_way, needs, suits,
 }
 import ./rules { agrees, blank_bridges, is_answer, takings }
 import ./sheet { Sheet }
@@ -112,11 +112,21 @@ fn stands(town: Town, sheet: Sheet, splits: [List<Split>], step: Step) -> Bool {
     :last_bridge(island) => ends.touches(island)
       and sheet.tolls[step.bridge] is none
       and blank_bridges(town, sheet, island).all(blank => blank == step.bridge)
-      and step.toll == town.totals[island] - takings(town, sheet, island)
+      and leaves(town, sheet, splits, island, step.toll)
     :only_way(island) =>
       ends.touches(island) and only_way(town, sheet, splits, island, step.toll) == step.bridge
     :only_match => only_match(town, sheet, splits, step.bridge) == step.toll
   }
+}
+
+fn leaves(town: Town, sheet: Sheet, splits: [List<Split>], island: Int, toll: Int) -> Bool {
+  proved require lists_all_ways(town, sheet, splits), 0 <= island < splits.size
+  claim result == is_left_over(town, sheet, island, toll)
+
+  if town.totals[island] is some(total) { return toll == total - takings(town, sheet, island) }
+
+  proof list_shows_what_an_island_takes(town, sheet, island, splits[island], toll)
+  not sheet.has(toll) and can_take(splits[island], toll) and must_take(splits[island], toll)
 }
 
 fn steps_by_matching(town: Town, sheet: Sheet, splits: [List<Split>]) -> List<Step> {
@@ -129,7 +139,7 @@ fn steps_by_matching(town: Town, sheet: Sheet, splits: [List<Split>]) -> List<St
     invariant every step in steps { is_sound(town, sheet, step) }
 
     toll = only_match(town, sheet, splits, bridge) else continue
-    steps.push(Step { bridge, toll, reason: plainest_reason(town, sheet, bridge) })
+    steps.push(Step { bridge, toll, reason: plainest_reason(town, sheet, splits, bridge, toll) })
   }
 
   steps
@@ -178,6 +188,8 @@ pub fn open_tolls(sheet: Sheet, splits: [Split]) -> List<Int> {
 
 fn can_take(splits: [Split], toll: Int) -> Bool { splits.any(split => split.has(toll)) }
 
+fn must_take(splits: [Split], toll: Int) -> Bool { splits.all(split => split.has(toll)) }
+
 fn can_go_on(town: Town, sheet: Sheet, splits: [List<Split>], bridge: Int, toll: Int) -> Bool {
   require 0 <= bridge < town.bridges.size == sheet.tolls.size, splits.size == town.totals.size
 
@@ -213,7 +225,7 @@ fn only_way(town: Town, sheet: Sheet, splits: [List<Split>], island: Int, toll: 
 
   proof lists_show_what_suits(town, sheet, splits)
   proof list_shows_what_an_island_takes(town, sheet, island, splits[island], toll)
-  if not splits[island].all(split => split.has(toll)) { return none }
+  if not must_take(splits[island], toll) { return none }
   found = try only(0, town.bridges.size, bridge => {
     town.bridges[bridge].touches(island) and can_go_on(town, sheet, splits, bridge, toll)
   })
@@ -247,14 +259,24 @@ fn only(from: Int, to: Int, passes: pure fn(Int) -> Bool) -> Int? {
   found
 }
 
-// A subtraction is easier to follow than a comparison of two islands, so it's given where it
-// applies.
-fn plainest_reason(town: Town, sheet: Sheet, bridge: Int) -> Reason {
-  proved require 0 <= bridge < town.bridges.size == sheet.tolls.size, sheet.tolls[bridge] is none
+// A last blank bridge is easier to follow than a comparison of two islands, so it's given where it
+// applies. A smudged island can have several ways, though, even with just one bridge blank.
+fn plainest_reason(
+  town: Town,
+  sheet: Sheet,
+  splits: [List<Split>],
+  bridge: Int,
+  toll: Int,
+) -> Reason {
+  proved require lists_all_ways(town, sheet, splits), 0 <= bridge < town.bridges.size
+  proved require sheet.tolls[bridge] is none
   claim result is :only_match
-    or (result is :last_bridge(island) and is_last_blank(town, sheet, island, bridge))
+    or (result is :last_bridge(island)
+      and is_last_blank(town, sheet, island, bridge)
+      and (town.totals[island] is not none or needs(town, sheet, island, toll)))
 
   for island in [town.bridges[bridge].a, town.bridges[bridge].b] {
+    if town.is_smudged(island) and not must_take(splits[island], toll) { continue }
     if blank_bridges(town, sheet, island).size == 1 { return :last_bridge(island) }
   }
 

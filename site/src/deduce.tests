@@ -1,7 +1,10 @@
-import ./samples { bow_tie, bow_tie_tolls, ladder, ladder_tolls, sheet_of }
+import ./samples {
+  bow_tie, bow_tie_tolls, ladder, ladder_tolls, sheet_of, wearymouth, wearymouth_tolls,
+}
 
 expect work_out(ladder()) == sheet_of(ladder_tolls)
 expect work_out(bow_tie()) == sheet_of(bow_tie_tolls)
+expect work_out(wearymouth()) == sheet_of(wearymouth_tolls)
 expect next_step(ladder(), sheet_of(ladder_tolls)) is none
 
 test "two islands with one toll in common share it" {
@@ -17,4 +20,13 @@ test "toll 1 leaves the start toward the only neighbor that can take it" {
   splits = splits_by_island(ladder(), Sheet(7))
   expect only_way(ladder(), Sheet(7), splits, 1, 1) == 3
   expect only_way(ladder(), Sheet(7), splits, 1, 2) is none
+}
+
+test "a smudged island's last blank bridge is settled only once the island has one way" {
+  step = Step { bridge: 6, toll: 11, reason: :last_bridge(2) }
+  two_ways = sheet_of([0, 0, 0, 10, 0, 0, 0, 0, 0, 0, 0, 0, 0])
+  one_way = sheet_of([0, 0, 0, 10, 9, 0, 0, 0, 0, 0, 0, 0, 0])
+  expect steps_that_stand(wearymouth(), two_ways, [step]) == []
+  expect steps_that_stand(wearymouth(), one_way, [step]) == [step]
+  expect next_step(wearymouth(), one_way) == step
 }

@@ -28,10 +28,11 @@ pub spec fn has_fault(town: Town, sheet: Sheet, fault: Fault) -> Bool {
       stands(town, sheet, toll - 1, island) and stands(town, sheet, toll, island)
     }
     :wrong_total(island) => 0 <= island < town.totals.size
+      and town.totals[island] is some(total)
       and if has_blank(town, sheet, island) {
-        written_at(town, sheet, island) >= town.totals[island]
+        written_at(town, sheet, island) >= total
       } else {
-        written_at(town, sheet, island) != town.totals[island]
+        written_at(town, sheet, island) != total
       }
   }
 }

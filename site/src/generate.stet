@@ -67,5 +67,11 @@ fn town_of_walk(plan: Plan, stops: [Int]) -> Town {
 
   // If they stayed in the order of the walk, the Tab key would give the answer away.
   bridges.sort_by(bridge => (bridge.a, bridge.b))
-  Town { columns: plan.columns, bridges, totals, start: stops[0], finish: stops[stops.size - 1] }
+  Town {
+    columns: plan.columns,
+    bridges,
+    totals: totals.map(total => some(total)),
+    start: stops[0],
+    finish: stops[stops.size - 1],
+  }
 }

@@ -4,7 +4,7 @@ import ./audit
 import ./deduce { next_step, open_tolls, steps_that_stand }
 import ./faults { Fault, has_fault, right_tolls_have_no_fault }
 import ./puzzle { Puzzle }
-import ./reasons { Step, gives_its_toll, is_justified, is_last_blank, is_only_way }
+import ./reasons { Step, gives_its_toll, is_justified, is_last_blank, is_left_over, is_only_way }
 import ./rules { agrees, written_at }
 import ./sheet { Sheet }
 import ./splits { possible_splits }
@@ -101,7 +101,7 @@ pub fn hint_for(puzzle: Puzzle, sheet: Sheet) -> Hint? {
   // The reason that it gives is true, and a subtraction comes out right.
   claim if result is some(:step(step)) { is_justified(puzzle.town, sheet, step) }
   claim if result is some(:step(step)) and step.reason is :last_bridge(island) {
-    step.toll == puzzle.town.totals[island] - written_at(puzzle.town, sheet, island)
+    is_left_over(puzzle.town, sheet, island, step.toll)
   } by {
     if result is some(:step(step)) and step.reason is :last_bridge(island) {
       last_blank_takes_the_rest(puzzle, sheet, island, step.bridge)
@@ -170,7 +170,14 @@ pub fn Hint.explanation(self, town: Town, sheet: Sheet) -> List<Text> {
   :step(step) =
     self else return ["That isn’t what he paid on {bridge.name()}. I was under it at the time."]
   match step.reason {
-    :last_bridge(island) => [subtraction(town, sheet, island, step)]
+    :last_bridge(island) => if town.totals[island] is some(total) {
+      [subtraction(town, sheet, island, total, step)]
+    } else {
+      [
+        account(town, sheet, island),
+        "So {step.toll} goes on its only blank bridge, {bridge.name()}.",
+      ]
+    }
     :only_match => [
       account(town, sheet, bridge.a),
       account(town, sheet, bridge.b),
@@ -183,8 +190,8 @@ pub fn Hint.explanation(self, town: Town, sheet: Sheet) -> List<Text> {
   }
 }
 
-fn subtraction(town: Town, sheet: Sheet, island: Int, step: Step) -> Text {
-  took = "{island_name(island)} took {town.totals[island]}"
+fn subtraction(town: Town, sheet: Sheet, island: Int, total: Int, step: Step) -> Text {
+  took = "{island_name(island)} took {total}"
   bridge = town.bridges[step.bridge].name()
   others = town.bridges_at(island).filter_map(other => sheet.tolls[other]).sorted()
   if others.is_empty() {
@@ -204,5 +211,11 @@ fn account(town: Town, sheet: Sheet, island: Int) -> Text {
     else => "can be made in {splits.size} ways, whose unplaced tolls are {runs_text(open_tolls(sheet, splits))}"
   }
 
-  "{pairing_rule(town, island)} Its {town.totals[island]} {options}."
+  subject = if town.totals[island] is some(total) {
+    "Its {total}"
+  } else {
+    "Its ledger is smudged, but with the tolls that you’ve placed it"
+  }
+
+  "{pairing_rule(town, island)} {subject} {options}."
 }

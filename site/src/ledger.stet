@@ -48,9 +48,9 @@ view Ledger(island: Int) {
 fn sum_text(island: Int) -> Text {
   placed = game.town.bridges_at(island).filter_map(bridge => game.sheet.tolls[bridge]).sorted()
   blanks = blank_bridges(game.town, game.sheet, island)
-  total = game.town.totals[island]
   var terms = placed.map(toll => "{toll}")
   terms.grow_by(blanks.size, "?")
+  total = game.town.totals[island] else return "{terms.join(" + ")} = smudged"
   sign = if blanks.is_empty() and placed.sum() != total { "≠" } else { "=" }
   "{terms.join(" + ")} {sign} {total}"
 }

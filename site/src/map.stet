@@ -138,13 +138,14 @@ view Island(town: Town, island: Int) {
     radius={54}
   >
     <text class="name" y="-21">{island_name(island)}</text>
-    <text class="total" y="3">"{town.totals[island]}"</text>
+    if town.totals[island] is some(total) { <text class="total" y="3">"{total}"</text> }
     match state {
-      :owing(rest) => if rest < town.totals[island] {
+      :owing(rest) => if rest != town.totals[island] {
         <text class="rest" y="26">"{rest} left"</text>
       }
       :balanced => <path class="mark" d="M-8 25l6 6 10-11"/>
       :wrong => <path class="mark" d="M-5 21l10 10m0-10-10 10"/>
+      :smudged => {}
     }
     if banner(town.role_of(island)) is some(words) {
       <Banner role={town.role_of(island)} words={words}/>
@@ -154,13 +155,15 @@ view Island(town: Town, island: Int) {
 
 fn island_label(town: Town, island: Int, state: Balance) -> Text {
   role = if banner(town.role_of(island)) is some(words) { ", {words}" } else { "" }
+  amount = if town.totals[island] is some(total) { ", total {total}" } else { "" }
   standing = match state {
     :owing(rest) => "{rest} left"
     :balanced => "balanced"
     :wrong => "doesn’t add up"
+    :smudged => "smudged"
   }
 
-  "{island_name(island)} island{role}, total {town.totals[island]}, {standing}"
+  "{island_name(island)} island{role}{amount}, {standing}"
 }
 
 table banner(role: Role) -> Str? {

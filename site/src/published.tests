@@ -94,7 +94,7 @@ test "each name leads to the puzzle that it was published with" {
   (name, walk) = published[each(0..published.size)]
   puzzle = (place_named(name) else panic("{name} has gone")).puzzle()
   stops = stops_of(walk)
-  expect puzzle.stops == stops and puzzle.town.totals == ledgers(stops)
+  expect puzzle.stops == stops and puzzle.town.totals == ledgers(stops).map(total => some(total))
   expect puzzle.town.bridges == crossings(stops).map(((bridge, _)) => bridge)
   expect puzzle.answer.tolls == crossings(stops).map(((_, toll)) => some(toll))
 }

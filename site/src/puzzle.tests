@@ -1,6 +1,9 @@
-import ./samples { bridges, ladder, ladder_tolls, sheet_of }
+import ./samples { bow_tie, bridges, ladder, ladder_tolls, sheet_of }
 
 expect Puzzle.from_town(ladder())?.answer == sheet_of(ladder_tolls)
+
+// With no ledger to read, this round trip could be walked either way.
+expect Puzzle.from_town(Town { ..bow_tie(), totals: List<Int?>.filled(6, none) }) is none
 
 test "a town with twin bridges, or with no answer, is no puzzle" {
   twins = Town {

@@ -6,7 +6,8 @@ import ./splits { Split, is_way }
 import ./town { Town }
 
 pub type Reason =
-  // The island has one blank bridge, which takes what's left of its total.
+  // The island has one blank bridge, which takes what's left of its total. If that's smudged, it
+  // takes what's left of the island's only way.
   | last_bridge(island: Int)
   // The island needs this toll, and only one neighbor can take it.
   | only_way(island: Int)
@@ -22,18 +23,19 @@ pub Step is Json
 pub spec fn is_justified(town: Town, sheet: Sheet, step: Step) -> Bool {
   suits(town, sheet, step.bridge, step.toll) and match step.reason {
     :last_bridge(island) => is_last_blank(town, sheet, island, step.bridge)
+      and (town.totals[island] is not none or needs(town, sheet, island, step.toll))
     :only_way(island) => is_only_way(town, sheet, island, step.bridge, step.toll)
     :only_match => is_only_match(town, sheet, step.bridge, step.toll)
   }
 }
 
 // Whether a step's reason gives its toll, when it's read against a sheet that may have wrong tolls.
-// A subtraction takes only its own island into account.
+// A last blank bridge takes only its own island into account.
 pub spec fn gives_its_toll(town: Town, sheet: Sheet, step: Step) -> Bool {
   match step.reason {
     :last_bridge(island) => 0 <= island < town.totals.size
       and is_last_blank(town, sheet, island, step.bridge)
-      and step.toll == town.totals[island] - written_at(town, sheet, island)
+      and is_left_over(town, sheet, island, step.toll)
     :only_way(island) => is_only_way(town, sheet, island, step.bridge, step.toll)
     :only_match => is_only_match(town, sheet, step.bridge, step.toll)
   }
@@ -55,6 +57,13 @@ pub spec fn is_last_blank(town: Town, sheet: Sheet, island: Int, bridge: Int) ->
   0 <= bridge < town.bridges.size == sheet.tolls.size and every other, ends in town.bridges {
     (ends.touches(island) and sheet.tolls[other] is none) == (other == bridge)
   }
+}
+
+pub spec fn is_left_over(town: Town, sheet: Sheet, island: Int, toll: Int) -> Bool {
+  require sheet.tolls.size == town.bridges.size, 0 <= island < town.totals.size
+
+  if town.totals[island] is some(total) { return toll == total - written_at(town, sheet, island) }
+  not sheet.has(toll) and could_take(town, sheet, island, toll) and needs(town, sheet, island, toll)
 }
 
 pub spec fn is_only_way(town: Town, sheet: Sheet, island: Int, bridge: Int, toll: Int) -> Bool {

@@ -37,6 +37,7 @@ pub fn complaint(town: Town, sheet: Sheet, fault: Fault) -> Text {
     :turns_back(toll) =>
       "You have him stepping on and off toll {toll}’s bridge at the same end. He went right across."
     :wrong_total(island) => {
+      total = town.totals[island] else panic("a smudged ledger is never wrong")
       blanks = blank_bridges(town, sheet, island).size
       ending = if blanks > 0 {
         ", with {blanks.with_noun("bridge", "bridges")} still blank"
@@ -44,7 +45,7 @@ pub fn complaint(town: Town, sheet: Sheet, fault: Fault) -> Text {
         ""
       }
 
-      "{island_name(island)} took {town.totals[island]}, but your tolls there come to {takings(town, sheet, island)}{ending}."
+      "{island_name(island)} took {total}, but your tolls there come to {takings(town, sheet, island)}{ending}."
     }
   }
 }

@@ -13,7 +13,7 @@ pub spec fn is_answer(town: Town, sheet: Sheet, stops: [Int]) -> Bool {
 
   every island, total in town.totals {
     touching = range_list(0, town.bridges.size).filter(index => town.bridges[index].touches(island))
-    touching.sum(index => sheet.tolls[index] else 0) == total
+    total is none or touching.sum(index => sheet.tolls[index] else 0) == total
   }
 }
 
@@ -73,7 +73,7 @@ pub fn solved_walk(town: Town, sheet: Sheet) -> List<Int>? {
   }
 
   for island, total in town.totals {
-    if takings(town, sheet, island) != total { return none }
+    if total is not none and takings(town, sheet, island) != total { return none }
   }
 
   follow_tolls(town, sheet)

@@ -15,7 +15,14 @@ fn coastline(radius: F64, seed: Int) -> Text {
   path
 }
 
-fn seed_of(town: Town, island: Int) -> Int { town.totals[island] * town.island_count() + island }
+// A number that sets an island apart. A smudged one goes by its bridges, for want of a total.
+fn character(town: Town, island: Int) -> Int {
+  town.totals[island] else town.bridges_at(island).sum()
+}
+
+fn seed_of(town: Town, island: Int) -> Int {
+  character(town, island) * town.island_count() + island
+}
 
 // Where an island's house stands, and then its tree, if it has one.
 fn plots(town: Town, island: Int) -> List<Point> {
@@ -56,7 +63,7 @@ pub view Buildings(town: Town, island: Int, is_lit: Bool) {
   for index, plot in plots(town, island) key index {
     <g transform="translate({center.x + plot.x} {center.y + plot.y + 6.0})">
       if index == 0 {
-        <House roof={town.totals[island] % 3} is_lit={is_lit}/>
+        <House roof={character(town, island) % 3} is_lit={is_lit}/>
       } else {
         <Tree/>
       }

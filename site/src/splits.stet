@@ -1,4 +1,5 @@
-// A split is one way to make up an island's total, with a toll for each of its bridges.
+// A split is one way to make up an island's total, with a toll for each of its bridges. If the
+// ledger is smudged, a split can add up to anything.
 //
 // A peddler who arrives by toll n leaves by toll n + 1, so an island's tolls come in consecutive
 // pairs. There are two exceptions. At the start, toll 1 has no arrival before it, and at the
@@ -56,12 +57,16 @@ pub spec fn makes_up(town: Town, island: Int, split: [Int]) -> Bool {
   lone_lasts = if island == town.finish { 1 } else { 0 }
 
   0 <= island < town.totals.size
-    and split.sum() == town.totals[island]
+    and meets(split, town.totals[island])
     and split.size == range_list(0, count).filter(index => town.bridges[index].touches(island)).size
     and split.size >= lone_firsts + lone_lasts
     and (island != town.start or split[0] == 1)
     and (island != town.finish or split[split.size - 1] == count)
     and are_pairs(split[lone_firsts..split.size - lone_lasts], 1 + lone_firsts, count - lone_lasts)
+}
+
+spec fn meets(tolls: [Int], total: Int?) -> Bool {
+  if total is some(sum) { tolls.sum() == sum } else { true }
 }
 
 // Whether the tolls are consecutive pairs from `low..=high`, each pair above the one before.
@@ -122,28 +127,28 @@ fn all_splits(town: Town, island: Int) -> List<Split> {
   first: List<Int> = if island == town.start { [1] } else { [] }
   last: List<Int> = if island == town.finish { [town.last_toll()] } else { [] }
   count = town.bridges_at(island).size - first.size - last.size
-  total = town.totals[island] - first.sum() - last.sum()
+  total = town.totals[island].map(whole => whole - first.sum() - last.sum())
   pairings(count, total, 1 + first.size, town.last_toll() - last.size)
     .map(pairs => first + pairs + last)
 }
 
 // Every way to make `total` from `count` tolls in `low..=high` that come in consecutive pairs.
-fn pairings(count: Int, total: Int, low: Int, high: Int) -> List<List<Int>> {
+fn pairings(count: Int, total: Int?, low: Int, high: Int) -> List<List<Int>> {
   claim every stops: List<Int> {
     every island: Int {
       if only_passes(stops, island, low, high) {
         tolls = paid(stops, island, low, high)
-        if tolls.size == count and tolls.sum() == total { result.has(tolls) }
+        if tolls.size == count and meets(tolls, total) { result.has(tolls) }
       }
     }
   }
 
   claim every tolls in result {
-    tolls.size == count and tolls.sum() == total and are_pairs(tolls, low, high)
+    tolls.size == count and meets(tolls, total) and are_pairs(tolls, low, high)
   }
 
   claim every tolls: List<Int> {
-    if tolls.size == count and tolls.sum() == total and are_pairs(tolls, low, high) {
+    if tolls.size == count and meets(tolls, total) and are_pairs(tolls, low, high) {
       result.has(tolls)
     }
   }
@@ -151,11 +156,11 @@ fn pairings(count: Int, total: Int, low: Int, high: Int) -> List<List<Int>> {
   claim result.all_distinct(tolls => tolls)
 
   if count <= 0 {
-    return if count == 0 and total == 0 { [[]] } else { [] }
+    return if count == 0 and total is none | some(0) { [[]] } else { [] }
   }
 
-  if low >= high or total < count * low { return [] }
+  if low >= high or (total is some(sum) and sum < count * low) { return [] }
 
-  with_low = pairings(count - 2, total - (2 * low + 1), low + 2, high)
+  with_low = pairings(count - 2, total.map(sum => sum - (2 * low + 1)), low + 2, high)
   with_low.map(rest => [low, low + 1] + rest) + pairings(count, total, low + 1, high)
 }

@@ -1,4 +1,4 @@
-import ./samples { bow_tie, ladder, sheet_of }
+import ./samples { bow_tie, ladder, sheet_of, wearymouth }
 
 test "an island on the way has only pairs" {
   expect possible_splits(ladder(), Sheet(7), 2) == [[5, 6]]
@@ -23,4 +23,14 @@ test "a split goes if its toll is written elsewhere, or another toll is written 
   expect possible_splits(ladder(), sheet_of([0, 0, 5, 0, 0, 0, 0]), 2) == [[5, 6]]
   expect possible_splits(ladder(), sheet_of([5, 0, 0, 0, 0, 0, 0]), 2) == []
   expect possible_splits(ladder(), sheet_of([0, 0, 4, 0, 0, 0, 0]), 2) == []
+}
+
+test "a smudged island's ways add up to anything, and its lone tolls still stand alone" {
+  expect possible_splits(wearymouth(), Sheet(13), 2)
+    == List.filled_by(12, n => [n + 1, n + 2].list())
+  expect possible_splits(wearymouth(), Sheet(13), 0)
+    == List.filled_by(11, n => [n + 1, n + 2, 13].list())
+  expect possible_splits(wearymouth(), Sheet(13), 6) == [[1]]
+  expect possible_splits(Town { ..bow_tie(), totals: [3, none, 9, 5, 13, 11] }, Sheet(7), 1)
+    == [[1, 2, 3, 7], [1, 3, 4, 7], [1, 4, 5, 7], [1, 5, 6, 7]]
 }

@@ -10,13 +10,16 @@ pub fn Bridge.across_from(self, island: Int) -> Int {
   if @a == island { @b } else { @a }
 }
 
-pub data Town { columns: Int, bridges: List<Bridge>, totals: List<Int>, start: Int, finish: Int }
+// A smudged ledger's total is none, so nothing that works from a town can give it away.
+pub data Town { columns: Int, bridges: List<Bridge>, totals: List<Int?>, start: Int, finish: Int }
   where bridges.size >= 2,
     bridges.all(bridge => 0 <= bridge.a < totals.size and 0 <= bridge.b < totals.size)
 
 pub fn Town.island_count(self) -> Int { @totals.size }
 
 pub fn Town.last_toll(self) -> Int { @bridges.size }
+
+pub fn Town.is_smudged(self, island: Int) -> Bool { @totals[island] is none }
 
 // Two bridges are twins if they join the same two islands.
 pub spec fn has_no_twins(town: Town) -> Bool {

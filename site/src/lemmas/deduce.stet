@@ -87,7 +87,7 @@ proof fn list_shows_what_an_island_takes(
 ) {
   require lists_ways(town, sheet, island, listed)
   claim can_take(listed, toll) == could_take(town, sheet, island, toll)
-  claim listed.all(split => split.has(toll)) == needs(town, sheet, island, toll)
+  claim must_take(listed, toll) == needs(town, sheet, island, toll)
 }
 
 proof fn lists_show_what_suits(town: Town, sheet: Sheet, splits: [List<Split>]) {

@@ -5,8 +5,9 @@ proof fn last_blank_takes_the_rest(puzzle: Puzzle, sheet: Sheet, island: Int, br
   require agrees(sheet, puzzle.answer), is_last_blank(puzzle.town, sheet, island, bridge)
 
   town = puzzle.town
-  claim (puzzle.answer.tolls[bridge] else 0)
-    == town.totals[island] - written_at(town, sheet, island)
+  claim if town.totals[island] is some(total) {
+    (puzzle.answer.tolls[bridge] else 0) == total - written_at(town, sheet, island)
+  }
 
   touching = range_list(0, town.bridges.size).filter(index => town.bridges[index].touches(island))
   prove range_list(0, town.bridges.size)[bridge] == bridge and town.bridges[bridge].touches(island)

@@ -128,7 +128,7 @@ proof fn paid_matches_ledger(town: Town, answer: Sheet, stops: [Int], island: In
   tolls = paid(stops, island, 1, count)
   claim keeps_moving(stops)
   claim tolls.size == range_list(0, count).filter(index => town.bridges[index].touches(island)).size
-  claim tolls.sum() == town.totals[island]
+  claim meets(tolls, town.totals[island])
   claim is_split_of(town, answer, island, tolls)
 
   prove every toll in 1..stops.size { stops[toll - 1] != stops[toll] }
@@ -156,7 +156,7 @@ proof fn lone_tolls_come_off(town: Town, island: Int, split: Split) {
   last = if island == town.finish { [town.bridges.size] } else { [] }
   pairs = split[first.size..split.size - last.size]
   claim split == first + pairs + last
-  claim pairs.sum() == town.totals[island] - first.sum() - last.sum()
+  claim if town.totals[island] is some(total) { pairs.sum() == total - first.sum() - last.sum() }
   claim are_pairs(pairs, 1 + first.size, town.bridges.size - last.size)
 }
 
