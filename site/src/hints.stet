@@ -5,11 +5,11 @@ import ./deduce { next_step, open_tolls, steps_that_stand }
 import ./faults { Fault, has_fault, right_tolls_have_no_fault }
 import ./puzzle { Puzzle }
 import ./reasons { Step, gives_its_toll, is_justified, is_last_blank, is_left_over, is_only_way }
-import ./rules { agrees, written_at }
+import ./rules { agrees, blank_bridges, written_at }
 import ./sheet { Sheet }
-import ./splits { possible_splits }
+import ./splits { Split, possible_splits }
 import ./town { Town, island_name }
-import ./wording { numbers_text, pairing_rule, runs_text, split_text }
+import ./wording { numbers_text, pairing_rule, runs_text, shared_terms, split_text }
 
 part lemmas/hints
 
@@ -183,10 +183,16 @@ pub fn Hint.explanation(self, town: Town, sheet: Sheet) -> List<Text> {
       account(town, sheet, bridge.b),
       "The only unplaced toll that suits both is {step.toll}, so it goes on {bridge.name()}.",
     ]
-    :only_way(island) => [
-      account(town, sheet, island),
-      "It can’t do without {step.toll}. Across its blank bridges, only {island_name(bridge.across_from(island))} can use that toll, so it goes on {bridge.name()}.",
-    ]
+    :only_way(island) => {
+      // The map has no total to show what a smudged neighbor can take, so he spells it out.
+      smudged = blank_bridges(town, sheet, island)
+        .map(blank => town.bridges[blank].across_from(island))
+        .filter(neighbor => town.is_smudged(neighbor))
+      subject = if smudged.is_empty() { "It" } else { island_name(island) }
+      ([island] + smudged).map(cited => account(town, sheet, cited)) + [
+        "{subject} can’t do without {step.toll}. Across its blank bridges, only {island_name(bridge.across_from(island))} can use that toll, so it goes on {bridge.name()}.",
+      ]
+    }
   }
 }
 
@@ -204,18 +210,30 @@ fn subtraction(town: Town, sheet: Sheet, island: Int, total: Int, step: Step) ->
 // Says how an island's tolls pair up, and what that leaves possible.
 fn account(town: Town, sheet: Sheet, island: Int) -> Text {
   splits = possible_splits(town, sheet, island)
-  ways = splits.map(split => split_text(town, island, split)).join(", or ")
+  total = town.totals[island] else return smudged_account(town, sheet, island, splits)
   options = match splits.size {
-    1 => "can only be {ways}"
-    2 | 3 => "can be {ways}"
+    1 => "can only be {ways_text(town, island, splits)}"
+    2 | 3 => "can be {ways_text(town, island, splits)}"
     else => "can be made in {splits.size} ways, whose unplaced tolls are {runs_text(open_tolls(sheet, splits))}"
   }
 
-  subject = if town.totals[island] is some(total) {
-    "Its {total}"
-  } else {
-    "Its ledger is smudged, but with the tolls that you’ve placed it"
+  "{pairing_rule(town, island)} Its {total} {options}."
+}
+
+fn smudged_account(town: Town, sheet: Sheet, island: Int, splits: [Split]) -> Text {
+  options = match splits.size {
+    1 => "the only way that fits the map is {ways_text(town, island, splits)}"
+    2 | 3 => "to fit the map it must be {ways_text(town, island, splits)}"
+    else => {
+      shared = shared_terms(town, island, splits)
+      core = if shared.is_empty() { "" } else { ", each with {shared.join(" and ")}" }
+      "{splits.size} ways fit the map{core}. Their unplaced tolls are {runs_text(open_tolls(sheet, splits))}"
+    }
   }
 
-  "{pairing_rule(town, island)} {subject} {options}."
+  "{pairing_rule(town, island)} Its ledger is smudged, but {options}."
+}
+
+fn ways_text(town: Town, island: Int, splits: [Split]) -> Text {
+  splits.map(split => split_text(town, island, split)).join(", or ")
 }

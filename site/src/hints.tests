@@ -1,7 +1,7 @@
 import random
 import ./atlas { Place, all_places }
 import ./journey { sheet_so_far }
-import ./samples { ladder, sheet_of }
+import ./samples { ladder, sheet_of, wearymouth }
 
 fn follow_hints(puzzle: Puzzle, take sheet: Sheet) -> Sheet {
   town = puzzle.town
@@ -120,4 +120,34 @@ test "a mistake's bridge is named only in the explanation" {
     == "At least one of your tolls is wrong. I’d go back over them, if I were you."
   expect Hint.mistake(3, 2).explanation(ladder(), sheet_of([0, 0, 0, 2, 0, 0, 0]))
     == ["That isn’t what he paid on Brine–Eel. I was under it at the time."]
+}
+
+test "a smudged island's last blank bridge is argued from its only way" {
+  hint = Hint.step(Step { bridge: 6, toll: 11, reason: :last_bridge(2) })
+  expect hint.explanation(wearymouth(), sheet_of([0, 0, 0, 10, 9, 0, 0, 0, 0, 0, 0, 0, 0])) == [
+    "He only passed through Coot, so its tolls pair up. Its ledger is smudged, but the only way that fits the map is (10+11).",
+    "So 11 goes on its only blank bridge, Coot–Fen.",
+  ]
+}
+
+test "a smudged island's few ways are listed, and many are summed up by what they share" {
+  expect account(wearymouth(), sheet_of([0, 0, 0, 10, 0, 0, 0, 0, 0, 0, 0, 0, 0]), 2)
+    .ends_with("Its ledger is smudged, but to fit the map it must be (9+10), or (10+11).")
+  expect account(wearymouth(), Sheet(13), 2)
+    .ends_with("Its ledger is smudged, but 12 ways fit the map. Their unplaced tolls are 1–13.")
+  expect account(wearymouth(), sheet_of([0, 0, 0, 0, 9, 0, 0, 0, 0, 0, 0, 1, 0]), 0)
+    == "Alder is the finish, so toll 13 stands alone there, and only the rest pair up. Its ledger is smudged, but 8 ways fit the map, each with 13. Their unplaced tolls are 2–8, 10–13."
+}
+
+// Heron's bridge to Dock is blank, and only its ways show that it can't take 7.
+test "a hint that rules out a smudged neighbor gives that neighbor's ways" {
+  sheet = sheet_of([0, 0, 0, 0, 0, 0, 0, 0, 0, 2, 4, 1, 5])
+  step = Step { bridge: 1, toll: 7, reason: :only_way(3) }
+  expect steps_that_stand(wearymouth(), sheet, [step]) == [step]
+  expect Hint.step(step).explanation(wearymouth(), sheet) == [
+    "He only passed through Dock, so its tolls pair up. Its 13 can only be (6+7).",
+    "Alder is the finish, so toll 13 stands alone there, and only the rest pair up. Its ledger is smudged, but 6 ways fit the map, each with 13. Their unplaced tolls are 6–13.",
+    "He only passed through Heron, so its tolls pair up. Its ledger is smudged, but the only way that fits the map is (1+2) + (5+6).",
+    "Dock can’t do without 7. Across its blank bridges, only Alder can use that toll, so it goes on Alder–Dock.",
+  ]
 }

@@ -1,4 +1,5 @@
 // How the hints and the ledgers speak of an island's tolls.
+import ./splits { Split }
 import ./town { Town, island_name }
 
 pub fn pairing_rule(town: Town, island: Int) -> Text {
@@ -16,12 +17,23 @@ pub fn pairing_rule(town: Town, island: Int) -> Text {
 
 // Writes a split with a term for each visit, as in "1 + (4+5)".
 pub fn split_text(town: Town, island: Int, split: [Int]) -> Text {
+  split_terms(town, island, split).join(" + ")
+}
+
+// The terms that all of these splits have.
+pub fn shared_terms(town: Town, island: Int, splits: [Split]) -> List<Text> {
+  ways = splits.map(split => split_terms(town, island, split))
+  first = ways.first() else return []
+  first.filter(term => ways.all(way => way.has(term)))
+}
+
+fn split_terms(town: Town, island: Int, split: [Int]) -> List<Text> {
   from = if island == town.start { 1 } else { 0 }
   to = if island == town.finish { split.size - 1 } else { split.size }
   var terms = split[..from].map(toll => "{toll}")
   for pair in split[from..to].chunks(2) { terms.push("({pair[0]}+{pair[1]})") }
   terms.append(split[to..].map(toll => "{toll}"))
-  terms.join(" + ")
+  terms
 }
 
 // Writes rising numbers with their runs shortened, as in "2–5, 9".
