@@ -27,8 +27,12 @@ fn reason_gives_toll(town: Town, tolls: [Int], step: Step) -> Bool {
   match step.reason {
     :last_bridge(island) => {
       bridges = town.bridges_at(island)
-      bridges.filter(bridge => tolls[bridge] == 0) == [step.bridge]
-        and bridges.sum(bridge => tolls[bridge]) + step.toll == town.totals[island]
+      if bridges.filter(bridge => tolls[bridge] == 0) != [step.bridge] { return false }
+      filled = bridges.map(bridge => if bridge == step.bridge { step.toll } else { tolls[bridge] })
+      total = town.totals[island]
+        else return possible_splits(town, sheet_of(tolls), island) == [filled.sorted()]
+
+      filled.sum() == total
     }
     :only_way(island) => possible_splits(town, sheet_of(tolls), island)
         .all(way => way.has(step.toll))
@@ -116,7 +120,7 @@ fn play(name: Str, puzzle: Puzzle, seed: Int) {
 
 test "whatever is played, the latest paid hint that applies shows, and none is sold twice" {
   set_time_limit(120s)
-  name = each("Pennyford", "Drizzlebury", "Farthingmarsh")
+  name = each("Pennyford", "Drizzlebury", "Farthingmarsh", "Wearymouth")
   puzzle = (place_named(name) else panic("{name} has gone")).puzzle()
   play(name, puzzle, each(0..4))
 }

@@ -6,7 +6,13 @@ import ./town { Bridge, Town }
 // A fourth visit would give an island more splits than a person can think through.
 const most_visits = 3
 
-pub data Plan { columns: Int, rows: Int, bridge_count: Int, is_round_trip: Bool }
+pub data Plan {
+  columns: Int,
+  rows: Int,
+  bridge_count: Int,
+  is_round_trip: Bool,
+  smudged: List<Int>,
+}
 
 // The same plan and seed always give the same puzzle. The plan has to be one that a walk can meet.
 pub fn generate(plan: Plan, seed: Int) -> Puzzle {
@@ -57,21 +63,21 @@ fn midpoint(plan: Plan, a: Int, b: Int) -> (Int, Int) {
 }
 
 fn town_of_walk(plan: Plan, stops: [Int]) -> Town {
-  var bridges = List<Bridge>(), totals = List.filled(plan.columns * plan.rows, 0)
+  var bridges = List<Bridge>(), takings = List.filled(plan.columns * plan.rows, 0)
   for toll in 1..stops.size {
     (from, to) = (stops[toll - 1], stops[toll])
     bridges.push(Bridge { a: min(from, to), b: max(from, to) })
-    totals[from] += toll
-    totals[to] += toll
+    takings[from] += toll
+    takings[to] += toll
   }
 
   // If they stayed in the order of the walk, the Tab key would give the answer away.
   bridges.sort_by(bridge => (bridge.a, bridge.b))
-  Town {
-    columns: plan.columns,
-    bridges,
-    totals: totals.map(total => some(total)),
-    start: stops[0],
-    finish: stops[stops.size - 1],
-  }
+  totals = List.filled_by(takings.size, island => if plan.smudged.has(island) {
+    none
+  } else {
+    some(takings[island])
+  })
+
+  Town { columns: plan.columns, bridges, totals, start: stops[0], finish: stops[stops.size - 1] }
 }

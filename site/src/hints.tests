@@ -88,6 +88,13 @@ test "each hint names the islands that its reason is about, and ends with its ow
       (a, b) = (island_name(ends.a), island_name(ends.b))
       (nudge, lines) = (hint.nudge(town), hint.explanation(town, sheet))
       match step.reason {
+        :last_bridge(island) if town.is_smudged(island) => {
+          expect nudge == "Look at {island_name(island)}. It has only one blank bridge."
+          expect lines == [
+            account(town, sheet, island),
+            "So {step.toll} goes on its only blank bridge, {a}–{b}.",
+          ]
+        }
         :last_bridge(island) => {
           expect nudge == "Look at {island_name(island)}. It has only one blank bridge."
           expect lines.size == 1 and lines[0].starts_with(island_name(island))
@@ -99,15 +106,28 @@ test "each hint names the islands that its reason is about, and ends with its ow
         :only_way(island) => {
           (here, across) = if island == ends.a { (a, b) } else { (b, a) }
           expect nudge == "Look at {here}. It needs a toll that only one of its neighbors can take."
-          expect lines.size == 2 and lines[0] == account(town, sheet, island)
-          expect lines[1].starts_with("It can’t do without {step.toll}.")
-          expect lines[1].ends_with("only {across} can use that toll, so it goes on {a}–{b}.")
+          var accounts: List<Text> = [account(town, sheet, island)]
+          for bridge, span in town.bridges {
+            other = span.across_from(island)
+            if span.touches(island) and sheet.tolls[bridge] is none and town.is_smudged(other) {
+              accounts.push(account(town, sheet, other))
+            }
+          }
+
+          (last, subject) = (accounts.size, if accounts.size == 1 { "It" } else { here })
+          expect lines.size == last + 1 and lines[..last] == accounts
+          expect lines[last].starts_with("{subject} can’t do without {step.toll}.")
+          expect lines[last].ends_with("only {across} can use that toll, so it goes on {a}–{b}.")
         }
         :only_match => {
           expect nudge == "Look at {a} and {b}. Which toll could be in both of their ledgers?"
           expect lines[..2] == [account(town, sheet, ends.a), account(town, sheet, ends.b)]
           expect lines[2].ends_with("is {step.toll}, so it goes on {a}–{b}.")
         }
+      }
+
+      for island in 0..town.island_count() {
+        expect account(town, sheet, island).contains("smudged") == town.is_smudged(island)
       }
 
       sheet.write(step.bridge, step.toll)

@@ -24,7 +24,7 @@ expect Record { tolls: [none, none], notes: [[], [2]] }.standing() == :begun
 
 test "the next town skips those that are solved, and goes round from the last" {
   var progress = Progress {}
-  last = Place { rank: :capital, number: 12 }
+  last = Place { rank: :wet_borough, number: 12 }
   progress.towns["Pennyford"] = Record { was_solved: true }
   expect progress.next_after(last) == Place { rank: :hamlet, number: 2 }
   for place in all_places() { progress.towns[place.name()] = Record { was_solved: true } }

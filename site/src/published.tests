@@ -5,7 +5,7 @@ import ./atlas { all_places, place_named }
 import ./playing { put, shown_tolls, text_of }
 import ./town { Bridge }
 
-// Each town's walk, by the initials of its islands.
+// Each town's walk, by the initials of its islands. A small letter is a smudged island.
 const published: List<(Text, Text)> = [
   ("Pennyford", "DEABEFCB"),
   ("Grumblewick", "CEDABCFE"),
@@ -67,9 +67,33 @@ const published: List<(Text, Text)> = [
   ("Tithewick", "PKLHDCBFAEIMNIJNOKGFJOPLGHCFEJK"),
   ("Groatmere", "BFJINOLKGFEABGCDHLPOKJNMIEBCHGJ"),
   ("Pinchbury", "KGFBAEIMNOPLHDCBEFJINJOKLGCHGJK"),
+  ("Wearymouth", "ghEFIhDaEBcFBa"),
+  ("Fleecemarsh", "gheDABcfiegDBf"),
+  ("Dolebridge", "IfbadeHGdHIefC"),
+  ("Trudgeford", "fihdBcEBAdGhEf"),
+  ("Farthingwick", "adeFieBCFBaegh"),
+  ("Pennymere", "DgEDabcFhIFEhg"),
+  ("Grumblebury", "fEifCBDghEDaBE"),
+  ("Muddlemouth", "gDaBEfCBDhIfhg"),
+  ("Drizzlemarsh", "bdEfCbAdHIfHgd"),
+  ("Blisterbridge", "behGdAbcFIhFed"),
+  ("Titheford", "hgDbADhfIhEbCf"),
+  ("Groatwick", "eBaDhGDeCfIhfe"),
+  ("Pinchmere", "fKJiEaBfgLHdCBEJfCgKL"),
+  ("Wearybury", "JKlgFJIEBcHdcgKFEaBFc"),
+  ("Fleecemouth", "IJkLhGCdhkGFEIFbaEbCF"),
+  ("Dolemarsh", "beIjFGhlKjeAbCDhCGKFb"),
+  ("Trudgebridge", "dhkGdCFeAbCGJIeJkLhGF"),
+  ("Farthingford", "DGcDHlkGHkjfbEIjEAbcf"),
+  ("Pennywick", "EaBfjIEjKGCdHGfKlHCBG"),
+  ("Grumblemere", "aBFGCHlKjFKGHdCBeIjea"),
+  ("Muddlebury", "jiEbAEfCGKlHKjGfbCDGH"),
+  ("Drizzlemouth", "JieFcBeABFJGkhDGhlkJe"),
+  ("Blistermarsh", "LkJiEAbCdHgLHCFJEbFgk"),
+  ("Tithebridge", "cBFJkGJIeaBeFGdHLkHGc"),
 ]
 
-fn stops_of(walk: Str) -> List<Int> { walk.bytes.map(initial => Int(initial - 'A')) }
+fn stops_of(walk: Str) -> List<Int> { walk.bytes.upper_ascii().map(initial => Int(initial - 'A')) }
 
 // Each bridge with its toll, in the order that saved work has them.
 fn crossings(stops: [Int]) -> List<(Bridge, Int)> {
@@ -81,8 +105,10 @@ fn crossings(stops: [Int]) -> List<(Bridge, Int)> {
   walked.sorted_by(((bridge, _)) => (bridge.a, bridge.b))
 }
 
-fn ledgers(stops: [Int]) -> List<Int> {
-  List.filled_by(Set.of(stops).size, island => {
+fn ledgers(walk: Str) -> List<Int?> {
+  stops = stops_of(walk)
+  List<Int?>.filled_by(Set.of(stops).size, island => {
+    if walk.has('a' + u8(island)) { return none }
     crossings(stops).sum(((bridge, toll)) => if bridge.touches(island) { toll } else { 0 })
   })
 }
@@ -94,7 +120,7 @@ test "each name leads to the puzzle that it was published with" {
   (name, walk) = published[each(0..published.size)]
   puzzle = (place_named(name) else panic("{name} has gone")).puzzle()
   stops = stops_of(walk)
-  expect puzzle.stops == stops and puzzle.town.totals == ledgers(stops).map(total => some(total))
+  expect puzzle.stops == stops and puzzle.town.totals == ledgers(walk)
   expect puzzle.town.bridges == crossings(stops).map(((bridge, _)) => bridge)
   expect puzzle.answer.tolls == crossings(stops).map(((_, toll)) => some(toll))
 }
@@ -105,7 +131,8 @@ test "each address opens the puzzle that it was published with" with test_tabs {
   (name, walk) = published[each(0..published.size)]
   tab = open_tab("/?town={name.lower_ascii()}")
   expect text_of(tab, "#place").starts_with("{name} · ")
-  expect tab.texts(css(".island .total")) == ledgers(stops_of(walk)).map(total => "{total}")
+  expect tab.texts(css(".island .total"))
+    == ledgers(walk).filter_map(total => total.map(coins => "{coins}"))
 }
 
 test "work that the first release saved comes back on the same bridges" with test_tabs {

@@ -1,5 +1,5 @@
 import test_tabs { css, open_tab }
-import ./playing { open_muted, pennyford_tolls, put, put_all, shown_tolls, text_of }
+import ./playing { open_muted, open_saved, pennyford_tolls, put, put_all, shown_tolls, text_of }
 
 with test_tabs
 
@@ -35,7 +35,7 @@ test "a town earns a star only if it's solved with no hints" {
   put_all(tab, pennyford_tolls)
   tab.click("Towns")
   expect tab.is_visible("Hamlet 1, Pennyford, {label}")
-  expect text_of(tab, "#tally").starts_with("1 of 60 solved.")
+  expect text_of(tab, "#tally").starts_with("1 of 84 solved.")
 }
 
 test "a hint stays behind in its own town, though the next one's sheet is just as blank" {
@@ -87,4 +87,20 @@ test "solving a town again without a hint earns no star, and leaves its debt" {
     expect tab.is_visible("Hamlet 1, Pennyford, solved")
     tab.reload()
   }
+}
+
+test "an old save counts toward all 84 towns, and the wet ones follow the last capital" {
+  set_time_limit(120s)
+  tab = open_saved(
+    `{"towns":{"Pennyford":{"tolls":[3,2,7,4,6,1,5],"was_solved":true,"has_star":true}}}`
+  )
+  tab.click("Towns")
+  expect tab.is_visible("Hamlet 1, Pennyford, solved with no hints")
+    and tab.count(css(".place")) == 84
+  expect text_of(tab, "#tally").starts_with("1 of 84 solved.")
+  tab.click("Capital 12, Pinchbury")
+  put_all(tab, Place { rank: :capital, number: 12 }.puzzle().answer.tolls.filter_map(toll => toll))
+  tab.click("Next town")
+  expect text_of(tab, "#place") == "Wearymouth · Wet village 1"
+    and tab.address() == "/?town=wearymouth"
 }

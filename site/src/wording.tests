@@ -42,11 +42,11 @@ fn choices(size: Int, highest: Int) -> List<List<Int>> {
 }
 
 test "the ways that are shown are those that trying every set of tolls finds" {
-  town = Place { rank: each(:hamlet, :village), number: each(1..=12) }.puzzle().town
+  town = Place { rank: each(:hamlet, :village, :wet_village), number: each(1..=12) }.puzzle().town
   for island, total in town.totals {
     size = town.bridges.count(bridge => bridge.a == island or bridge.b == island)
     found = choices(size, town.bridges.size)
-      .filter(tolls => tolls.sum() == total)
+      .filter(tolls => total is none or tolls.sum() == total)
       .filter_map(tolls => visits(town, island, tolls))
     splits = possible_splits(town, Sheet(town.bridges.size), island)
     expect splits.map(split => split_text(town, island, split)).sorted() == found.sorted()
