@@ -2,5 +2,6 @@
 #speech { font: 1.02rem/1.32 var(--font-heading) }
 #speech p + p { margin-top: .45rem }
 footer { display: flex; align-items: center; justify-content: space-between; gap: .5rem }
+#stake { flex: 1; margin-left: .25rem }
 
 @media (max-width: 54rem) { .portrait { width: 4.8rem } }

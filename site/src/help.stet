@@ -1,6 +1,7 @@
 // The dialog that says how to play.
 import widgets/shortcuts
 import ./keys
+import ./scenery { Blot }
 import ./scroll { Scroll }
 
 pub view Help(on.close) {
@@ -22,6 +23,19 @@ pub view Help(on.close) {
         "The last toll stands alone too. On a round trip, one island has both of the lone tolls."
       </Lesson>
     </div>
+    <section class="wet">
+      <svg viewBox="-90 -36 180 72" aria-hidden="true">
+        <Crossing toll={8} side={-1}/>
+        <Crossing toll={9} side={1}/>
+        <circle class="land" r="25"/>
+        <g transform="scale(.7) translate(0 -10)"><Blot seed={2}/></g>
+      </svg>
+      <h3>"Blots in the wet towns"</h3>
+      <p>
+        "Rain has smudged some ledgers, and an ink blot hides the total. The three rules above "
+        "still hold there, whatever the tolls add up to, so lean on them and on the walk."
+      </p>
+    </section>
     <p>
       "Pick a bridge and a coin, in either order. Begin with the islands that have the fewest "
       "bridges, and ask which toll two neighbors could share. If you’re stuck, the troll sells "

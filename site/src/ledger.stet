@@ -59,7 +59,9 @@ view Ways(island: Int) {
   live splits = possible_splits(game.town, game.sheet, island)
 
   <ul class="ways" aria-label="Ways to make {island_name(island)}’s total">
-    if @splits.is_empty() {
+    if @splits.is_empty() and game.town.is_smudged(island) {
+      <li>"No way fits the tolls that you’ve placed."</li>
+    } else if @splits.is_empty() {
       <li class="danger">"It can’t add up with the tolls that you’ve placed."</li>
     } else if @splits.size > most_ways_listed {
       <li>"There are still {@splits.size} ways. Try a quieter island."</li>

@@ -5,7 +5,7 @@ import ./journey
 import ./layout { Point, bridge_center, far_corner, island_center }
 import ./peddler { Peddler }
 import ./replay
-import ./scenery { Buildings, Land, Planks }
+import ./scenery { Blot, Buildings, Land, Planks }
 import ./town { Role, Town, island_name }
 import ./wording { numbers_text }
 
@@ -145,7 +145,7 @@ view Island(town: Town, island: Int) {
       }
       :balanced => <path class="mark" d="M-8 25l6 6 10-11"/>
       :wrong => <path class="mark" d="M-5 21l10 10m0-10-10 10"/>
-      :smudged => {}
+      :smudged => <Blot seed={island}/>
     }
     if banner(town.role_of(island)) is some(words) {
       <Banner role={town.role_of(island)} words={words}/>

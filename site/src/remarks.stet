@@ -13,9 +13,15 @@ pub fn greeting(town: Town) -> List<Text> {
     "from {start} to {island_name(town.finish)}"
   }
 
+  blots = if town.totals.has(none) {
+    " Rain has smudged some of those numbers into blots, so there you’ve only the walk to go by."
+  } else {
+    ""
+  }
+
   [
     "A peddler walked {route}, crossing each of my bridges once. He paid 1 coin at the first, 2 at the next, and so on up to {town.last_toll()}.",
-    "Each island’s number is the sum of the tolls on its bridges. What did he pay where?",
+    "Each island’s number is the sum of the tolls on its bridges.{blots} What did he pay where?",
   ]
 }
 

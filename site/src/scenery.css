@@ -16,6 +16,10 @@
 .trunk { stroke: #6b4a30; stroke-width: 4; stroke-linecap: round }
 .leaves { fill: #5a9a55; stroke: #2f5c38; stroke-width: 1.6 }
 
+.stain { fill: none; stroke: #4a5fb0; stroke-width: 7; stroke-linejoin: round; opacity: .3 }
+.ink { fill: #1f2757 }
+.gleam { fill: none; stroke: #aebcf0; stroke-width: 2.4; stroke-linecap: round; opacity: .8 }
+
 .planks { fill: none }
 .shade { stroke: #0a303c; stroke-width: 30; opacity: .22 }
 .deck { stroke: #b3a288; stroke-width: 24; transition: stroke .3s }

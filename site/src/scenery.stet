@@ -6,10 +6,13 @@ import ./town { Town }
 // A rounded outline that differs a little for each seed.
 fn coastline(radius: F64, seed: Int) -> Text {
   var rng = random.new(seed)
-  corners = List.filled_by(12, step => polar(F64(step) * 30.0, radius + rng.float() * 7.0))
-  var path = "M{corners[11].toward(corners[0], 0.5).text()}"
+  rounded(List.filled_by(12, step => polar(F64(step) * 30.0, radius + rng.float() * 7.0)))
+}
+
+fn rounded(corners: [Point]) -> Text {
+  var path = "M{corners[corners.size - 1].toward(corners[0], 0.5).text()}"
   for step, corner in corners {
-    path.add("Q{corner.text()} {corner.toward(corners[(step + 1) % 12], 0.5).text()}")
+    path.add("Q{corner.text()} {corner.toward(corners[(step + 1) % corners.size], 0.5).text()}")
   }
 
   path
@@ -84,6 +87,32 @@ view House(roof: Int, is_lit: Bool) {
 view Tree() {
   <path class="trunk" d="M0 2v-10"/>
   <path class="leaves" d="M-6-6a7 7 0 0 1-3-13a9 9 0 0 1 18 0a7 7 0 0 1-3 13z"/>
+}
+
+// A pool of ink with seven lobes, each a narrow neck and then a round head.
+fn splash(seed: Int) -> Text {
+  var rng = random.new(seed), corners = List<Point>()
+  for lobe in 0..7 {
+    heading = (F64(lobe) + rng.float() * 0.3) * 360.0 / 7.0
+    (reach, spread) = (18.0 + rng.float() * 9.0, 10.0 + rng.float() * 7.0)
+    corners.extend([polar(heading - 26.0, 11.0), polar(heading - spread, reach), polar(heading + spread, reach)])
+  }
+
+  rounded(corners)
+}
+
+// It's about as large as a total, and differs a little for each seed.
+pub view Blot(seed: Int) {
+  <g class="blot" transform="translate(0 10) scale(1.08 .84)">
+    <path class="stain" d={splash(seed)}/>
+    <path class="ink" d={splash(seed)}/>
+    <g transform="scale({if seed % 2 == 0 { 1 } else { -1 }} 1)">
+      <circle class="ink" cx="29" cy="-9" r="2.6"/>
+      <circle class="ink" cx="-27" cy="16" r="2"/>
+      <circle class="ink" cx="-31" cy="9" r="1.2"/>
+    </g>
+    <path class="gleam" d="M-9-2q1-6 8-7"/>
+  </g>
 }
 
 pub view Planks(town: Town, bridge: Int, is_paid: Bool) {
