@@ -1,7 +1,7 @@
 // The story of the walk. A moment in it is the number of bridges `walked`, which may be a fraction.
 import ./layout { Point, island_center }
 import ./puzzle { Puzzle }
-import ./rules { joins, solved_walk }
+import ./rules { joins, solved_walk, takings, written_at }
 import ./sheet { Sheet }
 import ./town { Town }
 
@@ -61,6 +61,34 @@ pub fn sheet_so_far(sheet: Sheet, paid: Int) -> Sheet {
   }
 
   so_far
+}
+
+// The town with each smudged total inked back in, if the last of that island's tolls has been paid.
+pub fn town_so_far(town: Town, sheet: Sheet, paid: Int) -> Town {
+  require sheet.tolls.size == town.bridges.size
+  claim result == Town { ..town, totals: result.totals } and result.totals.size == town.totals.size
+  claim every island, total in town.totals {
+    is_paid_up = every index, bridge in town.bridges {
+      if bridge.touches(island) { sheet.tolls[index] is some(toll) and toll <= paid }
+    }
+
+    if total is none and is_paid_up {
+      result.totals[island] == written_at(town, sheet, island)
+    } else {
+      result.totals[island] == total
+    }
+  }
+
+  totals = List.filled_by(town.island_count(), island => {
+    is_due = town.is_smudged(island) and is_paid_up_at(town, sheet, island, paid)
+    if is_due { some(takings(town, sheet, island)) } else { town.totals[island] }
+  })
+
+  Town { ..town, totals }
+}
+
+fn is_paid_up_at(town: Town, sheet: Sheet, island: Int, paid: Int) -> Bool {
+  town.bridges_at(island).all(bridge => sheet.tolls[bridge] is some(toll) and toll <= paid)
 }
 
 // In bridges a second. He hurries through a large town, and slows down as he goes.

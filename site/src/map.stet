@@ -28,12 +28,12 @@ pub view TownMap(town: Town) {
         <Buildings
           town={town}
           island={island}
-          is_lit={balance(town, replay.shown_sheet, island) == :balanced}
+          is_lit={balance(replay.shown_town, replay.shown_sheet, island) == :balanced}
         />
       }
     </g>
     for bridge in 0..town.bridges.size { <Tollgate town={town} bridge={bridge}/> }
-    for island in 0..town.island_count() { <Island town={town} island={island}/> }
+    for island in 0..town.island_count() { <Island town={replay.shown_town} island={island}/> }
     if game.is_solved { <Walker town={town}/> }
   </svg>
 }

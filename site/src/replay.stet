@@ -18,6 +18,13 @@ pub live shown_sheet = if game.is_solved {
   game.sheet
 }
 
+// The ledgers that the map shows. Only a solved town has any of its blots inked in.
+pub live shown_town = if game.is_solved {
+  journey.town_so_far(game.town, game.sheet, @paid)
+} else {
+  game.town
+}
+
 task begin {
   restart on game.is_solved, game.place
 

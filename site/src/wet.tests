@@ -1,6 +1,6 @@
 // The wet towns, as the page shows them. Wearymouth's map is drawn in samples.tests.
-import test_tabs { BrowserTab, css }
-import ./playing { open_muted, put, put_all, text_of }
+import test_tabs { BrowserTab, css, open_tab, wait }
+import ./playing { choose, open_muted, put, put_all, text_of }
 import ./samples { wearymouth_tolls }
 
 with test_tabs
@@ -123,4 +123,54 @@ test "thirteen hints solve Wearymouth, and none gives a smudged total" {
   }
 
   expect text_of(tab, "#speech").ends_with("And you owe me 91 coins for 13 hints.")
+}
+
+fn solve_wearymouth() -> BrowserTab {
+  tab = open_wearymouth()
+  tab.set_frame_rate(10)
+  put_all(tab, wearymouth_tolls)
+  tab
+}
+
+test "the replay inks each total in at its island's last toll, and smudges it on the way back" {
+  tab = solve_wearymouth()
+  expect totals(tab) == all_smudged
+  story = [
+    (5, "* 44 * 13 22 30 1 * 9"),
+    (6, "* 44 * 13 22 30 1 14 9"),
+    (10, "* 44 * 13 22 30 1 14 9"),
+    (11, "* 44 21 13 22 30 1 14 9"),
+    (13, "28 44 21 13 22 30 1 14 9"),
+    (5, "* 44 * 13 22 30 1 * 9"),
+  ]
+
+  for (paid, shown) in story {
+    tab.type("Bridges crossed", "{paid}")
+    expect totals(tab) == shown
+  }
+
+  // Gull now looks like Ivy, the other island whose tolls are all paid.
+  expect tab.texts(css(".balanced .name")) == ["Gull", "Ivy"] and tab.count(css(".house.lit")) == 2
+  expect tab.is_visible("Gull island, Start, total 1, balanced")
+    and tab.is_visible("Heron island, smudged")
+  tab.click("Solve it again")
+  expect totals(tab) == all_smudged and not tab.is_visible(star_warning)
+  tab.click("Towns")
+  expect tab.is_visible("Wet village 1, Wearymouth, solved with no hints")
+}
+
+test "the blots return when another tab clears the town, and don't stay away in the next one" {
+  set_time_limit(120s)
+  tab = solve_wearymouth()
+  wait(25s)
+  expect tab.count(css(".blot")) == 0
+  if each(false, true) {
+    open_tab("/?town=wearymouth").click("Solve it again")
+    expect totals(tab) == all_smudged
+  } else {
+    tab.click("Next town")
+    expect tab.count(css(".blot")) == 6 and tab.count(css(".total")) == 3
+    choose(tab, "Wearymouth")
+    expect totals(tab) == all_smudged
+  }
 }
