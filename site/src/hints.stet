@@ -222,6 +222,7 @@ fn account(town: Town, sheet: Sheet, island: Int) -> Text {
 
 fn smudged_account(town: Town, sheet: Sheet, island: Int, splits: [Split]) -> Text {
   options = match splits.size {
+    0 => "no way fits the map"
     1 => "the only way that fits the map is {ways_text(town, island, splits)}"
     2 | 3 => "to fit the map it must be {ways_text(town, island, splits)}"
     else => {

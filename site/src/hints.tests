@@ -171,3 +171,12 @@ test "a hint that rules out a smudged neighbor gives that neighbor's ways" {
     "Dock can’t do without 7. Across its blank bridges, only Alder can use that toll, so it goes on Alder–Dock.",
   ]
 }
+
+// Nothing is red here, so a hint that was bought earlier can still show.
+test "a kept hint says so if wrong tolls have left a smudged neighbor with no way" {
+  sheet = sheet_of([0, 0, 0, 0, 0, 0, 0, 0, 0, 3, 0, 1, 5])
+  hint = Hint.step(Step { bridge: 1, toll: 7, reason: :only_way(3) })
+  expect last_to_apply(Place { rank: :wet_village }.puzzle(), sheet, [hint]) == 0
+  expect hint.explanation(wearymouth(), sheet)[2]
+    .ends_with("Its ledger is smudged, but no way fits the map.")
+}
