@@ -68,6 +68,7 @@ dialog.scroll h3 { margin: 0; font: 700 1.1rem var(--font-heading) }
 
 /* A wide desk is a short one, with room for a hint and both of a bridge's ledgers. */
 @media (min-width: 75rem) {
+  .masthead, main { max-width: 96rem }
   main { grid-template-columns: minmax(0, 1fr) 36rem }
 }
 
