@@ -95,7 +95,11 @@ fn splash(seed: Int) -> Text {
   for lobe in 0..7 {
     heading = (F64(lobe) + rng.float() * 0.3) * 360.0 / 7.0
     (reach, spread) = (18.0 + rng.float() * 9.0, 10.0 + rng.float() * 7.0)
-    corners.extend([polar(heading - 26.0, 11.0), polar(heading - spread, reach), polar(heading + spread, reach)])
+    corners.extend([
+      polar(heading - 26.0, 11.0),
+      polar(heading - spread, reach),
+      polar(heading + spread, reach),
+    ])
   }
 
   rounded(corners)
