@@ -13,7 +13,7 @@ pub view Booth() {
       if game.hints_bought > 0 {
         <small id="debt">"You owe {coins(rising_total(game.hints_bought))}"</small>
       } else if not game.has_star {
-        <small id="stake">"A hint costs this town's star."</small>
+        <small id="stake">"A hint costs this town’s star."</small>
       }
     </footer>
   </section>

@@ -154,7 +154,7 @@ test "no hint is sold if the half-typed toll solves the town" {
 }
 
 test "a warning about the star shows just while a town has no star and no debt" {
-  warning = "A hint costs this town's star."
+  warning = "A hint costs this town’s star."
   tab = open_muted("/")
   put(tab, 0, 3)
   expect tab.is_visible(warning)

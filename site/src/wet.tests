@@ -8,7 +8,7 @@ with test_tabs
 const brine_coot = 3
 const coot_fen = 6
 
-const star_warning = "A hint costs this town's star."
+const star_warning = "A hint costs this town’s star."
 
 fn open_wearymouth() -> BrowserTab { open_muted("/?town=wearymouth") }
 
