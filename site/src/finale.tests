@@ -1,6 +1,6 @@
 import test_tabs { BrowserTab, css, wait }
 import ./layout { Point }
-import ./playing { open_muted, pennyford_tolls, put_all, shown_tolls, text_of }
+import ./playing { open_muted, pennyford_tolls, put_all, shown_tolls, stands_clear_on, text_of }
 
 with test_tabs
 
@@ -81,6 +81,39 @@ test "each frame has him by the latest toll's bridge, and shows just the tolls p
   }
 
   expect seen == [0, 1, 2, 3, 4, 5, 6, 7] and tab.is_visible("Replay")
+}
+
+test "at the end of the replay, he stands clear of the finish's name and ledger" {
+  set_time_limit(120s)
+  tab = solve_pennyford()
+  tab.type("Bridges crossed", "6")
+  tab.click("Play")
+  expect text_of(tab, ".playing .underfoot .name") == "Coot"
+  wait(4s)
+  expect stands_clear_on(tab, "Brine")
+}
+
+test "he stands clear wherever the slider leaves him" {
+  set_time_limit(120s)
+  tab = open_muted("/")
+  tab.set_reduced_motion(true)
+  put_all(tab, pennyford_tolls)
+  for paid, (name, _) in stops {
+    tab.type("Bridges crossed", "{paid}")
+    expect stands_clear_on(tab, name)
+  }
+}
+
+// On the way up from Fen, his head and his cloud are over Coot's ledger.
+test "paused on a bridge, he steps onto the nearer island" {
+  set_time_limit(120s)
+  tab = solve_pennyford()
+  tab.type("Bridges crossed", "5")
+  tab.click("Play")
+  wait(2s)
+  tab.click("Pause")
+  expect figures(tab)[0] == "6" and walker_position(tab) != stops[6].1
+  expect stands_clear_on(tab, "Coot")
 }
 
 test "he loses one thing after another, and the day darkens each time" {

@@ -44,6 +44,12 @@ pub fn bridge_center(town: Town, bridge: Int) -> Point {
   island_center(town, ends.a).toward(island_center(town, ends.b), 0.5)
 }
 
+// Where the peddler stands still, between the island's writing and the coin to its east.
+pub fn resting_place(town: Town, island: Int) -> Point {
+  center = island_center(town, island)
+  Point { x: center.x + 47.0, y: center.y + 29.0 }
+}
+
 pub fn far_corner(town: Town) -> Point {
   last = island_center(town, town.island_count() - 1)
   Point { x: last.x + margin, y: last.y + margin }

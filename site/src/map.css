@@ -42,7 +42,10 @@ g[aria-pressed="true"] > .ring { stroke: #fff; stroke-dasharray: none }
 .wrong .toll { fill: #fff }
 .arrow { fill: var(--ink); stroke: var(--paper); stroke-width: 2; stroke-linejoin: round }
 
-/* An island's writing fades while the peddler is on it, so that he stands out. */
 #walker { pointer-events: none }
+.footing { transition: translate .25s, scale .25s }
+.aside { scale: .7; filter: drop-shadow(0 0 2px #fff) drop-shadow(0 0 2px #fff) drop-shadow(0 0 5px #fff) }
+
+/* An island's writing fades while the peddler walks over it, so that he stands out. */
 .island { transition: opacity .4s }
-.underfoot { opacity: .2 }
+.playing .underfoot { opacity: .2 }

@@ -2,7 +2,7 @@
 import ./audit { Balance, balance, crossed_from }
 import ./game { Selection }
 import ./journey
-import ./layout { Point, bridge_center, far_corner, island_center }
+import ./layout { Point, bridge_center, far_corner, island_center, resting_place }
 import ./peddler { Peddler }
 import ./replay
 import ./scenery { Blot, Buildings, Land, Planks }
@@ -14,6 +14,7 @@ pub view TownMap(town: Town) {
 
   <svg
     class="map"
+    class.playing={replay.is_playing}
     viewBox="0 0 {corner.x} {corner.y}"
     style.max-width="{corner.x * 1.4}px"
     role="group"
@@ -29,21 +30,33 @@ pub view TownMap(town: Town) {
           town={town}
           island={island}
           is_lit={balance(replay.shown_town, replay.shown_sheet, island) == :balanced}
+          has_peddler={replay.island == island and not replay.is_playing}
         />
       }
     </g>
     for bridge in 0..town.bridges.size { <Tollgate town={town} bridge={bridge}/> }
     for island in 0..town.island_count() { <Island town={replay.shown_town} island={island}/> }
-    if game.is_solved { <Walker town={town}/> }
+    if replay.island is some(island) { <Walker town={town} island={island}/> }
   </svg>
 }
 
-view Walker(town: Town) {
+// To stand still, he steps to the side of the nearest island, and turns to look at its ledger.
+view Walker(town: Town, island: Int) {
   stance = journey.stance(town, game.puzzle.stops, replay.walked)
+  is_still = not replay.is_playing
+  spot = if is_still {
+    resting_place(town, island)
+  } else {
+    stance.position
+  }
+
+  (across, down) = (spot.x - stance.position.x, spot.y - stance.position.y)
 
   <g id="walker" aria-hidden="true" transform="translate({stance.position.text()})">
-    <g transform="translate(0 8) scale({if stance.faces_left { -1 } else { 1 }} 1)">
-      <Peddler plight={replay.plight} is_walking={replay.is_playing}/>
+    <g class="footing" class.aside={is_still} style.translate="{across}px {down}px">
+      <g transform="translate(0 8) scale({if is_still or stance.faces_left { -1 } else { 1 }} 1)">
+        <Peddler plight={replay.plight} is_walking={replay.is_playing}/>
+      </g>
     </g>
   </g>
 }
@@ -128,7 +141,7 @@ view Island(town: Town, island: Int) {
   <Spot
     id="island-{island}"
     class="island"
-    class.underfoot={game.is_solved and game.puzzle.stops[replay.paid] == island}
+    class.underfoot={replay.island == island}
     class.balanced={state == :balanced}
     class.wrong={state == :wrong}
     class.hinted={game.hint is some(hint) and hint.islands(town).has(island)}

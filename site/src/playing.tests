@@ -58,3 +58,16 @@ pub fn shown_tolls(tab: BrowserTab) -> List<Int> {
 }
 
 pub fn text_of(tab: BrowserTab, selector: Str) -> Text { tab.texts(css(selector)).join(" ") }
+
+// Whether he's on this island, and hides or fades none of the map's writing.
+pub fn stands_clear_on(tab: BrowserTab, name: Str) -> Bool {
+  // This ends his step aside, which is a transition, so that no test has to wait for it.
+  tab.set_reduced_motion(true)
+  parts = tab.bounding_boxes(css("#walker :is(path, rect, circle)"))
+  writing = tab.bounding_boxes(css(".map text, .map .mark, .map .stain"))
+  ring = tab.bounding_box(css(".underfoot .ring"))
+  text_of(tab, ".underfoot .name") == name
+    and tab.count(css(".playing .underfoot")) == 0
+    and parts.any(part => part.overlaps(ring))
+    and not parts.any(part => writing.any(box => box.overlaps(part)))
+}

@@ -11,6 +11,9 @@ pub live plight = journey.plight(@paid, game.town.last_toll())
 pub live is_over = @walked >= @length
 live length = F64(game.town.last_toll())
 
+// The island that he's nearest to, if he's on the map.
+pub live island: Int? = if game.is_solved { game.puzzle.stops[@paid] } else { none }
+
 // The tolls that the map shows as paid.
 pub live shown_sheet = if game.is_solved {
   journey.sheet_so_far(game.sheet, @paid)

@@ -13,6 +13,8 @@
 .smoke { fill: none; stroke: #fff; stroke-width: 3; stroke-linecap: round; opacity: 0; transition: opacity .8s }
 .lit .smoke { opacity: .75 }
 
+.behind-him { opacity: .2 }
+
 .trunk { stroke: #6b4a30; stroke-width: 4; stroke-linecap: round }
 .leaves { fill: #5a9a55; stroke: #2f5c38; stroke-width: 1.6 }
 

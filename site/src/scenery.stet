@@ -60,11 +60,15 @@ view Shore(town: Town, island: Int, width: F64) {
   }
 }
 
-pub view Buildings(town: Town, island: Int, is_lit: Bool) {
+// The peddler stands still to the east or southeast, and whatever is there fades behind him.
+pub view Buildings(town: Town, island: Int, is_lit: Bool, has_peddler: Bool) {
   center = island_center(town, island)
 
   for index, plot in plots(town, island) key index {
-    <g transform="translate({center.x + plot.x} {center.y + plot.y + 6.0})">
+    <g
+      class.behind-him={has_peddler and plot.x > 0.0 and plot.y >= 0.0}
+      transform="translate({center.x + plot.x} {center.y + plot.y + 6.0})"
+    >
       if index == 0 {
         <House roof={character(town, island) % 3} is_lit={is_lit}/>
       } else {
