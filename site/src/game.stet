@@ -7,7 +7,7 @@ import ./audit
 import ./hints { Hint, last_to_apply }
 import ./notices
 import ./progress { Progress, Record, read_progress }
-import ./rules { solved_walk }
+import ./rules { route, solved_walk }
 import ./sound
 import ./work { Work }
 
@@ -45,6 +45,7 @@ pub live puzzle = @place.puzzle()
 pub live town = @puzzle.town
 pub live sheet = @work.sheet
 pub live is_solved = solved_walk(@town, @sheet) is not none
+pub live stops = route(@town, @sheet)
 pub live hints_bought = Int(@record.hints_bought)
 pub live has_star = @record.has_star
 pub live faults = audit.faults(@town, @sheet)

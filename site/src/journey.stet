@@ -1,7 +1,6 @@
 // The story of the walk. A moment in it is the number of bridges `walked`, which may be a fraction.
 import ./layout { Point, island_center }
-import ./puzzle { Puzzle }
-import ./rules { joins, solved_walk, takings, written_at }
+import ./rules { joins, route, solved_walk, takings, written_at }
 import ./sheet { Sheet }
 import ./town { Town }
 
@@ -102,15 +101,17 @@ pub fn pace(town: Town, walked: F64) -> F64 {
 pub data Crossing { toll: Int, from: Int, to: Int, fraction: F64 }
 
 pub fn crossing(town: Town, stops: [Int], walked: F64) -> Crossing {
-  require stops.size == town.bridges.size + 1
-  claim 1 <= result.toll <= town.bridges.size
+  require 2 <= stops.size <= town.bridges.size + 1
+  claim 1 <= result.toll < stops.size
   claim result.from == stops[result.toll - 1] and result.to == stops[result.toll]
 
   // So he takes the tolls in order, and never leaves the bridge.
   claim if is_moment(town, walked) { result.fraction == walked - F64(result.toll - 1) }
-  claim if is_moment(town, walked) { -0.000001 <= result.fraction <= 1.000001 }
+  claim if is_moment(town, walked) and walked <= F64(stops.size - 1) {
+    -0.000001 <= result.fraction <= 1.000001
+  }
 
-  crossed = walked.floor().to_int_clamped(0, town.last_toll() - 1)
+  crossed = walked.floor().to_int_clamped(0, stops.size - 2)
   Crossing {
     toll: crossed + 1,
     from: stops[crossed],
@@ -119,19 +120,19 @@ pub fn crossing(town: Town, stops: [Int], walked: F64) -> Crossing {
   }
 }
 
-// The replay follows the puzzle's own stops, but the tolls on the map are the player's.
-pub proof fn he_crosses_the_bridge_that_has_the_toll(puzzle: Puzzle, sheet: Sheet, walked: F64) {
-  require sheet.tolls.size == puzzle.town.bridges.size
-  require solved_walk(puzzle.town, sheet) is not none
+// He goes by the player's tolls, whether or not they solve the town.
+pub proof fn he_crosses_the_bridge_that_has_the_toll(town: Town, sheet: Sheet, walked: F64) {
+  require sheet.tolls.size == town.bridges.size, route(town, sheet).size >= 2
 
-  now = crossing(puzzle.town, puzzle.stops, walked)
-  claim any index, bridge in puzzle.town.bridges {
+  now = crossing(town, route(town, sheet), walked)
+  claim any index, bridge in town.bridges {
     sheet.tolls[index] == now.toll and joins(bridge, now.from, now.to)
   }
+}
 
-  // A puzzle has one answer, so the player has found the walk that it keeps.
-  prove sheet == puzzle.answer
-  prove puzzle.answer.has(now.toll)
+pub proof fn he_crosses_every_bridge_of_a_solved_town(town: Town, sheet: Sheet) {
+  require sheet.tolls.size == town.bridges.size, solved_walk(town, sheet) is not none
+  claim route(town, sheet).size == town.bridges.size + 1
 }
 
 pub data Stance { position: Point, faces_left: Bool }

@@ -42,7 +42,7 @@ pub view TownMap(town: Town) {
 
 // To stand still, he steps to the side of the nearest island, and turns to look at its ledger.
 view Walker(town: Town, island: Int) {
-  stance = journey.stance(town, game.puzzle.stops, replay.walked)
+  stance = journey.stance(town, game.stops, replay.walked)
   is_still = not replay.is_playing
   spot = if is_still {
     resting_place(town, island)

@@ -12,7 +12,7 @@ pub live is_over = @walked >= @length
 live length = F64(game.town.last_toll())
 
 // The island that he's nearest to, if he's on the map.
-pub live island: Int? = if game.is_solved { game.puzzle.stops[@paid] } else { none }
+pub live island: Int? = if game.is_solved { game.stops[@paid] } else { none }
 
 // The tolls that the map shows as paid.
 pub live shown_sheet = if game.is_solved {

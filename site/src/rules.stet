@@ -88,24 +88,62 @@ fn follow_tolls(town: Town, sheet: Sheet) -> List<Int>? {
 
   if sheet.tolls.has(none) { return none }
 
+  stops = route(town, sheet)
+  if stops.size == town.last_toll() + 1 and stops.last() == town.finish { stops } else { none }
+}
+
+// The islands that the peddler visits if he goes by a sheet's tolls, right or wrong, for as long as
+// the next one is on a bridge of the island where he stands.
+pub fn route(town: Town, sheet: Sheet) -> List<Int> {
+  require sheet.tolls.size == town.bridges.size
+  claim 1 <= result.size <= town.bridges.size + 1 and result[0] == town.start
+
+  // He skips no toll, and pays each on the bridge where it's written.
+  claim every toll in 1..result.size { sheet.has(toll) }
+  claim every index, bridge in town.bridges {
+    if sheet.tolls[index] is some(toll) and toll < result.size {
+      joins(bridge, result[toll - 1], result[toll])
+    }
+  }
+
+  // He stops only where he can go no further.
+  claim every index, bridge in town.bridges {
+    if sheet.tolls[index] == result.size { not bridge.touches(result[result.size - 1]) }
+  }
+
+  // Right tolls never lead him astray, so the next toll really does leave the island where he
+  // waits.
+  claim every answer: Sheet {
+    every walk: List<Int> {
+      if is_walk(town, answer, walk) and agrees(sheet, answer) {
+        result[result.size - 1] == walk[result.size - 1]
+      }
+    }
+  }
+
   var stops: List<Int> = [town.start]
   for toll in 1..=town.last_toll() {
     invariant stops.size == toll and stops[0] == town.start
+    invariant every paid in 1..toll { sheet.has(paid) }
     invariant every index, crossed in town.bridges {
       if sheet.tolls[index] is some(paid) and paid < toll {
         joins(crossed, stops[paid - 1], stops[paid])
       }
     }
 
-    invariant every walk: List<Int> {
-      if is_walk(town, sheet, walk) { walk[toll - 1] == stops[toll - 1] }
+    invariant every answer: Sheet {
+      every walk: List<Int> {
+        if is_walk(town, answer, walk) and agrees(sheet, answer) {
+          walk[toll - 1] == stops[toll - 1]
+        }
+      }
     }
 
     here = stops[toll - 1]
-    bridge = town.bridges[try sheet.bridge_with(toll)]
-    if not bridge.touches(here) { return none }
+    bridge = town.bridges[sheet.bridge_with(toll) else break]
+    if not bridge.touches(here) { break }
     stops.push(bridge.across_from(here))
   }
 
-  if stops.last() == town.finish { stops } else { none }
+  stops
 }

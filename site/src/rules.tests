@@ -29,3 +29,22 @@ test "a walk has to begin at the start and end at the finish" {
   expect solved_walk(Town { ..ladder(), start: 4 }, sheet_of(ladder_tolls)) is none
   expect solved_walk(Town { ..ladder(), finish: 5 }, sheet_of(ladder_tolls)) is none
 }
+
+fn ladder_route(tolls: [Int]) -> List<Int> { route(ladder(), sheet_of(tolls)) }
+
+test "he can't set out unless toll 1 is on a bridge of the start" {
+  expect ladder_route([0, 0, 0, 0, 0, 0, 0]) == [1]
+  expect ladder_route([0, 1, 0, 0, 0, 0, 0]) == [1]
+  expect ladder_route([0, 0, 0, 2, 0, 3, 0]) == [1]
+}
+
+test "his route ends at a toll that's missing, or at the end of the bridge that he's left" {
+  expect ladder_route([4, 0, 5, 1, 6, 2, 7]) == [1, 4, 3]
+  expect ladder_route([0, 0, 0, 1, 0, 2, 3]) == [1, 4, 3]
+}
+
+test "his route follows wrong tolls as well as right ones" {
+  expect ladder_route(ladder_tolls) == [1, 4, 3, 0, 1, 2, 5, 4]
+  expect ladder_route([0, 0, 1, 0, 2, 0, 3]) == [1, 2, 5, 4]
+  expect ladder_route([1, 2, 5, 4, 6, 3, 7]) == [1, 0, 3, 4, 1, 2, 5, 4]
+}
