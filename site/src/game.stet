@@ -11,7 +11,8 @@ import ./rules { route, solved_walk }
 import ./sound
 import ./work { Work }
 
-pub type Selection = nothing | bridge(Int) | island(Int) | coin(Int)
+// A trial walk lasts while the peddler is the selection, so picking anything else ends it.
+pub type Selection = nothing | bridge(Int) | island(Int) | coin(Int) | peddler
 
 // Only `:unsent` outlasts a crash. It starts from whatever earlier releases left in `:local`.
 live saved_earlier = storage.slot("progress", Progress {}, from_text: read_progress)
@@ -60,12 +61,18 @@ pub live is_hint_explained = @paid_hint?.is_explained == true
 pub live can_erase = @selection is :bridge(bridge)
   and (@sheet.tolls[bridge] is not none or not @work.notes[bridge].is_empty())
 
+pub live is_trial_walk = @selection == :peddler
+pub live can_walk = not @is_solved and route(@town, work_once_typed().sheet).size > 1
+
 // The proofs are about one sheet of one town, so the hint on show has to be right for this one.
 tested claim @sheet.tolls.size == @town.bridges.size
 tested claim if @hint is some(shown) { last_to_apply(@puzzle, @sheet, [shown]) == 0 }
 
 // Nothing stays picked on a solved town, where it could spoil the replay.
 tested claim if @is_solved { @selection == :nothing and @typed is none }
+
+// A trial walk always has a bridge to cross.
+tested claim if @is_trial_walk { @stops.size > 1 and @typed is none }
 
 fn first_place() -> Place {
   place_named(router.query("town") else "") else place_named(@progress.last_town) else Place {}
@@ -118,6 +125,16 @@ pub fn finish_typing() {
   if @typed is some(toll) and @selection is :bridge(bridge) { put(bridge, toll) }
 }
 
+// The work as `finish_typing` would leave it.
+fn work_once_typed() -> Work {
+  var finished = copy @work
+  if @typed is some(toll) and @selection is :bridge(bridge) {
+    if @is_penciling { finished.pencil(bridge, toll) } else { finished.write(bridge, toll) }
+  }
+
+  finished
+}
+
 // A page that's been hidden may be closed without another word.
 task finish_typing_on_leaving {
   loop {
@@ -168,6 +185,16 @@ pub fn ask_troll() {
   }
 }
 
+// Returns whether he sets out.
+pub fn start_trial_walk() -> Bool {
+  if not @can_walk { return false }
+
+  // Writing a half-typed toll may solve the town, or bring in another tab's newer work.
+  finish_typing()
+  if @can_walk { @selection = :peddler }
+  @is_trial_walk
+}
+
 pub fn step_back() {
   if @typed.take() is not none { return }
   if @history.undo(edit @work) { after_change() }
@@ -184,7 +211,7 @@ fn change(make_change: pure fn(edit Work)) {
 }
 
 fn after_change() {
-  if @is_solved { let_go() }
+  if @is_solved or @is_trial_walk { let_go() }
   save()
 }
 

@@ -2,13 +2,15 @@
 import widgets/shortcuts { Command }
 import ./game { Selection }
 import ./layout { Point, bridge_center, island_center }
+import ./replay
 
-pub type Action = erase | pencil | hint | undo | redo | let_go
+pub type Action = erase | pencil | hint | walk | undo | redo | let_go
 
 pub const commands: List<Command<Action>> = [
   Command { id: :erase, label: "Erase the bridge", keys: "backspace" },
   Command { id: :pencil, label: "Pencil on or off", keys: "p" },
   Command { id: :hint, label: "Ask the troll", keys: "h" },
+  Command { id: :walk, label: "Walk it", keys: "w" },
   Command { id: :undo, label: "Undo", keys: "mod+z" },
   Command { id: :redo, label: "Redo", keys: "mod+shift+z" },
   Command { id: :let_go, label: "Pick nothing", keys: "escape" },
@@ -46,6 +48,7 @@ fn run(chosen: Action) {
     :erase => game.erase()
     :pencil => game.toggle_pencil()
     :hint => game.ask_troll()
+    :walk => replay.walk_it()
     :undo => game.step_back()
     :redo => game.step_forward()
     :let_go => game.let_go()

@@ -37,9 +37,10 @@ g[aria-pressed="true"] > .ring { stroke: #fff; stroke-dasharray: none }
 .mark { fill: none; stroke: #2e6b3c; stroke-width: 3.5; stroke-linecap: round; stroke-linejoin: round }
 .wrong .mark { stroke: var(--wrong) }
 .wrong .total { fill: var(--wrong) }
-.wrong .coin .face { fill: var(--wrong); stroke: #5e100b }
+.wrong .coin .face, .wrong.unlit .face { fill: var(--wrong); stroke: #5e100b }
 .wrong .rim { stroke-dasharray: 4 4 }
 .wrong .toll { fill: #fff }
+.wrong .unpaid { fill: #eeb0aa }
 .arrow { fill: var(--ink); stroke: var(--paper); stroke-width: 2; stroke-linejoin: round }
 
 #walker { pointer-events: none }

@@ -90,6 +90,7 @@ view Tollgate(town: Town, bridge: Int) {
     id="bridge-{bridge}"
     class="gate"
     class.wrong={is_wrong}
+    class.unlit={written != game.sheet.tolls[bridge]}
     class.held={game.selection is :coin(held) and written == held}
     class.hinted={game.is_hint_explained and game.hint?.bridge() == bridge}
     aria-label="{town.bridges[bridge].name()} bridge, {contents(game.sheet.tolls[bridge], notes)}{warning}"

@@ -1,6 +1,7 @@
 // The coins to put on the bridges, and the tools that go with them.
 import icons { Icon }
 import ./game
+import ./replay
 
 pub view Purse() {
   <section class="panel" aria-label="Tolls">
@@ -56,6 +57,9 @@ view Tools() {
     </button>
     <button class="ghost" disabled={game.work.is_blank()} on.click={game.start_over()}>
       <Icon name={icons.rotate_ccw}/>"Clear"
+    </button>
+    <button class="ghost" disabled={not game.can_walk} on.click={replay.walk_it()}>
+      <Icon name={icons.footprints}/>"Walk it"
     </button>
   </div>
 }

@@ -1,21 +1,28 @@
-// The state of the replay, which begins by itself whenever a solved town is on the page.
+// The state of the peddler's walk. A replay begins by itself whenever a solved town is on the page,
+// and a trial walk follows an unsolved town's tolls when the player asks.
 import ./game
 import ./journey
 import ./sound
+
+// In bridges a second.
+const trial_pace = 2.0
 
 pub var walked = 0.0
 pub var is_playing = false
 
 pub live paid = journey.tolls_paid(game.town, @walked)
-pub live plight = journey.plight(@paid, game.town.last_toll())
 pub live is_over = @walked >= @length
-live length = F64(game.town.last_toll())
+live length = F64(game.stops.size - 1)
+live is_on_map = game.is_solved or game.is_trial_walk
+
+// His ruin is saved for the solved town.
+pub live plight = journey.plight(if game.is_solved { @paid } else { 0 }, game.town.last_toll())
 
 // The island that he's nearest to, if he's on the map.
-pub live island: Int? = if game.is_solved { game.stops[@paid] } else { none }
+pub live island: Int? = if @is_on_map { game.stops[@paid] } else { none }
 
 // The tolls that the map shows as paid.
-pub live shown_sheet = if game.is_solved {
+pub live shown_sheet = if @is_on_map {
   journey.sheet_so_far(game.sheet, @paid)
 } else {
   game.sheet
@@ -29,10 +36,20 @@ pub live shown_town = if game.is_solved {
 }
 
 task begin {
-  restart on game.is_solved, game.place
+  restart on game.is_solved, game.is_trial_walk, game.place
 
-  @walked = 0.0
-  @is_playing = game.is_solved and not Window.matches_media("(prefers-reduced-motion: reduce)")
+  set_out()
+}
+
+pub fn walk_it() {
+  if game.start_trial_walk() { set_out() }
+}
+
+// With less motion, a replay waits to be played, and a trial walk goes straight to its end.
+fn set_out() {
+  wants_less_motion = Window.matches_media("(prefers-reduced-motion: reduce)")
+  @walked = if game.is_trial_walk and wants_less_motion { @length } else { 0.0 }
+  @is_playing = @is_on_map and not wants_less_motion
 }
 
 task walk {
@@ -48,13 +65,14 @@ task walk {
     advance(seconds)
   }
 
-  sound.sigh()
+  if game.is_solved { sound.sigh() }
   @is_playing = false
 }
 
 fn advance(seconds: F64) {
   paid_before = @paid
-  @walked = min(@walked + journey.pace(game.town, @walked) * seconds, @length)
+  pace = if game.is_solved { journey.pace(game.town, @walked) } else { trial_pace }
+  @walked = min(@walked + pace * seconds, @length)
   if @paid > paid_before { sound.clink(@paid, game.town.last_toll()) }
 }
 

@@ -1,0 +1,137 @@
+// The trial walk that "Walk it" starts. Pennyford's map is drawn in playing.tests.
+import test_tabs { BrowserTab, css, wait }
+import ./playing { open_muted, put, put_all, shown_tolls, stands_clear_on, text_of }
+import ./samples { wearymouth_tolls }
+
+with test_tabs
+
+const alder_brine = 0
+const dock_eel = 5
+
+// They lead from Dock to Brine by 1, 2 and 3. Toll 5 is further on.
+const as_far_as_brine: List<Int> = [3, 2, 0, 0, 0, 1, 5]
+
+fn open_with(tolls: [Int], address: Str = "/") -> BrowserTab {
+  tab = open_muted(address)
+  tab.set_frame_rate(10)
+  put_all(tab, tolls)
+  tab
+}
+
+fn his_island(tab: BrowserTab) -> Text { text_of(tab, ".underfoot .name") }
+
+fn is_gone(tab: BrowserTab) -> Bool { tab.count(css("#walker, .underfoot, .unpaid")) == 0 }
+
+// Follows him until he waits, and returns the islands that he was on.
+fn watch(tab: BrowserTab) -> Text {
+  var seen: List<Text> = [his_island(tab)]
+  while tab.count(css("#walker .walking")) > 0 {
+    wait(100ms)
+    if seen.last() != his_island(tab) { seen.push(his_island(tab)) }
+  }
+
+  seen.join(" ")
+}
+
+fn walk(tab: BrowserTab) -> Text {
+  tab.click("Walk it")
+  watch(tab)
+}
+
+test "he can't be sent until toll 1 is written on a bridge of the start" {
+  tab = open_with([])
+  tab.press("w")
+  expect tab.is_disabled("Walk it") and is_gone(tab)
+  tab.click("Pencil")
+  put(tab, dock_eel, 1)
+  expect tab.is_disabled("Walk it")
+  tab.click("Pencil")
+  put(tab, alder_brine, 1)
+  tab.press("w")
+  expect tab.is_disabled("Walk it") and is_gone(tab)
+  put(tab, dock_eel, 1)
+  tab.press("w")
+  expect watch(tab) == "Dock Eel"
+}
+
+test "the map shows what he has paid so far, until Escape" {
+  tab = open_with(as_far_as_brine)
+  expect walk(tab) == "Dock Eel Alder Brine"
+  expect shown_tolls(tab) == [3, 2, 0, 0, 0, 1, 0] and text_of(tab, ".unpaid") == "5"
+  expect text_of(tab, ".balanced .name") == "Alder Dock"
+  expect [1, 4, 5].map(island => text_of(tab, "#island-{island} :is(.total, .rest)"))
+    == ["14 11 left", "12 9 left", "11"]
+  expect stands_clear_on(tab, "Brine")
+  tab.press("escape")
+  expect is_gone(tab) and shown_tolls(tab) == as_far_as_brine
+  expect text_of(tab, "#island-4 .rest") == "4 left" and text_of(tab, "#island-5 .rest") == "6 left"
+}
+
+test "he takes half a second a bridge, and starts afresh if he's sent again" {
+  tab = open_with(as_far_as_brine)
+  tab.click("Walk it")
+  wait(each(1s, 5s))
+  tab.click("Walk it")
+  for lit in ["", "1", "2 1", "3 2 1"] {
+    expect text_of(tab, ".toll") == lit
+    wait(500ms)
+  }
+}
+
+test "he follows wrong tolls, and an island turns red as he leaves it short" {
+  tab = open_with([0, 0, 0, 0, 3, 1, 2])
+  tab.click("Walk it")
+  expect tab.count(css(".wrong")) == 0
+  expect watch(tab) == "Dock Eel Fen Coot" and text_of(tab, ".wrong .name") == "Fen"
+}
+
+test "he doesn't turn back for a toll, and red bridges stay red whether or not he's paid them" {
+  tab = open_with([0, 2, 0, 3, 0, 1, 0])
+  expect text_of(tab, ".gate.wrong") == "2"
+  tab.click("Walk it")
+  expect text_of(tab, ".gate.wrong.unlit") == "2"
+  expect watch(tab) == "Dock Eel Alder" and text_of(tab, ".gate.wrong") == "2"
+}
+
+test "crossing every bridge solves nothing if the ledgers don't balance" {
+  tab = open_with([3, 4, 7, 2, 6, 1, 5])
+  expect walk(tab) == "Dock Eel Brine Alder Eel Fen Coot Brine"
+  expect text_of(tab, ".wrong .name") == "Alder Brine"
+  expect tab.count(css("#walker .jaunty")) == 1
+  tab.click("Towns")
+  expect text_of(tab, "#tally").starts_with("0 of 84 solved.")
+}
+
+test "he inks in no blot, though he has paid all the tolls of three" {
+  tab = open_with(wearymouth_tolls.map(toll => toll % 13), address: "/?town=wearymouth")
+  expect walk(tab) == "Gull Heron Eel Fen Ivy Heron Dock Alder Eel Brine Coot Fen Brine"
+  expect tab.count(css(".blot")) == 4 and text_of(tab, ".total") == "44 13 22 30 9"
+  expect tab.is_visible("Gull island, Start, smudged")
+}
+
+test "a half-typed toll is written before he sets out" {
+  tab = open_with([], address: "/?town=wearymouth")
+  tab.press_in(css("#bridge-11"), "1")
+  if each(false, true) { tab.press("w") } else { tab.click("Walk it") }
+  expect watch(tab) == "Gull Heron" and shown_tolls(tab)[11] == 1
+}
+
+test "a half-typed toll or note that would leave him no bridge keeps him home, and stays half typed" {
+  (is_note, bridge) = each((false, 0), (true, 11))
+  tab = open_with([], address: "/?town=wearymouth")
+  put(tab, 11, 1)
+  if is_note { tab.click("Pencil") }
+  tab.press_in(css("#bridge-{bridge}"), "1")
+  tab.press("w")
+  expect tab.is_disabled("Walk it") and is_gone(tab) and text_of(tab, ".typed") == "1_"
+}
+
+test "a half-typed toll that solves the town starts the replay instead" {
+  tab = open_with(
+    wearymouth_tolls.map(toll => if toll == 1 { 0 } else { toll }),
+    address: "/?town=wearymouth",
+  )
+  tab.press_in(css("#bridge-11"), "1")
+  tab.press("w")
+  expect tab.is_visible("The ledger balances!") and his_island(tab) == "Gull"
+}
