@@ -41,6 +41,10 @@ pub view Help(on.close) {
       "bridges, and ask which toll two neighbors could share. If you’re stuck, the troll sells "
       "hints. Naturally, the price rises."
     </p>
+    <p>
+      "To see how far you’ve got, press “Walk it”, or W. The peddler follows your tolls from the "
+      "start, right or wrong, and waits where they run out. It’s free, and Escape sends him away."
+    </p>
     <details>
       <summary>"Keyboard"</summary>
       <p>"Move with the arrow keys, and type a toll on a bridge."</p>

@@ -1,3 +1,5 @@
+#count { white-space: nowrap }
+
 .coins { display: grid; grid-template-columns: repeat(8, 1fr); gap: .3rem }
 .coins.few { grid-template-columns: repeat(7, 1fr) }
 

@@ -2,11 +2,20 @@
 import icons { Icon }
 import ./game
 import ./replay
+import ./town { island_name }
 
 pub view Purse() {
   <section class="panel" aria-label="Tolls">
     <header>
-      <h2 id="prompt">{prompt()}</h2>
+      <h2 id="prompt">
+        {prompt()}
+        // A screen reader hears just this part. The key has it heard again after each walk.
+        <span aria-live="polite">
+          if game.is_trial_walk and replay.is_over {
+            <span key={replay.trials_begun}>{whereabouts()}</span>
+          }
+        </span>
+      </h2>
       <small id="count">"{game.sheet.written_count()} of {game.town.last_toll()} placed"</small>
     </header>
     <div class="coins" class.penciling={game.is_penciling} class.few={game.town.last_toll() <= 14}>
@@ -22,8 +31,16 @@ fn prompt() -> Text {
     :bridge(bridge) if game.is_penciling => "Notes for {game.town.bridges[bridge].name()}"
     :bridge(bridge) => "Toll for {game.town.bridges[bridge].name()}"
     :coin(toll) => "Pick a bridge for {toll}"
+    :peddler => if replay.is_over { "" } else { "Following your tolls…" }
     else => "Pick a bridge, then its toll"
   }
+}
+
+fn whereabouts() -> Text {
+  crossed = game.stops.size - 1
+  island = island_name(game.stops[crossed])
+  if crossed == game.town.last_toll() { return "He’s on {island}, but the ledgers don’t balance." }
+  "He’s on {island}. Where did he pay {crossed + 1}?"
 }
 
 view Coin(toll: Int) {

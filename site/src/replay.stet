@@ -9,6 +9,7 @@ const trial_pace = 2.0
 
 pub var walked = 0.0
 pub var is_playing = false
+pub var trials_begun = 0
 
 pub live paid = journey.tolls_paid(game.town, @walked)
 pub live is_over = @walked >= @length
@@ -42,7 +43,9 @@ task begin {
 }
 
 pub fn walk_it() {
-  if game.start_trial_walk() { set_out() }
+  if not game.start_trial_walk() { return }
+  @trials_begun += 1
+  set_out()
 }
 
 // With less motion, a replay waits to be played, and a trial walk goes straight to its end.

@@ -1,6 +1,6 @@
 // The trial walk that "Walk it" starts. Pennyford's map is drawn in playing.tests.
 import test_tabs { BrowserTab, css, wait }
-import ./playing { open_muted, put, put_all, shown_tolls, stands_clear_on, text_of }
+import ./playing { choose, open_muted, put, put_all, shown_tolls, stands_clear_on, text_of }
 import ./samples { wearymouth_tolls }
 
 with test_tabs
@@ -20,7 +20,13 @@ fn open_with(tolls: [Int], address: Str = "/") -> BrowserTab {
 
 fn his_island(tab: BrowserTab) -> Text { text_of(tab, ".underfoot .name") }
 
-fn is_gone(tab: BrowserTab) -> Bool { tab.count(css("#walker, .underfoot, .unpaid")) == 0 }
+fn heading(tab: BrowserTab) -> Text { text_of(tab, "#prompt") }
+
+fn announced(tab: BrowserTab) -> Text { text_of(tab, "#prompt [aria-live=polite]") }
+
+fn is_gone(tab: BrowserTab) -> Bool {
+  tab.count(css("#walker, .underfoot, .unpaid")) == 0 and announced(tab) == ""
+}
 
 // Follows him until he waits, and returns the islands that he was on.
 fn watch(tab: BrowserTab) -> Text {
@@ -51,12 +57,13 @@ test "he can't be sent until toll 1 is written on a bridge of the start" {
   expect tab.is_disabled("Walk it") and is_gone(tab)
   put(tab, dock_eel, 1)
   tab.press("w")
-  expect watch(tab) == "Dock Eel"
+  expect watch(tab) == "Dock Eel" and heading(tab) == "He’s on Eel. Where did he pay 2?"
 }
 
 test "the map shows what he has paid so far, until Escape" {
   tab = open_with(as_far_as_brine)
   expect walk(tab) == "Dock Eel Alder Brine"
+  expect heading(tab) == "He’s on Brine. Where did he pay 4?"
   expect shown_tolls(tab) == [3, 2, 0, 0, 0, 1, 0] and text_of(tab, ".unpaid") == "5"
   expect text_of(tab, ".balanced .name") == "Alder Dock"
   expect [1, 4, 5].map(island => text_of(tab, "#island-{island} :is(.total, .rest)"))
@@ -83,6 +90,7 @@ test "he follows wrong tolls, and an island turns red as he leaves it short" {
   tab.click("Walk it")
   expect tab.count(css(".wrong")) == 0
   expect watch(tab) == "Dock Eel Fen Coot" and text_of(tab, ".wrong .name") == "Fen"
+  expect heading(tab) == "He’s on Coot. Where did he pay 4?"
 }
 
 test "he doesn't turn back for a toll, and red bridges stay red whether or not he's paid them" {
@@ -91,11 +99,13 @@ test "he doesn't turn back for a toll, and red bridges stay red whether or not h
   tab.click("Walk it")
   expect text_of(tab, ".gate.wrong.unlit") == "2"
   expect watch(tab) == "Dock Eel Alder" and text_of(tab, ".gate.wrong") == "2"
+  expect heading(tab) == "He’s on Alder. Where did he pay 3?"
 }
 
 test "crossing every bridge solves nothing if the ledgers don't balance" {
   tab = open_with([3, 4, 7, 2, 6, 1, 5])
   expect walk(tab) == "Dock Eel Brine Alder Eel Fen Coot Brine"
+  expect heading(tab) == "He’s on Brine, but the ledgers don’t balance."
   expect text_of(tab, ".wrong .name") == "Alder Brine"
   expect tab.count(css("#walker .jaunty")) == 1
   tab.click("Towns")
@@ -107,6 +117,7 @@ test "he inks in no blot, though he has paid all the tolls of three" {
   expect walk(tab) == "Gull Heron Eel Fen Ivy Heron Dock Alder Eel Brine Coot Fen Brine"
   expect tab.count(css(".blot")) == 4 and text_of(tab, ".total") == "44 13 22 30 9"
   expect tab.is_visible("Gull island, Start, smudged")
+  expect heading(tab) == "He’s on Brine. Where did he pay 13?"
 }
 
 test "a half-typed toll is written before he sets out" {
@@ -134,4 +145,40 @@ test "a half-typed toll that solves the town starts the replay instead" {
   tab.press_in(css("#bridge-11"), "1")
   tab.press("w")
   expect tab.is_visible("The ledger balances!") and his_island(tab) == "Gull"
+}
+
+test "a screen reader is told where he is once he waits, and not before" {
+  tab = open_with(as_far_as_brine)
+  expect tab.count(css("#prompt [aria-live=polite]")) == 1 and announced(tab) == ""
+  tab.click("Walk it")
+  wait(1400ms)
+  expect heading(tab) == "Following your tolls…" and announced(tab) == ""
+  wait(300ms)
+  expect announced(tab) == "He’s on Brine. Where did he pay 4?"
+}
+
+test "on a phone with less motion, he's there at once, and doesn't follow to another town" {
+  set_time_limit(120s)
+  tab = open_muted("/?town=pinchbury")
+  tab.resize(390, 844)
+  tab.set_reduced_motion(true)
+  tab.click("Gull–Kiln bridge, blank")
+  for button in ["Toll 1", "Walk it"] { tab.click(button) }
+  expect heading(tab) == "He’s on Gull. Where did he pay 2?" and stands_clear_on(tab, "Gull")
+  expect not tab.overflows_horizontally(css("html"))
+  expect tab.bounding_boxes(css(".tools button")).count(box => box.x + box.width <= 390.0) == 6
+  for name in ["Pennyford", "Pinchbury"] {
+    choose(tab, name)
+    expect is_gone(tab)
+  }
+
+  expect tab.is_visible("Gull–Kiln bridge, toll 1")
+}
+
+test "How to play tells of the walk and its key" {
+  tab = open_muted("/")
+  tab.click("How to play")
+  expect tab.has_text(css("dialog"), "press “Walk it”, or W.")
+  tab.click(css("summary"))
+  expect tab.has_text(css("dialog dl"), "Walk it")
 }
