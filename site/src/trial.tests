@@ -1,11 +1,12 @@
 // The trial walk that "Walk it" starts. Pennyford's map is drawn in playing.tests.
-import test_tabs { BrowserTab, css, wait }
+import test_tabs { BrowserTab, css, open_tab, wait }
 import ./playing { choose, open_muted, put, put_all, shown_tolls, stands_clear_on, text_of }
 import ./samples { wearymouth_tolls }
 
 with test_tabs
 
 const alder_brine = 0
+const brine_eel = 3
 const dock_eel = 5
 
 // They lead from Dock to Brine by 1, 2 and 3. Toll 5 is further on.
@@ -181,4 +182,114 @@ test "How to play tells of the walk and its key" {
   expect tab.has_text(css("dialog"), "press “Walk it”, or W.")
   tab.click(css("summary"))
   expect tab.has_text(css("dialog dl"), "Walk it")
+}
+
+test "picking a bridge as he walks ends the walk, which has cost no Undo and no star" {
+  set_time_limit(120s)
+  tab = open_with(as_far_as_brine)
+  tab.click("Walk it")
+  wait(1s)
+  tab.click("Brine–Eel bridge, blank")
+  expect is_gone(tab) and heading(tab) == "Toll for Brine–Eel"
+  tab.click("Toll 4")
+  expect shown_tolls(tab) == [3, 2, 0, 4, 0, 1, 5]
+  tab.click("Undo")
+  expect shown_tolls(tab) == as_far_as_brine
+  tab.click("Undo")
+  expect shown_tolls(tab) == [3, 2, 0, 0, 0, 1, 0]
+  expect tab.is_visible("A hint costs this town’s star.")
+
+  put_all(tab, [0, 0, 7, 4, 6, 0, 5])
+  expect text_of(tab, "#speech").ends_with("Have a star, you miser.")
+  expect his_island(tab) == "Dock" and text_of(tab, ".toll") == ""
+  wait(20s)
+  expect stands_clear_on(tab, "Brine")
+}
+
+type Ending = island | coin | arrow_key | escape | undo | redo | clear | troll | other_town
+
+fn end_by(tab: BrowserTab, ending: Ending) {
+  match ending {
+    :island => tab.click(css("#island-2"))
+    :coin => tab.click("Toll 4")
+    :arrow_key => tab.press("right")
+    :escape => tab.press("escape")
+    :undo => tab.press("ctrl+z")
+    :redo => tab.click("Redo")
+    :clear => tab.click("Clear")
+    :troll => tab.click(css("#ask"))
+    :other_town => choose(tab, "Grumblewick")
+  }
+}
+
+// It has a note, a debt, a hint, and something both to undo and to redo.
+fn open_busy_town(browser: Str) -> BrowserTab {
+  tab = open_tab("/", browser: browser)
+  tab.set_frame_rate(10)
+  for button in ["Sound", "Pencil", "Coot–Fen bridge, blank", "Toll 6", "Pencil"] {
+    tab.click(button)
+  }
+
+  tab.press("h")
+  put_all(tab, as_far_as_brine)
+  put(tab, brine_eel, 4)
+  tab.click("Undo")
+  tab
+}
+
+fn all_about(tab: BrowserTab) -> (Text, Text, Text?) {
+  (
+    tab.screen(),
+    text_of(tab, ".map text, .map [aria-pressed=true]"),
+    tab.stored(:unsent, "progress"),
+  )
+}
+
+test "whatever ends the walk leaves the page and the save as if he'd never set out" {
+  set_time_limit(120s)
+  ending = Ending.all[each(0..Ending.all.size)]
+  (tab, unwalked) = (open_busy_town("one"), open_busy_town("other"))
+  tab.click("Walk it")
+  wait(each(700ms, 3s))
+  expect not is_gone(tab)
+  for either in [tab, unwalked] { end_by(either, ending) }
+  expect is_gone(tab) and all_about(tab) == all_about(unwalked)
+  wait(3s)
+  expect is_gone(tab) and all_about(tab).2 is not none
+}
+
+test "he puts down a coin that's in hand, and walks on through whatever leaves the map alone" {
+  tab = open_with(as_far_as_brine)
+  for button in ["Toll 4", "Walk it", "Pencil", "Do the sums for me", "How to play", "Close"] {
+    tab.click(button)
+  }
+
+  for key in ["5", "backspace", "ctrl+shift+z"] { tab.press(key) }
+  expect watch(tab) == "Dock Eel Alder Brine" and tab.count(css(".coins [aria-pressed=true]")) == 0
+}
+
+test "another tab's walk doesn't disturb him, but its toll ends the walk, or starts the replay" {
+  tab = open_with([3, 2, 0, 4, 6, 1, 5])
+  other = open_tab("/")
+  tab.click("Walk it")
+  expect is_gone(other) and walk(other) == "Dock Eel Alder Brine Eel Fen Coot"
+  expect his_island(tab) == "Coot"
+  if each(false, true) {
+    put(other, 2, 7)
+    expect tab.is_visible("The ledger balances!") and his_island(tab) == "Dock"
+  } else {
+    put(other, 2, 1)
+    expect is_gone(tab) and tab.is_disabled("Walk it")
+  }
+}
+
+test "if his half-typed toll is dropped for another tab's newer work, he goes by that" {
+  tab = open_with([], address: "/?town=wearymouth")
+  put(tab, 0, 13)
+  newer = tab.stored(:unsent, "progress")
+  tab.click("Undo")
+  tab.press_in(css("#bridge-11"), "1")
+  tab.store(:unsent, "progress", newer, is_heard: false)
+  tab.press("w")
+  expect is_gone(tab) and tab.is_disabled("Walk it") and shown_tolls(tab)[0] == 13
 }
