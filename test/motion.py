@@ -10,7 +10,9 @@ with tempfile.TemporaryDirectory(ignore_cleanup_errors=True) as profile:
             window.started = [];
             addEventListener("animationstart", event => started.push(event.animationName));
         """)
-        browser.press("h h h " * 7)
+        browser.press("h h h w")
+        assert browser.shows("#walker")
+        browser.press("h h h " * 6)
         assert browser.shows("[aria-label=Play]")
         browser.evaluate("document.querySelector('[aria-label=Play]').click()")
         for plight in ("panless", "hatless", "ruined"):

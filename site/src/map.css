@@ -47,6 +47,9 @@ g[aria-pressed="true"] > .ring { stroke: #fff; stroke-dasharray: none }
 .footing { transition: translate .25s, scale .25s }
 .aside { scale: .7; filter: drop-shadow(0 0 2px #fff) drop-shadow(0 0 2px #fff) drop-shadow(0 0 5px #fff) }
 
+/* Beside an island's total, his tune would look like another digit. */
+.aside :global(.tune) { translate: -16px -19px }
+
 /* An island's writing fades while the peddler walks over it, so that he stands out. */
 .island { transition: opacity .4s }
 .playing .underfoot { opacity: .2 }
