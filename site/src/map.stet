@@ -44,11 +44,7 @@ pub view TownMap(town: Town) {
 view Walker(town: Town, island: Int) {
   stance = journey.stance(town, game.stops, replay.walked)
   is_still = not replay.is_playing
-  spot = if is_still {
-    resting_place(town, island)
-  } else {
-    stance.position
-  }
+  spot = if is_still { resting_place(town, island) } else { stance.position }
 
   (across, down) = (spot.x - stance.position.x, spot.y - stance.position.y)
 

@@ -23,11 +23,7 @@ pub live plight = journey.plight(if game.is_solved { @paid } else { 0 }, game.to
 pub live island: Int? = if @is_on_map { game.stops[@paid] } else { none }
 
 // The tolls that the map shows as paid.
-pub live shown_sheet = if @is_on_map {
-  journey.sheet_so_far(game.sheet, @paid)
-} else {
-  game.sheet
-}
+pub live shown_sheet = if @is_on_map { journey.sheet_so_far(game.sheet, @paid) } else { game.sheet }
 
 // The ledgers that the map shows. Only a solved town has any of its blots inked in.
 pub live shown_town = if game.is_solved {

@@ -111,6 +111,11 @@ pub fn route(town: Town, sheet: Sheet) -> List<Int> {
     if sheet.tolls[index] == result.size { not bridge.touches(result[result.size - 1]) }
   }
 
+  // So a whole walk takes him all the way.
+  claim every walk: List<Int> {
+    if is_walk(town, sheet, walk) { result.size == walk.size and result.last() == town.finish }
+  }
+
   // Right tolls never lead him astray, so the next toll really does leave the island where he
   // waits.
   claim every answer: Sheet {
