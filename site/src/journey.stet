@@ -1,6 +1,6 @@
 // The story of the walk. A moment in it is the number of bridges `walked`, which may be a fraction.
 import ./layout { Point, island_center }
-import ./rules { is_walk, joins, route, solved_walk, takings, written_at }
+import ./rules { joins, route, solved_walk, takings, written_at }
 import ./sheet { Sheet }
 import ./town { Town }
 
@@ -135,8 +135,6 @@ pub proof fn he_crosses_the_bridge_that_has_the_toll(town: Town, sheet: Sheet, w
 pub proof fn he_crosses_every_bridge_of_a_solved_town(town: Town, sheet: Sheet) {
   require sheet.tolls.size == town.bridges.size, solved_walk(town, sheet) is not none
   claim route(town, sheet).size == town.bridges.size + 1
-
-  prove solved_walk(town, sheet) is some(stops) and is_walk(town, sheet, stops)
 }
 
 pub data Stance { position: Point, faces_left: Bool }

@@ -128,6 +128,7 @@ pub fn route(town: Town, sheet: Sheet) -> List<Int> {
 
   var stops: List<Int> = [town.start]
   for toll in 1..=town.last_toll() {
+    // Each toll so far has added one stop, so the claims above hold of the route up to here.
     invariant stops.size == toll and stops[0] == town.start
     invariant every paid in 1..toll { sheet.has(paid) }
     invariant every index, crossed in town.bridges {
