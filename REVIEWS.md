@@ -41,3 +41,53 @@ README.md allows each of these, but they could hurt a player. All were tried.
 - Pictures of a walk at 320, 390 and 1280 wide.
 
 No other browser, real phone or screen reader was tried.
+
+## 2027-01-08, a second review, of 2d4fe23
+
+The code is as it was for the review above, so its bugs are still open. This one looked elsewhere.
+
+### Bugs, worst first
+
+Each was seen in the built site, in Chromium, with nothing saved unless it says otherwise.
+
+**1. Dismissing a notice picks a bridge, so the next coin overwrites its toll.** It does the same harm as bug 1 above, with no other tab.
+
+- Input: open Pennyford with `{"towns":{"Grumblewick":{"tolls":"x"}}}` saved, so that a notice shows. Click coin 1, and then Dock–Eel. Click the notice’s ×. Click coin 2, and then Alder–Eel.
+- Right: 1 on Dock–Eel and 2 on Alder–Eel, as when the notice is left alone. README.md says to pick a bridge and a coin “in either order”, and the player hadn’t picked Dock–Eel again.
+- Seen: the × picks Dock–Eel. Coin 2 replaces the 1 there, and Alder–Eel stays blank. The notice that the whole save couldn’t be read does the same. Undo brings the 1 back, if the player notices.
+
+**2. In a small window, solving a town scrolls the map out of sight for its replay.**
+
+- Input: at 844 by 390, which is a phone on its side, solve Pennyford. Tap the last bridge with the page scrolled to the top.
+- Right: the map stays in sight. By SPEC.md and rule 5, a completed ledger replays the walk, and the walk is on the map.
+- Seen: the page jumps down 534 pixels by itself. None of the map shows, nor “The ledger balances!”, nor what he says, and the replay runs on above the screen. Only part of the close-up, the controls and the troll’s words are left.
+- At 800 by 600, none of the map shows either. In Farthingmarsh, a quarter of it shows on an upright phone at 390 by 664, and 3% at 375 by 553. Opening a solved town jumps in the same way, and “Next town” then leaves the new map partly or wholly off the screen. At 390 by 844 and 1280 by 800, the map stays in sight.
+
+**3. A half-typed note or toll can be lost without a word.** This one is small. README.md says that a half-typed toll “is written when the player moves on, even to another town or page”.
+
+- Input: in Farthingmarsh, switch the pencil on, click Alder–Brine, type 1 and click coin 5.
+  - Right: the notes are 1 and 5. Typing 2 in place of the 1 does give 2 and 5.
+  - Seen: the only note is 5, and Undo doesn’t bring the 1 back.
+- Input: have Farthingmarsh open in two windows that are both in sight. In the first, click Alder–Brine and type 1. In the second, write 5 on Brine–Eel.
+  - Right: both tolls are on the map, or a notice says that a move wasn’t kept, by rule 9.
+  - Seen: both windows show just the 5, and neither has a notice.
+
+### For the owner to decide
+
+README.md allows each of these, or is silent, but they could hurt a player. All were tried.
+
+- **Enter after a toll can press the last button that was clicked.** The heading teaches “Enter for 1”, but after a whole toll, Enter goes to whatever has the focus. In Farthingmarsh, write 12 on Alder–Brine and 9 on Alder–Dock, click Undo, and type 13 and Enter: the 13 is undone at once. Or click a bridge and Pencil, and type 1, Enter, 5, Enter, 6: the second Enter switches the pencil off, so 6 is written as a toll and wipes both notes.
+- **Two digits that make no toll are both dropped.** With the pencil on in Pinchbury, typing 3, 4 and 5 on a bridge leaves just the note 5. Ctrl+Shift+Z also drops a half-typed toll, even with nothing to redo.
+- **Undo serves Clear only while the town stays open.** Press Clear, choose another town and come back: the work is gone for good. README.md gives Undo as the reason not to ask first, and doesn’t give this limit.
+- **A double click on the second pick starts a new move.** Click Dock–Eel and double-click coin 1. The 1 is written and picked up again, so the next bridge that’s clicked takes it. A double click on the bridge picks that again, and the next coin overwrites it.
+
+### What was tried, and held
+
+- The words of 1,488 hints, in all 84 towns, and of 1,132 that still showed beside a wrong toll. Their sums, their ways and their reasons matched a separate search.
+- All 1,656 stops of the 84 replays. He covers none of his island’s writing, and no bridge’s number.
+- The arrow keys’ reach, worked out from each drawn map: every bridge and island can be reached.
+- Fourteen window sizes, eight of them by emulated touch, with no sideways scrolling. At several of them, double clicks and double taps on “Next town”, “Solve it again”, the last coin and the chooser wiped nothing and bought nothing.
+- A half-typed toll through a reload and a closed tab, keys in both dialogs, keys after the focused button is disabled, and digits that need Shift.
+- Broken or padded addresses, muting with storage full, and pictures in dark mode and forced colors.
+
+No other browser, real phone or screen reader was tried.
