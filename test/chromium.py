@@ -76,6 +76,12 @@ class Browser:
             time.sleep(0.1)
         return False
 
+    def click(self, selector):
+        box = self.evaluate(f"document.querySelector({selector!r}).getBoundingClientRect().toJSON()")
+        for kind in ("mousePressed", "mouseReleased"):
+            self.call("Input.dispatchMouseEvent", type=kind, button="left", clickCount=1,
+                      x=box["x"] + box["width"] / 2, y=box["y"] + box["height"] / 2)
+
     def press(self, keys):
         for key in keys.split():
             for kind in ("keyDown", "keyUp"):

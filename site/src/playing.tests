@@ -30,6 +30,13 @@ pub fn choose(tab: BrowserTab, name: Str) {
   tab.click(css(".place[data-tip={name}]"))
 }
 
+// A real browser gives the focus back as well, which `show` doesn't. test/returning.py uses one.
+pub fn come_back(tab: BrowserTab) {
+  tab.hide()
+  tab.show()
+  if tab.count(css(".map :focus")) > 0 { tab.fire_event(css(".map :focus"), "focus") }
+}
+
 pub fn erase(tab: BrowserTab, bridge: Int) {
   tab.click(css("#bridge-{bridge}"))
   tab.press("backspace")
