@@ -1,6 +1,7 @@
 // Only the player picks things. Pennyford's map is drawn in playing.tests.
+import random
 import test_tabs { BrowserTab, css, wait }
-import ./playing { come_back, open_muted, open_saved, shown_tolls, text_of }
+import ./playing { come_back, open_muted, open_saved, put, shown_tolls, text_of }
 
 with test_tabs
 
@@ -27,4 +28,62 @@ test "coming back to the tab leaves a trial walk going, and Tab ends it" {
   expect text_of(tab, ".underfoot .name") == "Eel"
   tab.press("tab")
   expect heading(tab) == "Toll for Eel–Fen" and tab.count(css("#walker")) == 0
+}
+
+const clicks: List<Text> = [
+  "#bridge-0", "#bridge-1", "#bridge-5", "#bridge-5", "#island-4", "#coin-1", "#coin-1", "#coin-2",
+  ".tools button:first-child", "[role=switch]", "h1",
+]
+
+const focus_keys: List<Text> = ["tab", "tab", "shift+tab", "shift+tab", "left", "right", "up"]
+const other_keys: List<Text> = ["1", "2", "w", "w", "escape", "escape", "h", "ctrl+z"]
+
+// All that the next click or key would act on.
+fn state_of_play(tab: BrowserTab) -> List<Text> {
+  ["#prompt", ".map [aria-pressed=true]", ".gate", ".underfoot"].map(part => text_of(tab, part))
+}
+
+// Damage to another town's record brings up a notice, and leaves this town alone.
+fn raise_notice(tab: BrowserTab, town: Str) {
+  saved = tab.stored(:unsent, "progress") else panic("nothing has been saved")
+  tab.store(:unsent, "progress", saved.replace(`"towns":{`, `"towns":{"` + town + `":7,`))
+  tab.store(:unsent, "progress", saved)
+}
+
+type Aside = other_tab | notice | notices | notices_by_key
+
+fn step_aside(tab: BrowserTab, aside: Aside) {
+  if aside == :other_tab { return come_back(tab) }
+  raise_notice(tab, "Grumblewick")
+  if aside != :notice { raise_notice(tab, "Muddlemere") }
+  if aside == :notices_by_key { tab.press_in(css(".toast:first-child button"), "enter") }
+  expect tab.is_visible("Dismiss")
+  while tab.is_visible("Dismiss") {
+    tab.click(css(".toast:last-child button"))
+    wait(1s)
+  }
+}
+
+test "whatever has been played, what's picked follows Tab and the arrows, and outlasts any aside" {
+  set_time_limit(120s)
+  tab = open_muted("/")
+  tab.set_frame_rate(4)
+  put(tab, 5, 1)
+  var rng = random.new(each(0..6))
+  for _ in 0..40 {
+    match rng.below(3) {
+      0 => tab.click(css(clicks[rng.below(clicks.size)]))
+      1 => tab.press(other_keys[rng.below(other_keys.size)])
+      else => {
+        tab.press(focus_keys[rng.below(focus_keys.size)])
+        has_coin = tab.count(css(".coins [aria-pressed=true]")) > 0
+        expect has_coin or tab.count(css(".map :focus[aria-pressed=false]")) == 0
+      }
+    }
+
+    wait(2s)
+    before = state_of_play(tab)
+    step_aside(tab, Aside.all[rng.below(Aside.all.size)])
+    expect state_of_play(tab) == before
+  }
 }
