@@ -23,7 +23,7 @@ view Page() {
     <Masthead/>
     <main>
       <div class="river"><TownMap town={game.town}/></div>
-      <div class="desk">
+      <div class="desk" on.focusin={keys.leave_spot()}>
         if game.is_solved {
           <Finale/>
         } else {

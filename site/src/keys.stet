@@ -18,6 +18,9 @@ pub const commands: List<Command<Action>> = [
 
 var listener = shortcuts.Listener()
 
+// The bridge or island where the player has left the focus.
+var focused_spot: Selection? = none
+
 pub fn press(event: KeyEvent) {
   if game.is_solved { return }
   if @listener.press(event, commands) is some(chosen) {
@@ -37,11 +40,21 @@ pub fn press(event: KeyEvent) {
   } else if direction(event.key) is some(way) {
     move(way)
   } else {
+    if event.key == "Tab" { leave_spot() }
     return
   }
 
   event.prevent_default()
 }
+
+// Moving the focus to a spot picks it, unless a coin is being carried. Another window or a notice
+// only borrows the focus, and giving it back isn't a move.
+pub fn arrive_at(spot: Selection) {
+  if @focused_spot != spot and game.selection is not :coin(_) { game.select(spot) }
+  @focused_spot = spot
+}
+
+pub fn leave_spot() { @focused_spot = none }
 
 fn run(chosen: Action) {
   match chosen {

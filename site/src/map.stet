@@ -2,6 +2,7 @@
 import ./audit { Balance, balance, crossed_from }
 import ./game { Selection }
 import ./journey
+import ./keys
 import ./layout { Point, bridge_center, far_corner, island_center, resting_place }
 import ./peddler { Peddler }
 import ./replay
@@ -65,7 +66,7 @@ view Spot(target: Selection, center: Point, radius: Int, children: view(), ...g)
     role="button"
     tabindex="0"
     aria-pressed={game.selection == target}
-    on.focus={if game.selection is not :coin(_) { game.select(target) }}
+    on.focus={keys.arrive_at(target)}
     on.click={game.pick(target)}
     on.keydown.enter.prevent={game.pick(target)}
     on.keydown.space.prevent={game.pick(target)}

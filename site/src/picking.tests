@@ -30,9 +30,16 @@ test "coming back to the tab leaves a trial walk going, and Tab ends it" {
   expect heading(tab) == "Toll for Eel–Fen" and tab.count(css("#walker")) == 0
 }
 
+test "Tab picks the bridge that last had the focus, after a click on the page's title" {
+  tab = open_muted("/")
+  for control in ["Toll 3", "Alder–Brine bridge, blank", css("h1")] { tab.click(control) }
+  while not tab.is_focused(css("#bridge-0")) { tab.press("tab") }
+  expect heading(tab) == "Toll for Alder–Brine"
+}
+
 const clicks: List<Text> = [
   "#bridge-0", "#bridge-1", "#bridge-5", "#bridge-5", "#island-4", "#coin-1", "#coin-1", "#coin-2",
-  ".tools button:first-child", "[role=switch]", "h1",
+  ".tools button:first-child", "[role=switch]",
 ]
 
 const focus_keys: List<Text> = ["tab", "tab", "shift+tab", "shift+tab", "left", "right", "up"]
@@ -58,10 +65,7 @@ fn step_aside(tab: BrowserTab, aside: Aside) {
   if aside != :notice { raise_notice(tab, "Muddlemere") }
   if aside == :notices_by_key { tab.press_in(css(".toast:first-child button"), "enter") }
   expect tab.is_visible("Dismiss")
-  while tab.is_visible("Dismiss") {
-    tab.click(css(".toast:last-child button"))
-    wait(1s)
-  }
+  while tab.is_visible("Dismiss") { tab.click(css(".toast:last-child button")) }
 }
 
 test "whatever has been played, what's picked follows Tab and the arrows, and outlasts any aside" {
@@ -81,7 +85,7 @@ test "whatever has been played, what's picked follows Tab and the arrows, and ou
       }
     }
 
-    wait(2s)
+    while tab.count(css(".playing")) > 0 { wait(1s) }
     before = state_of_play(tab)
     step_aside(tab, Aside.all[rng.below(Aside.all.size)])
     expect state_of_play(tab) == before
