@@ -13,7 +13,8 @@
   --gold: #f8cd55;
   --gold-edge: #96650f;
   --wrong: #b3261e;
-  --map-height: max(24rem, 100dvh - 5.5rem);
+  --room-for-map: 100dvh - 1rem;
+  --map-height: max(min(24rem, var(--room-for-map)), 100dvh - 5.5rem);
 }
 
 .page {
@@ -58,8 +59,8 @@ dialog.scroll > header { display: flex; align-items: center; justify-content: sp
 dialog.scroll h2 { margin: 0; font: italic 700 1.5rem var(--font-heading) }
 dialog.scroll h3 { margin: 0; font: 700 1.1rem var(--font-heading) }
 
-/* Toasts, and a control that takes the focus, keep clear of the warning about unsaved work. */
-:root:has(#unsaved) { scroll-padding-bottom: 8rem }
+/* The map, toasts, and a control that takes the focus keep clear of the warning about unsaved work. */
+:root:has(#unsaved) { --room-for-map: 100dvh - 8rem; scroll-padding-bottom: 8rem }
 .toasts.lifted { --toasts-inset: auto 1rem 8rem auto }
 
 @media (prefers-reduced-motion: reduce) {
@@ -73,7 +74,7 @@ dialog.scroll h3 { margin: 0; font: 700 1.1rem var(--font-heading) }
 }
 
 @media (max-width: 54rem) {
-  :root { --map-height: max(18rem, 58dvh) }
+  :root { --map-height: max(min(18rem, var(--room-for-map)), 58dvh) }
   main { grid-template-columns: minmax(0, 1fr); align-content: start; gap: .5rem; max-width: 40rem; padding-inline: .5rem }
   .river { position: static; height: auto }
 }

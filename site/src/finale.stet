@@ -63,7 +63,7 @@ view Controls() {
   }
 
   <div class="controls">
-    <button class="icon" aria-label={label} autofocus on.click={replay.play_or_pause()}>
+    <button id="play" class="icon" aria-label={label} on.click={replay.play_or_pause()}>
       <Icon name={picture}/>
     </button>
     <input

@@ -33,6 +33,7 @@ pub live is_save_unreadable =
   @saved.is_unreadable or (@saved.found is none and @saved_earlier.is_unreadable)
 
 pub var place = first_place()
+pub var towns_opened = 0
 live record = @progress.record_of(@place)
 pub var work = saved_work()
 pub var selection = Selection.nothing
@@ -85,6 +86,7 @@ pub fn open(chosen: Place) {
     load()
   }
 
+  @towns_opened += 1
   save(is_move: false)
   router.replace("?town={chosen.name().lower_ascii()}")
 }

@@ -14,6 +14,7 @@ pub view TownMap(town: Town) {
   corner = far_corner(town)
 
   <svg
+    id="map"
     class="map"
     class.playing={replay.is_playing}
     viewBox="0 0 {corner.x} {corner.y}"

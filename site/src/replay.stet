@@ -2,6 +2,7 @@
 // and a trial walk follows an unsolved town's tolls when the player asks.
 import ./game
 import ./journey
+import ./sight
 import ./sound
 
 // In bridges a second.
@@ -78,6 +79,7 @@ fn advance(seconds: F64) {
 pub fn play_or_pause() {
   if @is_over { @walked = 0.0 }
   @is_playing = not @is_playing
+  if @is_playing and @walked == 0.0 { sight.show_map() }
 }
 
 pub fn skip_to(toll: Int) {

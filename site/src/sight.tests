@@ -113,14 +113,14 @@ test "in any window, however it's scrolled, each new town or replay has its whol
         tab.click(css(".controls button"))
       }
       :started_over => tab.click("Solve it again")
-      :solved_by_undo => tab.click("Undo")
+      :solved_by_undo => tab.press("ctrl+z")
       :next_town => tab.click("Next town")
       :next_town_solved => while not tab.is_visible("Pause") { tab.press("h") }
       :solved_town_chosen => choose(tab, town)
       :same_town_chosen => {
         tab.click("Solve it again")
         tab.click("Towns")
-        screen.scroll(600.0)
+        tab.scroll_by(css("dialog"), 0.0, 600.0)
         tab.click(css(".place[aria-current]"))
       }
     }
