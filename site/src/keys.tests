@@ -1,11 +1,7 @@
 import test_tabs { BrowserTab, css }
-import ./playing { open_muted, put, shown_tolls, text_of }
+import ./playing { open_muted, press_all, put, shown_tolls, text_of }
 
 with test_tabs
-
-fn press_all(tab: BrowserTab, keys: Str) {
-  for key in keys.split(' ') { tab.press(key) }
-}
 
 test "a town can be solved by the keyboard alone" {
   tab = open_muted("/")

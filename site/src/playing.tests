@@ -42,6 +42,10 @@ pub fn erase(tab: BrowserTab, bridge: Int) {
   tab.press("backspace")
 }
 
+pub fn press_all(tab: BrowserTab, keys: Str) {
+  for key in keys.split(' ') { tab.press(key) }
+}
+
 pub fn put(tab: BrowserTab, bridge: Int, toll: Int) {
   tab.click(css("#bridge-{bridge}"))
   tab.click(css("#coin-{toll}"))
