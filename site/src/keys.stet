@@ -1,4 +1,5 @@
 // Playing by the keyboard.
+import browser
 import widgets/shortcuts { Command }
 import ./game { Selection }
 import ./layout { Point, bridge_center, island_center }
@@ -21,7 +22,30 @@ var listener = shortcuts.Listener()
 // The bridge or island where the player has left the focus.
 var focused_spot: Selection? = none
 
+// What the player did last: typed a digit on a bridge, pressed Enter to finish it, or anything
+// else.
+type Latest = digit | finish | other
+
+var latest = Latest.other
+
+task hear_clicks {
+  window.on_click(_ => @latest = :other)
+}
+
+// A number may be written before its Enter comes, which mustn't then press what has the focus.
+pub fn finishes_number(event: KeyEvent) -> Bool {
+  event.key == "Enter"
+    and (game.typed is not none or @latest == :digit or (@latest == :finish and event.repeat))
+}
+
 pub fn press(event: KeyEvent) {
+  if finishes_number(event) {
+    @latest = :finish
+    game.finish_typing()
+    return event.prevent_default()
+  }
+
+  if event.key is not "Shift" | "Control" | "Alt" | "Meta" { @latest = :other }
   if game.is_solved { return }
   if @listener.press(event, commands) is some(chosen) {
     // A key that's held down would otherwise run up a debt in hints.
@@ -32,11 +56,10 @@ pub fn press(event: KeyEvent) {
   if event.ctrl or event.meta or event.alt { return }
 
   if event.key.to_int() is some(digit) {
+    if game.selection is :bridge(_) { @latest = :digit }
     game.type_digit(digit)
   } else if event.key == "Delete" {
     game.erase()
-  } else if event.key == "Enter" and game.typed is not none {
-    game.finish_typing()
   } else if direction(event.key) is some(way) {
     move(way)
   } else {

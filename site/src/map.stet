@@ -69,7 +69,7 @@ view Spot(target: Selection, center: Point, radius: Int, children: view(), ...g)
     aria-pressed={game.selection == target}
     on.focus={keys.arrive_at(target)}
     on.click={game.pick(target)}
-    on.keydown.enter.prevent={game.pick(target)}
+    on.keydown.enter.prevent={if not keys.finishes_number(event) { game.pick(target) }}
     on.keydown.space.prevent={game.pick(target)}
   >
     <circle class="ring" r={radius}/>
