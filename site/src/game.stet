@@ -95,6 +95,10 @@ pub fn open(chosen: Place) {
 pub fn pick(picked: Selection) {
   match (@selection, picked) {
     (:bridge(bridge), :coin(toll)) | (:coin(toll), :bridge(bridge)) => {
+      // A coin replaces a half-typed toll, but joins a half-typed note. Writing that may bring in
+      // another tab's newer work, which leaves nothing picked.
+      if @is_penciling and @typed != toll { finish_typing() }
+      if @selection == :nothing { return }
       put(bridge, toll)
 
       // Notes usually come several at a time, so the first pick stays for the next one.
@@ -117,6 +121,8 @@ pub fn let_go() {
 
 // The toll is written as soon as no further digit could follow.
 pub fn type_digit(digit: Int) {
+  // Notes come several at a time, so two digits that make no toll are two of them.
+  if @is_penciling and (@typed else 0) * 10 + digit > @town.last_toll() { finish_typing() }
   if @selection is not :bridge(_) { return }
   number = (@typed else 0) * 10 + digit
   @typed = if 1 <= number <= @town.last_toll() { number } else { none }
@@ -203,8 +209,9 @@ pub fn step_back() {
 }
 
 pub fn step_forward() {
+  if not @history.redo(edit @work) { return }
   @typed = none
-  if @history.redo(edit @work) { after_change() }
+  after_change()
 }
 
 fn change(make_change: pure fn(edit Work)) {
@@ -238,7 +245,9 @@ fn saved_work() -> Work { @record.work(@place.rank.bridge_count) }
 
 // The history goes too, or Undo would erase what the other tab did.
 fn follow_other_tab() {
-  if saved_work() != @work { load() }
+  if saved_work() == @work { return }
+  if @typed is not none { notices.report_dropped_move() }
+  load()
 }
 
 fn load() {

@@ -48,6 +48,16 @@ test "a window says so when another's toll costs it a half-typed one" {
   expect first.is_visible(dropped_move) and second.count(css(".toast")) == 0
 }
 
+test "if a half-typed note is dropped for another tab's newer work, so is what ended it" {
+  tab = open_muted(village)
+  for control in ["Pencil", "Alder–Brine bridge, blank"] { tab.click(control) }
+  tab.press("1")
+  tab.store(:unsent, "progress", `{"towns":{"Farthingmarsh":{"tolls":[13]}}}`, is_heard: false)
+  if each(false, true) { tab.press("5") } else { tab.click("Toll 5") }
+  expect text_of(tab, ".gate text") == "13" and shown_tolls(tab)[0] == 13
+  expect tab.count(css(".toast"), showing: dropped_move) == 1
+}
+
 // A plain model of what becomes of each digit, by README.md.
 data Model {
   work: Work,
