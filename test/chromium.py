@@ -76,10 +76,10 @@ class Browser:
             time.sleep(0.1)
         return False
 
-    def click(self, selector):
+    def click(self, selector, count=1):
         box = self.evaluate(f"document.querySelector({selector!r}).getBoundingClientRect().toJSON()")
         for kind in ("mousePressed", "mouseReleased"):
-            self.call("Input.dispatchMouseEvent", type=kind, button="left", clickCount=1,
+            self.call("Input.dispatchMouseEvent", type=kind, button="left", clickCount=count,
                       x=box["x"] + box["width"] / 2, y=box["y"] + box["height"] / 2)
 
     def press(self, keys):

@@ -72,6 +72,7 @@ test "a double click does what one click does, even if the page moves between it
   if twins.tab.attribute("Pencil", "aria-pressed") == "true" { twins.click("Pencil") }
   twins.double_click(css("#island-0"))
   for bridge, toll in pennyford_tolls { twins.put(bridge, toll, rng.chance(0.5)) }
+  expect twins.tab.is_focused("Pause")
   twins.double_click("Solve it again")
   twins.click("Undo")
   twins.double_click("Next town")

@@ -1,5 +1,6 @@
 // The map of the town, with a ledger on each island and a place for a toll on each bridge.
 import ./audit { Balance, balance, crossed_from }
+import ./clicks
 import ./game { Selection }
 import ./journey
 import ./keys
@@ -68,7 +69,7 @@ view Spot(target: Selection, center: Point, radius: Int, children: view(), ...g)
     tabindex="0"
     aria-pressed={game.selection == target}
     on.focus={keys.arrive_at(target)}
-    on.click={game.pick(target)}
+    on.click={clicks.pick(target)}
     on.keydown.enter.prevent={if not keys.finishes_number(event) { game.pick(target) }}
     on.keydown.space.prevent={game.pick(target)}
   >

@@ -1,5 +1,6 @@
 // The coins to put on the bridges, and the tools that go with them.
 import icons { Icon }
+import ./clicks
 import ./game
 import ./replay
 import ./town { island_name }
@@ -52,7 +53,7 @@ view Coin(toll: Int) {
     class.placed={is_placed}
     aria-label={if is_placed { "Toll {toll}, placed" } else { "Toll {toll}" }}
     aria-pressed={game.selection == :coin(toll)}
-    on.click={game.pick(:coin(toll))}
+    on.click={clicks.pick(:coin(toll))}
   >
     "{toll}"
   </button>

@@ -1,4 +1,5 @@
 // Brings the map into sight when there's something new on it.
+import ./clicks
 import ./game
 
 task follow_the_town {
@@ -14,6 +15,7 @@ task follow_the_town {
 
 // The page goes to its top, and then down as far as a short window needs.
 pub fn show_map() {
+  clicks.count_once()
   Window.scroll("html", 0, 0)
   Window.scroll_into_view("map")
 }
