@@ -22,30 +22,26 @@ var listener = shortcuts.Listener()
 // The bridge or island where the player has left the focus.
 var focused_spot: Selection? = none
 
-// What the player did last: typed a digit on a bridge, pressed Enter to finish it, or anything
-// else.
-type Latest = digit | finish | other
-
-var latest = Latest.other
+// Whether the last thing that the player did was to type a digit on a bridge.
+var follows_digit = false
 
 task hear_clicks {
-  window.on_click(_ => @latest = :other)
+  window.on_click(_ => @follows_digit = false)
 }
 
 // A number may be written before its Enter comes, which mustn't then press what has the focus.
 pub fn finishes_number(event: KeyEvent) -> Bool {
-  event.key == "Enter"
-    and (game.typed is not none or @latest == :digit or (@latest == :finish and event.repeat))
+  event.key == "Enter" and (@follows_digit or game.typed is not none)
 }
 
 pub fn press(event: KeyEvent) {
-  if finishes_number(event) {
-    @latest = :finish
+  is_finishing = finishes_number(event)
+  if event.key is not "Shift" | "Control" | "Alt" | "Meta" { @follows_digit = false }
+  if is_finishing {
     game.finish_typing()
     return event.prevent_default()
   }
 
-  if event.key is not "Shift" | "Control" | "Alt" | "Meta" { @latest = :other }
   if game.is_solved { return }
   if @listener.press(event, commands) is some(chosen) {
     // A key that's held down would otherwise run up a debt in hints.
@@ -56,7 +52,7 @@ pub fn press(event: KeyEvent) {
   if event.ctrl or event.meta or event.alt { return }
 
   if event.key.to_int() is some(digit) {
-    if game.selection is :bridge(_) { @latest = :digit }
+    @follows_digit = game.selection is :bridge(_)
     game.type_digit(digit)
   } else if event.key == "Delete" {
     game.erase()
