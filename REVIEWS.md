@@ -1,5 +1,7 @@
 # Reviews
 
+Each is of the commit that it names. The bugs and questions in these two have since been fixed or settled, and README.md has the rules as they are now.
+
 ## 2027-01-08, of dadd103
 
 ### Bugs, worst first

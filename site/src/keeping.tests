@@ -76,6 +76,14 @@ test "Clear can still be undone after choosing the town that's already open" {
   expect shown_tolls(tab)[1] == 12
 }
 
+test "Clear can't be undone once the town has been left" {
+  tab = open_muted(village)
+  put(tab, 1, 12)
+  tab.click("Clear")
+  interrupt(tab, each(Interruption.reload, Interruption.other_town))
+  expect tab.is_disabled("Undo") and shown_tolls(tab)[1] == 0
+}
+
 test "each kind of move is saved as soon as it's made" {
   tab = open_muted("/")
   moves = ["3", "backspace", "ctrl+z", "ctrl+shift+z", "p", "4"]

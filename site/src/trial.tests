@@ -268,6 +268,19 @@ test "he puts down a coin that's in hand, and walks on through whatever leaves t
   expect watch(tab) == "Dock Eel Alder Brine" and tab.count(css(".coins [aria-pressed=true]")) == 0
 }
 
+test "Escape closes a dialog or a tooltip first, and leaves the walk going" {
+  tab = open_with(as_far_as_brine)
+  tab.click("Walk it")
+  if each(false, true) { tab.click("How to play") } else { tab.hover("Sound") }
+  wait(2s)
+  cover = css("dialog, [role=tooltip]")
+  expect tab.is_visible(cover)
+  tab.press("escape")
+  expect not tab.is_visible(cover) and his_island(tab) == "Brine"
+  tab.press("escape")
+  expect is_gone(tab)
+}
+
 test "another tab's walk doesn't disturb him, but its toll ends the walk, or starts the replay" {
   tab = open_with([3, 2, 0, 4, 6, 1, 5])
   other = open_tab("/")
