@@ -25,9 +25,7 @@ var focused_spot: Selection? = none
 // Whether the last thing that the player did was to type a digit on a bridge.
 var follows_digit = false
 
-task hear_clicks {
-  window.on_click(_ => @follows_digit = false)
-}
+task hear_clicks { window.on_click(_ => @follows_digit = false) }
 
 // A number may be written before its Enter comes, which mustn't then press what has the focus.
 pub fn finishes_number(event: KeyEvent) -> Bool {
