@@ -92,6 +92,22 @@ test "penciled notes aren't tolls, and go when their toll is placed" {
   expect tab.name_of(css("#bridge-0")) == "Alder–Brine bridge, maybe 3 or 5"
 }
 
+test "with the pencil on, a coin stays in hand, and writing its toll rubs out its notes in one step" {
+  tab = open_tab("/")
+  for control in ["Pencil", "Toll 4", "Alder–Brine bridge, blank", "Brine–Eel bridge, blank"] {
+    tab.click(control)
+  }
+
+  noted = ["Alder–Brine bridge, maybe 4", "Brine–Eel bridge, maybe 4"]
+  expect noted.all(label => tab.is_visible(label))
+  expect text_of(tab, "#prompt") == "Pick a bridge for 4"
+  for control in ["Pencil", "Brine–Eel bridge, maybe 4"] { tab.click(control) }
+  expect tab.is_visible("Brine–Eel bridge, toll 4") and tab.is_visible("Alder–Brine bridge, blank")
+  expect text_of(tab, "#prompt") == "Pick a bridge, then its toll"
+  tab.click("Undo")
+  expect noted.all(label => tab.is_visible(label))
+}
+
 test "tolls, notes and debts outlast a reload" {
   tab = open_tab("/")
   put_all(tab, [3, 2, 7])

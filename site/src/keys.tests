@@ -11,6 +11,23 @@ test "a town can be solved by the keyboard alone" {
   expect shown_tolls(tab) == [3, 2, 7, 4, 6, 1, 5]
 }
 
+test "the arrows go from the start to whatever is straight ahead, and only a bridge takes a digit" {
+  tab = open_muted("/")
+  for (key, ledger) in [("left", "Dock"), ("left", "Dock"), ("up", "Alder")] {
+    tab.press(key)
+    expect text_of(tab, ".ledger h3") == ledger
+  }
+
+  tab.press("3")
+  expect text_of(tab, ".gate text") == ""
+  tab.press("right")
+  expect text_of(tab, "#prompt") == "Toll for Alder–Brine"
+  tab.press("alt+3")
+  expect text_of(tab, ".gate text") == ""
+  tab.press("3")
+  expect shown_tolls(tab) == [3, 0, 0, 0, 0, 0, 0]
+}
+
 test "typing 12 doesn't take toll 1 from its bridge on the way" {
   tab = open_muted("/?town=farthingmarsh")
   put(tab, 5, 1)
@@ -62,6 +79,18 @@ test "holding H down buys only one hint" {
   tab.key_down("h")
   for _ in 0..6 { tab.key_repeat("h") }
   expect text_of(tab, "#debt") == "You owe 1 coin"
+}
+
+test "Undo repeats while its keys are held, and the pencil doesn't" {
+  tab = open_muted("/")
+  for (bridge, toll) in [(5, 1), (1, 2), (0, 3)] { put(tab, bridge, toll) }
+  for key in ["ctrl", "z"] { tab.key_down(key) }
+  tab.key_repeat("z")
+  for key in ["z", "ctrl"] { tab.key_up(key) }
+  expect shown_tolls(tab) == [0, 0, 0, 0, 0, 1, 0]
+  tab.key_down("p")
+  for _ in 0..3 { tab.key_repeat("p") }
+  expect tab.attribute("Pencil", "aria-pressed") == "true"
 }
 
 test "in a narrow window, the map covers no control that has the focus" {

@@ -1,3 +1,5 @@
+import ./reasons { Step }
+
 type Slot = Int where 0 <= it < 7
 type Move = write(Slot, Slot) | pencil(Slot, Slot) | erase(Slot)
 
@@ -37,6 +39,25 @@ test "any record's hints are safe to look through, whatever was typed into it" (
   if upgraded.hint_on_show(puzzle, sheet) is some(shown) {
     expect not upgraded.hints[shown].hint.explanation(puzzle.town, sheet).is_empty()
   }
+}
+
+// This is spelled out, so that no change to a name in the code can change what's saved.
+test "each kind of hint is read and written as earlier releases had it" {
+  saved = `{"towns":{"Pennyford":{"tolls":[2,null],"notes":[[],[4]],"hints_bought":4,"hints":[`
+    + `{"hint":{"mistake":[0,2]},"is_explained":true},`
+    + `{"hint":{"step":{"bridge":5,"toll":1,"reason":{"last_bridge":3}}},"is_explained":false},`
+    + `{"hint":{"step":{"bridge":2,"toll":7,"reason":{"only_way":1}}},"is_explained":false},`
+    + `{"hint":{"step":{"bridge":0,"toll":3,"reason":"only_match"}},"is_explained":false}],`
+    + `"was_solved":false,"has_star":false}},"last_town":"Pennyford"}`
+  progress = read_progress(saved) else panic("the save can't be read")
+  expect progress.record_of(Place {}).hints.map(paid => paid.hint) == [
+    :mistake(0, 2),
+    :step(Step { bridge: 5, toll: 1, reason: :last_bridge(3) }),
+    :step(Step { bridge: 2, toll: 7, reason: :only_way(1) }),
+    :step(Step { bridge: 0, toll: 3, reason: :only_match }),
+  ]
+
+  expect json.encode(progress) == saved
 }
 
 test "any save that's whole is read just as it was written" (

@@ -28,6 +28,13 @@ test "an address that names no town opens the last one played" {
   expect text_of(tab, "#place") == "Farthingmarsh · Village 1"
 }
 
+test "an address may be in capitals, and a round trip has one banner for both of its ends" {
+  tab = open_muted("/?town=DRIZZLEBURY")
+  expect text_of(tab, "#place") == "Drizzlebury · Hamlet 4"
+  expect tab.count(css(".banner")) == 1 and text_of(tab, "#island-4 .banner") == "Start & finish"
+  expect text_of(tab, "#speech").starts_with("A peddler walked from Eel and back again")
+}
+
 test "a town earns a star only if it's solved with no hints" {
   (buys_hint, label) = each((false, "solved with no hints"), (true, "solved"))
   tab = open_muted("/")

@@ -1,7 +1,9 @@
 // What's typed is kept, unless the player cancels, replaces or mistypes it, or is told.
 import random
 import test_tabs { BrowserTab, css, open_tab }
-import ./playing { come_back, dropped_move, open_muted, press_all, put, shown_tolls, text_of }
+import ./playing {
+  choose, come_back, dropped_move, open_muted, press_all, put, shown_tolls, text_of,
+}
 import ./work { Work }
 
 with test_tabs
@@ -18,6 +20,23 @@ test "a half-typed note is kept when a coin is clicked, as a step of its own" {
   expect tab.is_visible("Alder–Brine bridge, maybe 1 or 5")
   tab.click("Undo")
   expect tab.is_visible("Alder–Brine bridge, maybe 1")
+}
+
+test "a coin replaces a half-typed toll, or a half-typed note of its own number, in one step" {
+  tab = open_muted(village)
+  tab.click("Alder–Brine bridge, blank")
+  tab.press("1")
+  tab.click("Toll 5")
+  expect tab.is_visible("Alder–Brine bridge, toll 5")
+  tab.click("Undo")
+  expect text_of(tab, ".gate text") == "" and tab.is_disabled("Undo")
+
+  for control in ["Pencil", "Alder–Brine bridge, blank"] { tab.click(control) }
+  tab.press("1")
+  tab.click("Toll 1")
+  expect tab.is_visible("Alder–Brine bridge, maybe 1")
+  tab.click("Undo")
+  expect text_of(tab, ".gate text") == "" and tab.is_disabled("Undo")
 }
 
 test "two digits that make no toll are two notes, but no toll" {
@@ -39,6 +58,19 @@ test "Redo with nothing to redo leaves a half-typed number alone" {
   expect shown_tolls(tab)[0] == 27
 }
 
+test "Redo cancels a half-typed number, and a zero counts only as the second digit of a toll" {
+  tab = open_muted(capital)
+  put(tab, 1, 9)
+  for control in ["Undo", "Alder–Brine bridge, blank"] { tab.click(control) }
+  press_all(tab, "2 ctrl+shift+z 7")
+  expect tab.is_visible("Alder–Eel bridge, toll 9") and tab.is_visible("Alder–Brine bridge, toll 7")
+
+  for control in ["Pencil", "Brine–Coot bridge, blank"] { tab.click(control) }
+  press_all(tab, "0 3 0 4 0")
+  expect tab.is_visible("Brine–Coot bridge, maybe 4 or 30")
+  expect text_of(tab, "#prompt") == "Notes for Brine–Coot"
+}
+
 test "a window says so when another's toll costs it a half-typed one" {
   (first, second) = (open_muted(village), open_tab(village))
   first.click("Alder–Brine bridge, blank")
@@ -46,6 +78,20 @@ test "a window says so when another's toll costs it a half-typed one" {
   put(second, 3, 5)
   expect text_of(first, ".gate text") == "5" and text_of(second, ".gate text") == "5"
   expect first.is_visible(dropped_move) and second.count(css(".toast")) == 0
+}
+
+test "a half-typed number outlasts another window's hint, and its work in another town" {
+  (first, second) = (open_muted(village), open_tab(village))
+  first.click("Alder–Brine bridge, blank")
+  first.press("1")
+  second.click("Buy a hint for 1 coin")
+  choose(second, "Pennyford")
+  put(second, 5, 1)
+  expect text_of(first, "#prompt") == "Another digit, or Enter for 1"
+  expect text_of(first, "#debt") == "You owe 1 coin"
+  first.press("3")
+  expect shown_tolls(first)[0] == 13 and second.is_visible("Dock–Eel bridge, toll 1")
+  expect first.count(css(".toast")) == 0 and second.count(css(".toast")) == 0
 }
 
 test "if a half-typed note is dropped for another tab's newer work, so is what ended it" {
