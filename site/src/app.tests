@@ -1,5 +1,5 @@
 import test_tabs { css, open_tab }
-import ./playing { put, put_all, shown_tolls, text_of }
+import ./playing { heading, put, put_all, shown_tolls, text_of }
 
 with test_tabs
 
@@ -15,10 +15,10 @@ test "the map shows each island's ledger, and a place for each toll" {
 test "a bridge and a coin can be picked in either order" {
   tab = open_tab("/")
   tab.click("Dock–Eel bridge, blank")
-  expect text_of(tab, "#prompt") == "Toll for Dock–Eel"
+  expect heading(tab) == "Toll for Dock–Eel"
   tab.click("Toll 1")
   tab.click("Toll 2")
-  expect text_of(tab, "#prompt") == "Pick a bridge for 2"
+  expect heading(tab) == "Pick a bridge for 2"
   tab.click("Alder–Eel bridge, blank")
   expect shown_tolls(tab) == [0, 2, 0, 0, 0, 1, 0]
   expect tab.texts(css(".coin.placed")) == ["1", "2"]
@@ -100,10 +100,10 @@ test "with the pencil on, a coin stays in hand, and writing its toll rubs out it
 
   noted = ["Alder–Brine bridge, maybe 4", "Brine–Eel bridge, maybe 4"]
   expect noted.all(label => tab.is_visible(label))
-  expect text_of(tab, "#prompt") == "Pick a bridge for 4"
+  expect heading(tab) == "Pick a bridge for 4"
   for control in ["Pencil", "Brine–Eel bridge, maybe 4"] { tab.click(control) }
   expect tab.is_visible("Brine–Eel bridge, toll 4") and tab.is_visible("Alder–Brine bridge, blank")
-  expect text_of(tab, "#prompt") == "Pick a bridge, then its toll"
+  expect heading(tab) == "Pick a bridge, then its toll"
   tab.click("Undo")
   expect noted.all(label => tab.is_visible(label))
 }

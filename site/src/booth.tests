@@ -1,5 +1,7 @@
 import test_tabs { css }
-import ./playing { choose, open_muted, pennyford_tolls, put, put_all, shown_tolls, text_of }
+import ./playing {
+  capital, choose, open_muted, pennyford_tolls, put, put_all, shown_tolls, text_of, village,
+}
 
 with test_tabs
 
@@ -63,7 +65,7 @@ test "a hint goes when its bridge is filled, and Undo brings it back for free" {
 
 test "a button that named no price buys no hint, though a half-typed toll ends the old one" {
   (presses, button) = each((1, "Tell me more"), (2, "Write it in"))
-  tab = open_muted("/?town=farthingmarsh")
+  tab = open_muted(village)
   for _ in 0..presses { tab.click(css("#ask")) }
   tab.click(css("#bridge-0"))
   tab.press("1")
@@ -73,7 +75,7 @@ test "a button that named no price buys no hint, though a half-typed toll ends t
 }
 
 test "a hint about a toll that an island needs lights that island, and not its neighbor" {
-  tab = open_muted("/?town=pinchbury")
+  tab = open_muted(capital)
   tab.click("Buy a hint for 1 coin")
   expect tab.is_visible("Look at Kiln. It needs a toll that only one of its neighbors can take.")
   expect tab.texts(css(".hinted .name")) == ["Kiln"]
@@ -82,7 +84,7 @@ test "a hint about a toll that an island needs lights that island, and not its n
 }
 
 test "asking for a new hint doesn't rub out the toll that was just typed" {
-  tab = open_muted("/?town=farthingmarsh")
+  tab = open_muted(village)
   put(tab, 0, 1)
   for button in ["Buy a hint for 1 coin", "Tell me more", "Rub it out"] { tab.click(button) }
   tab.click(css("#bridge-0"))
@@ -95,7 +97,7 @@ test "asking for a new hint doesn't rub out the toll that was just typed" {
 // A press first writes the half-typed toll, which can end a hint or bring one back.
 test "the troll's button does nothing that it didn't offer, whatever is half typed" {
   set_time_limit(120s)
-  tab = open_muted("/?town=farthingmarsh")
+  tab = open_muted(village)
   (wrong_bridge, right_bridge) = (0, 5)
   first_try = each(wrong_bridge, right_bridge)
   put(tab, first_try, 1)
@@ -145,7 +147,7 @@ test "a hint that's been paid for is still there after a reload" {
 }
 
 test "no hint is sold if the half-typed toll solves the town" {
-  tab = open_muted("/?town=farthingmarsh")
+  tab = open_muted(village)
   put_all(tab, [13, 12, 6, 5, 7, 0, 8, 9, 11, 4, 2, 10, 3])
   tab.click(css("#bridge-5"))
   tab.press("1")

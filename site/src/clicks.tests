@@ -1,7 +1,7 @@
 // A double click counts as one click.
 import random
-import test_tabs { BrowserTab, css, open_blank_tab }
-import ./playing { open_muted, pennyford_tolls, put_all, shown_tolls, text_of }
+import test_tabs { BrowserTab, css }
+import ./playing { heading, open_muted, pennyford_tolls, put_all, shown_tolls }
 
 with test_tabs
 
@@ -9,7 +9,7 @@ test "a double click on the second pick starts no new move" {
   tab = open_muted("/")
   tab.click("Dock–Eel bridge, blank")
   tab.double_click(css("#coin-1"))
-  expect text_of(tab, "#prompt") == "Pick a bridge, then its toll"
+  expect heading(tab) == "Pick a bridge, then its toll"
   tab.click("Toll 2")
   tab.double_click(css("#bridge-1"))
   for control in ["Toll 3", "Alder–Brine bridge, blank"] { tab.click(control) }
@@ -27,15 +27,6 @@ test "a double click on Undo still undoes two moves" {
 
 // A tab that's double-clicked in, and a twin that gets one click each time.
 data Twins { tab: BrowserTab, twin: BrowserTab }
-
-fn open_sized(size: (Int, Int), browser: Str) -> BrowserTab {
-  tab = open_blank_tab(browser: browser)
-  tab.resize(size.0, size.1)
-  tab.set_frame_rate(1)
-  tab.visit("/")
-  tab.click("Sound")
-  tab
-}
 
 fn all_about(tab: BrowserTab) -> (Text, Text?) { (tab.screen(), tab.stored(:unsent, "progress")) }
 
@@ -58,7 +49,11 @@ fn Twins.put(self, bridge: Int, toll: Int, is_coin_first: Bool) {
 test "a double click does what one click does, even if the page moves between its halves" {
   set_time_limit(120s)
   (seed, size) = each((0, (1280, 800)), (1, (844, 390)), (2, (375, 553)), (3, (900, 600)))
-  twins = Twins { tab: open_sized(size, "one"), twin: open_sized(size, "other") }
+  twins = Twins {
+    tab: open_muted("/", size: size, frame_rate: 1, browser: "one"),
+    twin: open_muted("/", size: size, frame_rate: 1, browser: "other"),
+  }
+
   var rng = random.new(seed)
   for _ in 0..16 {
     match rng.below(6) {

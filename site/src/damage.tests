@@ -1,6 +1,6 @@
 // What can't be read of a save costs as little as it can, and the page says so.
 import test_tabs { BrowserTab, TabStorageArea, css }
-import ./playing { choose, open_muted, open_saved, put, shown_tolls, text_of }
+import ./playing { choose, open_saved, put, shown_tolls, text_of }
 
 with test_tabs
 
@@ -41,18 +41,11 @@ test "a save that can't be read at all is reported before a move replaces it" {
   expect shown_tolls(tab)[0] == 3 and not tab.is_visible(all_lost)
 }
 
-// Earlier releases saved in `:local`.
-fn open_saved_in(area: TabStorageArea, saved: Str) -> BrowserTab {
-  tab = open_muted("/?town=muddlemere")
-  tab.store(area, "progress", saved, is_heard: false)
-  tab.reload()
-  tab
-}
-
 fn mentions_damage(tab: BrowserTab) -> Bool { tab.has_text(css("body"), "couldn’t be read") }
 
 const starred = `"Pennyford":{"tolls":[3,2,7,4,6,1,5],"was_solved":true,"has_star":true}`
 const begun = `"Muddlemere":{"tolls":[null,4],"hints_bought":2}`
+const muddlemere = "/?town=muddlemere"
 
 fn expect_others_outlast_a_move(tab: BrowserTab) {
   put(tab, 0, 3)
@@ -82,7 +75,8 @@ test "however records are damaged, their towns are named and the others lose not
   set_time_limit(120s)
   bad = bad_records[each(0..bad_records.size)]
   saved = "\{\"towns\":\{{starred},\"Grumblewick\":{bad},{begun},\"Pinchbury\":{bad}}}"
-  tab = open_saved_in(each(TabStorageArea.unsent, TabStorageArea.local), saved)
+  area = each(TabStorageArea.unsent, TabStorageArea.local)
+  tab = open_saved(saved, area: area, address: muddlemere)
   expect tab.is_visible(lost("Grumblewick and Pinchbury")) and not tab.is_visible(all_lost)
   expect_others_outlast_a_move(tab)
   expect not mentions_damage(tab)
@@ -92,7 +86,7 @@ test "damage that's in no town's record costs no town" {
   set_time_limit(120s)
   (extra_town, rest) =
     each(("", `,"last_town":5`), (`,"Atlantis":7`, ""), (`,"Grumblewick":{},"Grumblewick":{}`, ""))
-  tab = open_saved_in(:unsent, "\{\"towns\":\{{starred},{begun}{extra_town}}{rest}}")
+  tab = open_saved("\{\"towns\":\{{starred},{begun}{extra_town}}{rest}}", address: muddlemere)
   expect not mentions_damage(tab)
   expect_others_outlast_a_move(tab)
 }
@@ -100,7 +94,8 @@ test "damage that's in no town's record costs no town" {
 test "whatever makes a whole save unreadable, the page says so and play goes on" {
   set_time_limit(120s)
   saved = each("", "null", "[]", `{"towns":7}`, `{"towns":{"Pennyford":{"tolls":[3,,]}}}`)
-  tab = open_saved_in(each(TabStorageArea.unsent, TabStorageArea.local), saved)
+  area = each(TabStorageArea.unsent, TabStorageArea.local)
+  tab = open_saved(saved, area: area, address: muddlemere)
   expect tab.is_visible(all_lost)
   put(tab, 0, 3)
   tab.reload()
@@ -108,7 +103,7 @@ test "whatever makes a whole save unreadable, the page says so and play goes on"
 }
 
 test "a record that's damaged while the page is open is named too" {
-  tab = open_saved_in(:unsent, "\{\"towns\":\{{starred},{begun}}}")
+  tab = open_saved("\{\"towns\":\{{starred},{begun}}}", address: muddlemere)
   damaged = "\{\"towns\":\{{starred},{begun},\"Grumblewick\":7}}"
   tab.store(:unsent, "progress", damaged, is_heard: each(true, false))
   put(tab, 2, 5)
@@ -117,7 +112,7 @@ test "a record that's damaged while the page is open is named too" {
 }
 
 test "an earlier release's save isn't complained of once there's a newer one" {
-  tab = open_saved_in(:unsent, "\{\"towns\":\{{starred},{begun}}}")
+  tab = open_saved("\{\"towns\":\{{starred},{begun}}}", address: muddlemere)
   tab.store(:local, "progress", each(one_damaged, "["))
   tab.reload()
   expect not mentions_damage(tab)

@@ -1,11 +1,9 @@
 // What Enter does, straight after a digit and at other times.
 import random
 import test_tabs { BrowserTab, css, open_tab }
-import ./playing { open_muted, press_all, put, put_all, shown_tolls, text_of }
+import ./playing { open_muted, press_all, put, put_all, shown_tolls, text_of, village }
 
 with test_tabs
-
-const village = "/?town=farthingmarsh"
 
 test "Enter after a toll or a note doesn't press the button that was last clicked" {
   tab = open_muted(village)

@@ -1,13 +1,11 @@
 // Nothing that a player has made or paid for is lost.
 import test_tabs { BrowserTab, css, open_tab }
 import ./playing {
-  choose, dropped_move, open_muted, pennyford_tolls, put, put_all, shown_tolls, text_of,
+  choose, dropped_move, miss_a_save, open_muted, pennyford_tolls, put, put_all, shown_tolls,
+  text_of, village,
 }
 
 with test_tabs
-
-// It has 13 bridges, so a typed 1 may be half of a toll.
-const village = "/?town=farthingmarsh"
 
 type Interruption = reload | other_address | other_town | same_town
 
@@ -112,11 +110,6 @@ test "Undo outlasts whatever leaves the town open and its work as it was" {
 
   tab.press("ctrl+z")
   expect shown_tolls(tab)[1] == 12
-}
-
-// A tab that's frozen, or is waiting behind the Back button, may not hear of another's save.
-fn miss_a_save(tab: BrowserTab, saved: Str) {
-  tab.store(:unsent, "progress", saved, is_heard: false)
 }
 
 test "a move in a tab that missed a save doesn't wipe that save" {

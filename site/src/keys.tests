@@ -1,5 +1,5 @@
-import test_tabs { BrowserTab, css }
-import ./playing { open_muted, press_all, put, shown_tolls, text_of }
+import test_tabs { css }
+import ./playing { heading, open_muted, press_all, put, shown_tolls, text_of, village }
 
 with test_tabs
 
@@ -21,7 +21,7 @@ test "the arrows go from the start to whatever is straight ahead, and only a bri
   tab.press("3")
   expect text_of(tab, ".gate text") == ""
   tab.press("right")
-  expect text_of(tab, "#prompt") == "Toll for Alder–Brine"
+  expect heading(tab) == "Toll for Alder–Brine"
   tab.press("alt+3")
   expect text_of(tab, ".gate text") == ""
   tab.press("3")
@@ -29,11 +29,11 @@ test "the arrows go from the start to whatever is straight ahead, and only a bri
 }
 
 test "typing 12 doesn't take toll 1 from its bridge on the way" {
-  tab = open_muted("/?town=farthingmarsh")
+  tab = open_muted(village)
   put(tab, 5, 1)
   tab.click(css("#bridge-0"))
   tab.press("1")
-  expect text_of(tab, "#prompt") == "Another digit, or Enter for 1"
+  expect heading(tab) == "Another digit, or Enter for 1"
   tab.press("2")
   expect shown_tolls(tab)[..6] == [12, 0, 0, 0, 0, 1]
 }
@@ -51,7 +51,7 @@ test "half a number is kept by Enter or by moving on, and dropped by a change of
     ("1 5", 9),
     ("0", 9),
   )
-  tab = open_muted("/?town=farthingmarsh")
+  tab = open_muted(village)
   tab.click(css("#bridge-0"))
   press_all(tab, "9 {keys}")
   expect shown_tolls(tab)[..2] == [toll, 0] and tab.count(css(".typed")) == 0

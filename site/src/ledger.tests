@@ -1,6 +1,6 @@
 import test_tabs { BrowserTab, css }
 import ./atlas { Place }
-import ./playing { open_muted, pennyford_tolls, put_all }
+import ./playing { capital, open_muted, pennyford_tolls, put_all }
 import ./sheet { Sheet }
 
 with test_tabs
@@ -34,7 +34,7 @@ test "a busy island's ways are counted, and not listed" {
     }
   }
 
-  tab = open_muted("/?town=pinchbury")
+  tab = open_muted(capital)
   tab.click("Do the sums for me")
   tab.click(css("#island-9"))
   expect tab.texts(css(".ways li")) == ["There are still {count} ways. Try a quieter island."]

@@ -1,13 +1,11 @@
 // Only the player picks things. Pennyford's map is drawn in playing.tests.
 import random
 import test_tabs { BrowserTab, css, wait }
-import ./playing { come_back, open_muted, open_saved, put, shown_tolls, text_of }
+import ./playing { come_back, heading, open_muted, open_saved, put, shown_tolls, text_of }
 
 with test_tabs
 
 const nothing_picked = "Pick a bridge, then its toll"
-
-fn heading(tab: BrowserTab) -> Text { text_of(tab, "#prompt") }
 
 test "coming back to the tab, or dismissing a notice, picks no bridge for the next coin" {
   tab = open_saved(`{"towns":{"Grumblewick":{"tolls":"x"}}}`)

@@ -1,28 +1,55 @@
 // Steps that the page tests share. The page opens in Pennyford, where the walk goes from Dock to
-// Brine. Its bridges are numbered AB, AE, BC, BE, CF, DE, EF.
+// Brine.
 //
 //     Alder 5 -3- Brine 14 -7- Coot 13
 //              2      4           6
 //      Dock 1 -1-  Eel 12  -5- Fen 11
-import test_tabs { BrowserTab, css, open_tab }
+import test_tabs { BrowserTab, TabStorageArea, css, open_blank_tab }
 
 pub const pennyford_tolls: List<Int> = [3, 2, 7, 4, 6, 1, 5]
+
+// Pennyford's bridges.
+pub const alder_brine = 0
+pub const alder_eel = 1
+pub const brine_eel = 3
+pub const coot_fen = 4
+pub const dock_eel = 5
+pub const eel_fen = 6
+
+// They have 13 and 30 bridges, so a typed 1 may be half of a toll.
+pub const village = "/?town=farthingmarsh"
+pub const capital = "/?town=pinchbury"
 
 pub const dropped_move = "Another tab had saved newer work, so your last move wasn’t kept."
 
 // A test that makes a sound has to run in Chromium, which is much slower. Those in app.tests do.
-pub fn open_muted(address: Str) -> BrowserTab {
-  tab = open_tab(address)
+// The size and the frame rate are set before the page loads.
+pub fn open_muted(
+  address: Str,
+  size: (Int, Int)? = none,
+  frame_rate: Int? = none,
+  browser: Str = "tab",
+) -> BrowserTab {
+  tab = open_blank_tab(browser: browser)
+  if size is some((width, height)) { tab.resize(width, height) }
+  if frame_rate is some(rate) { tab.set_frame_rate(rate) }
+  tab.visit(address)
   tab.click("Sound")
   tab
 }
 
-// An area's keys are known only to a page that's open, so this loads it twice.
-pub fn open_saved(saved: Str) -> BrowserTab {
-  tab = open_muted("/")
-  tab.store(:unsent, "progress", saved, is_heard: false)
+// An area's keys are known only to a page that's open, so this loads it twice. Earlier releases
+// saved in `:local`.
+pub fn open_saved(saved: Str, area: TabStorageArea = :unsent, address: Str = "/") -> BrowserTab {
+  tab = open_muted(address)
+  tab.store(area, "progress", saved, is_heard: false)
   tab.reload()
   tab
+}
+
+// A tab that's frozen, or is waiting behind the Back button, may not hear of another's save.
+pub fn miss_a_save(tab: BrowserTab, saved: Str) {
+  tab.store(:unsent, "progress", saved, is_heard: false)
 }
 
 pub fn choose(tab: BrowserTab, name: Str) {
@@ -69,6 +96,9 @@ pub fn shown_tolls(tab: BrowserTab) -> List<Int> {
 }
 
 pub fn text_of(tab: BrowserTab, selector: Str) -> Text { tab.texts(css(selector)).join(" ") }
+
+// The heading over the coins.
+pub fn heading(tab: BrowserTab) -> Text { text_of(tab, "#prompt") }
 
 // Whether he's on this island, and hides or fades none of the map's writing.
 pub fn stands_clear_on(tab: BrowserTab, name: Str) -> Bool {

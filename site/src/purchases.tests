@@ -1,16 +1,11 @@
 // A town keeps each hint that's bought there until it's solved, and shows it whenever it applies.
 import test_tabs { BrowserTab, css }
 import ./playing {
-  erase, open_muted, open_saved, pennyford_tolls, put, put_all, shown_tolls, text_of,
+  alder_brine, alder_eel, coot_fen, dock_eel, eel_fen, erase, open_muted, open_saved,
+  pennyford_tolls, put, put_all, shown_tolls, text_of,
 }
 
 with test_tabs
-
-const alder_brine = 0
-const alder_eel = 1
-const coot_fen = 4
-const dock_eel = 5
-const eel_fen = 6
 
 const look_at_dock = "Look at Dock. It has only one blank bridge."
 const look_at_coot = "Look at Coot. It has only one blank bridge."

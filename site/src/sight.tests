@@ -1,8 +1,8 @@
 // The map is in sight whenever there's something new on it.
 import random
-import test_tabs { BrowserTab, css, open_blank_tab, wait }
+import test_tabs { BrowserTab, css, wait }
 import ./atlas { place_named }
-import ./playing { choose, put }
+import ./playing { choose, open_muted, put }
 
 with test_tabs
 
@@ -10,11 +10,7 @@ with test_tabs
 data Screen { tab: BrowserTab, width: Int, height: Int }
 
 fn open_screen(size: (Int, Int), town: Str, tolls: [Int]) -> Screen {
-  tab = open_blank_tab()
-  tab.resize(size.0, size.1)
-  tab.set_frame_rate(4)
-  tab.visit("/?town={town}")
-  tab.click("Sound")
+  tab = open_muted("/?town={town}", size: size, frame_rate: 4)
   save_elsewhere(tab, town, tolls)
   Screen { tab, width: size.0, height: size.1 }
 }

@@ -1,10 +1,12 @@
 import test_tabs { css, open_tab }
-import ./playing { open_muted, open_saved, pennyford_tolls, put, put_all, shown_tolls, text_of }
+import ./playing {
+  capital, open_muted, open_saved, pennyford_tolls, put, put_all, shown_tolls, text_of, village,
+}
 
 with test_tabs
 
 test "each town keeps its own work, and has its own address" {
-  tab = open_muted("/?town=pinchbury")
+  tab = open_muted(capital)
   expect text_of(tab, "#place") == "Pinchbury · Capital 12" and tab.count(css(".gate")) == 30
   put(tab, 29, 30)
   tab.click("Buy a hint for 1 coin")

@@ -1,13 +1,12 @@
 // The trial walk that "Walk it" starts. Pennyford's map is drawn in playing.tests.
 import test_tabs { BrowserTab, css, open_tab, wait }
-import ./playing { choose, open_muted, put, put_all, shown_tolls, stands_clear_on, text_of }
+import ./playing {
+  alder_brine, brine_eel, capital, choose, dock_eel, heading, miss_a_save, open_muted, put, put_all,
+  shown_tolls, stands_clear_on, text_of,
+}
 import ./samples { wearymouth_tolls }
 
 with test_tabs
-
-const alder_brine = 0
-const brine_eel = 3
-const dock_eel = 5
 
 // They lead from Dock to Brine by 1, 2 and 3. Toll 5 is further on.
 const as_far_as_brine: List<Int> = [3, 2, 0, 0, 0, 1, 5]
@@ -20,8 +19,6 @@ fn open_with(tolls: [Int], address: Str = "/") -> BrowserTab {
 }
 
 fn his_island(tab: BrowserTab) -> Text { text_of(tab, ".underfoot .name") }
-
-fn heading(tab: BrowserTab) -> Text { text_of(tab, "#prompt") }
 
 fn announced(tab: BrowserTab) -> Text { text_of(tab, "#prompt [aria-live=polite]") }
 
@@ -160,7 +157,7 @@ test "a screen reader is told where he is once he waits, and not before" {
 
 test "on a phone with less motion, he's there at once, and doesn't follow to another town" {
   set_time_limit(120s)
-  tab = open_muted("/?town=pinchbury")
+  tab = open_muted(capital)
   tab.resize(390, 844)
   tab.set_reduced_motion(true)
   tab.click("Gull–Kiln bridge, blank")
@@ -299,10 +296,10 @@ test "another tab's walk doesn't disturb him, but its toll ends the walk, or sta
 test "if his half-typed toll is dropped for another tab's newer work, he goes by that" {
   tab = open_with([], address: "/?town=wearymouth")
   put(tab, 0, 13)
-  newer = tab.stored(:unsent, "progress")
+  newer = tab.stored(:unsent, "progress") else panic("nothing has been saved")
   tab.click("Undo")
   tab.press_in(css("#bridge-11"), "1")
-  tab.store(:unsent, "progress", newer, is_heard: false)
+  miss_a_save(tab, newer)
   tab.press("w")
   expect is_gone(tab) and tab.is_disabled("Walk it") and shown_tolls(tab)[0] == 13
 }

@@ -2,15 +2,12 @@
 import random
 import test_tabs { BrowserTab, css, open_tab }
 import ./playing {
-  choose, come_back, dropped_move, open_muted, press_all, put, shown_tolls, text_of,
+  capital, choose, come_back, dropped_move, heading, miss_a_save, open_muted, press_all, put,
+  shown_tolls, text_of, village,
 }
 import ./work { Work }
 
 with test_tabs
-
-// They have 13 and 30 bridges.
-const village = "/?town=farthingmarsh"
-const capital = "/?town=pinchbury"
 
 test "a half-typed note is kept when a coin is clicked, as a step of its own" {
   tab = open_muted(village)
@@ -68,7 +65,7 @@ test "Redo cancels a half-typed number, and a zero counts only as the second dig
   for control in ["Pencil", "Brine–Coot bridge, blank"] { tab.click(control) }
   press_all(tab, "0 3 0 4 0")
   expect tab.is_visible("Brine–Coot bridge, maybe 4 or 30")
-  expect text_of(tab, "#prompt") == "Notes for Brine–Coot"
+  expect heading(tab) == "Notes for Brine–Coot"
 }
 
 test "a window says so when another's toll costs it a half-typed one" {
@@ -87,7 +84,7 @@ test "a half-typed number outlasts another window's hint, and its work in anothe
   second.click("Buy a hint for 1 coin")
   choose(second, "Pennyford")
   put(second, 5, 1)
-  expect text_of(first, "#prompt") == "Another digit, or Enter for 1"
+  expect heading(first) == "Another digit, or Enter for 1"
   expect text_of(first, "#debt") == "You owe 1 coin"
   first.press("3")
   expect shown_tolls(first)[0] == 13 and second.is_visible("Dock–Eel bridge, toll 1")
@@ -98,7 +95,7 @@ test "if a half-typed note is dropped for another tab's newer work, so is what e
   tab = open_muted(village)
   for control in ["Pencil", "Alder–Brine bridge, blank"] { tab.click(control) }
   tab.press("1")
-  tab.store(:unsent, "progress", `{"towns":{"Farthingmarsh":{"tolls":[13]}}}`, is_heard: false)
+  miss_a_save(tab, `{"towns":{"Farthingmarsh":{"tolls":[13]}}}`)
   if each(false, true) { tab.press("5") } else { tab.click("Toll 5") }
   expect text_of(tab, ".gate text") == "13" and shown_tolls(tab)[0] == 13
   expect tab.count(css(".toast"), showing: dropped_move) == 1

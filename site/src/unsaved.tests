@@ -2,12 +2,13 @@
 import json
 import random
 import test_tabs { BrowserTab, css, open_tab, wait }
-import ./playing { choose, dropped_move, open_muted, open_saved, put, shown_tolls, text_of }
+import ./playing {
+  capital, choose, dropped_move, miss_a_save, open_muted, open_saved, put, shown_tolls, text_of,
+  village,
+}
 import ./progress { Progress }
 
 with test_tabs
-
-const village = "/?town=farthingmarsh"
 
 fn warns(tab: BrowserTab) -> Bool {
   tab.is_visible("Your latest work isn’t saved. Reloading or closing this tab will lose it.")
@@ -36,7 +37,7 @@ test "a tab that can't save again goes on warning, and says to reload" {
 
 test "a tab that missed a save says that its move was dropped" {
   tab = open_muted("/")
-  tab.store(:unsent, "progress", `{"towns":{"Pennyford":{"tolls":[3]}}}`, is_heard: false)
+  miss_a_save(tab, `{"towns":{"Pennyford":{"tolls":[3]}}}`)
   put(tab, 5, 1)
   expect shown_tolls(tab) == [3, 0, 0, 0, 0, 0, 0] and tab.is_visible(dropped_move)
 }
@@ -103,7 +104,7 @@ test "whenever storage fills or clears, just the tabs that hold unsaved work war
 
 test "the warning stays in sight on a phone, and covers no control that has the focus" {
   set_time_limit(120s)
-  tab = open_muted("/?town=pinchbury")
+  tab = open_muted(capital)
   tab.resize(360, 740)
   tab.set_storage_full(true)
   put(tab, 0, 3)

@@ -1,6 +1,6 @@
 // The wet towns, as the page shows them. Wearymouth's map is drawn in samples.tests.
 import test_tabs { BrowserTab, css, open_tab, wait }
-import ./playing { choose, open_muted, put, put_all, text_of }
+import ./playing { choose, open_muted, put, put_all, text_of, village }
 import ./samples { wearymouth_tolls }
 
 with test_tabs
