@@ -1,7 +1,8 @@
 // A double click counts as one click.
 import random
-import test_tabs { BrowserTab, css }
+import test_tabs { css }
 import ./playing { heading, open_muted, pennyford_tolls, put_all, shown_tolls }
+import ./twins { Twins, open_twins }
 
 with test_tabs
 
@@ -25,52 +26,40 @@ test "a double click on Undo still undoes two moves" {
   expect shown_tolls(tab)[..3] == [3, 0, 0]
 }
 
-// A tab that's double-clicked in, and a twin that gets one click each time.
-data Twins { tab: BrowserTab, twin: BrowserTab }
-
-fn all_about(tab: BrowserTab) -> (Text, Text?) { (tab.screen(), tab.stored(:unsent, "progress")) }
-
-fn Twins.click(self, control: Str) {
-  for either in [@tab, @twin] { either.click(control) }
+// The twin gets just one click.
+fn double_click(twins: Twins, control: Str) {
+  twins.tab.double_click(control)
+  twins.twin.click(control)
+  twins.expect_alike()
 }
 
-fn Twins.double_click(self, control: Str) {
-  @tab.double_click(control)
-  @twin.click(control)
-  expect all_about(@tab) == all_about(@twin)
-}
-
-fn Twins.put(self, bridge: Int, toll: Int, is_coin_first: Bool) {
+fn put_by_double_clicks(twins: Twins, bridge: Int, toll: Int, is_coin_first: Bool) {
   var picks = [css("#bridge-{bridge}"), css("#coin-{toll}")]
   if is_coin_first { picks.reverse() }
-  for pick in picks { @double_click(pick) }
+  for pick in picks { double_click(twins, pick) }
 }
 
 test "a double click does what one click does, even if the page moves between its halves" {
   set_time_limit(120s)
   (seed, size) = each((0, (1280, 800)), (1, (844, 390)), (2, (375, 553)), (3, (900, 600)))
-  twins = Twins {
-    tab: open_muted("/", size: size, frame_rate: 1, browser: "one"),
-    twin: open_muted("/", size: size, frame_rate: 1, browser: "other"),
-  }
-
+  twins = open_twins("/", frame_rate: 1, size: size)
   var rng = random.new(seed)
   for _ in 0..16 {
     match rng.below(6) {
       0 => twins.click("Pencil")
-      1 => twins.double_click(css("#island-{rng.below(6)}"))
-      2 | 3 => twins.double_click(css("#bridge-{rng.below(7)}"))
-      else => twins.double_click(css("#coin-{1 + rng.below(7)}"))
+      1 => double_click(twins, css("#island-{rng.below(6)}"))
+      2 | 3 => double_click(twins, css("#bridge-{rng.below(7)}"))
+      else => double_click(twins, css("#coin-{1 + rng.below(7)}"))
     }
   }
 
   if twins.tab.attribute("Pencil", "aria-pressed") == "true" { twins.click("Pencil") }
-  twins.double_click(css("#island-0"))
-  for bridge, toll in pennyford_tolls { twins.put(bridge, toll, rng.chance(0.5)) }
+  double_click(twins, css("#island-0"))
+  for bridge, toll in pennyford_tolls { put_by_double_clicks(twins, bridge, toll, rng.chance(0.5)) }
   expect twins.tab.is_focused("Pause")
-  twins.double_click("Solve it again")
+  double_click(twins, "Solve it again")
   twins.click("Undo")
-  twins.double_click("Next town")
+  double_click(twins, "Next town")
   twins.click("Towns")
-  twins.double_click(css(".place[data-tip=Farthingmarsh]"))
+  double_click(twins, css(".place[data-tip=Farthingmarsh]"))
 }

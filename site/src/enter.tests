@@ -1,7 +1,8 @@
 // What Enter does, straight after a digit and at other times.
 import random
-import test_tabs { BrowserTab, css, open_tab }
+import test_tabs { css }
 import ./playing { open_muted, press_all, put, put_all, shown_tolls, text_of, village }
+import ./twins { open_twins }
 
 with test_tabs
 
@@ -43,35 +44,29 @@ const controls: List<Text> = [
 const other_keys: List<Text> = ["tab", "shift+tab", "right", "p", "ctrl+z", "backspace"]
 const numbers: List<Text> = ["9", "4", "1", "1 3", "1 5", "0"]
 
-fn all_about(tab: BrowserTab) -> (Text, Text) { (tab.screen(), text_of(tab, ".map text")) }
-
 // Hiding the twin finishes a number and does nothing else, and Space presses what has the focus.
 test "whatever has the focus, Enter finishes a number that's just been typed, or else presses it" {
   set_time_limit(120s)
-  (tab, twin) = (open_tab(village, browser: "one"), open_tab(village, browser: "other"))
-  for either in [tab, twin] {
-    either.set_frame_rate(1)
-    either.click("Sound")
-  }
-
+  twins = open_twins(village, frame_rate: 1)
+  (tab, twin) = (twins.tab, twins.twin)
   var rng = random.new(each(0..4)), follows_digit = false
   for _ in 0..120 {
     match rng.below(7) {
       0 | 1 => {
         control = controls[rng.below(controls.size)]
         if tab.is_disabled(control) { continue }
-        for either in [tab, twin] { either.click(control) }
+        twins.click(control)
         follows_digit = false
       }
       2 => {
         key = other_keys[rng.below(other_keys.size)]
-        for either in [tab, twin] { either.press(key) }
+        twins.in_both(either => either.press(key))
         follows_digit = false
       }
       3 | 4 => {
         follows_digit = tab.count(css(".gate[aria-pressed=true]")) > 0
         digits = numbers[rng.below(numbers.size)]
-        for either in [tab, twin] { press_all(either, digits) }
+        twins.in_both(either => press_all(either, digits))
       }
       else => {
         if follows_digit or tab.count(css(".typed")) > 0 {
@@ -86,6 +81,6 @@ test "whatever has the focus, Enter finishes a number that's just been typed, or
       }
     }
 
-    expect all_about(tab) == all_about(twin)
+    twins.expect_alike()
   }
 }

@@ -5,6 +5,7 @@ import ./playing {
   shown_tolls, stands_clear_on, text_of,
 }
 import ./samples { wearymouth_tolls }
+import ./twins { open_twins }
 
 with test_tabs
 
@@ -219,40 +220,29 @@ fn end_by(tab: BrowserTab, ending: Ending) {
   }
 }
 
-// It has a note, a debt, a hint, and something both to undo and to redo.
-fn open_busy_town(browser: Str) -> BrowserTab {
-  tab = open_tab("/", browser: browser)
-  tab.set_frame_rate(10)
-  for button in ["Sound", "Pencil", "Coot–Fen bridge, blank", "Toll 6", "Pencil"] {
-    tab.click(button)
-  }
-
+// Leaves a note, a debt, a hint, and something both to undo and to redo.
+fn make_busy(tab: BrowserTab) {
+  for button in ["Pencil", "Coot–Fen bridge, blank", "Toll 6", "Pencil"] { tab.click(button) }
   tab.press("h")
   put_all(tab, as_far_as_brine)
   put(tab, brine_eel, 4)
   tab.click("Undo")
-  tab
-}
-
-fn all_about(tab: BrowserTab) -> (Text, Text, Text?) {
-  (
-    tab.screen(),
-    text_of(tab, ".map text, .map [aria-pressed=true]"),
-    tab.stored(:unsent, "progress"),
-  )
 }
 
 test "whatever ends the walk leaves the page and the save as if he'd never set out" {
   set_time_limit(120s)
   ending = Ending.all[each(0..Ending.all.size)]
-  (tab, unwalked) = (open_busy_town("one"), open_busy_town("other"))
+  twins = open_twins("/", frame_rate: 10)
+  twins.in_both(make_busy)
+  tab = twins.tab
   tab.click("Walk it")
   wait(each(700ms, 3s))
   expect not is_gone(tab)
-  for either in [tab, unwalked] { end_by(either, ending) }
-  expect is_gone(tab) and all_about(tab) == all_about(unwalked)
+  twins.in_both(either => end_by(either, ending))
+  expect is_gone(tab)
+  twins.expect_alike()
   wait(3s)
-  expect is_gone(tab) and all_about(tab).2 is not none
+  expect is_gone(tab) and tab.stored(:unsent, "progress") is not none
 }
 
 test "he puts down a coin that's in hand, and walks on through whatever leaves the map alone" {
