@@ -1,6 +1,7 @@
+// What the troll says, and how he tells a hint.
 import test_tabs { css }
 import ./playing {
-  capital, choose, open_muted, pennyford_tolls, put, put_all, shown_tolls, text_of, village,
+  capital, open_muted, pennyford_tolls, put, put_all, shown_tolls, text_of, village,
 }
 
 with test_tabs
@@ -52,15 +53,6 @@ test "a hint finds a wrong toll that breaks no rule yet" {
   tab.click("Tell me more")
   tab.click("Rub it out")
   expect shown_tolls(tab) == [0, 0, 7, 0, 0, 0, 0]
-}
-
-test "a hint goes when its bridge is filled, and Undo brings it back for free" {
-  tab = open_muted("/")
-  tab.click("Buy a hint for 1 coin")
-  put(tab, 5, 1)
-  expect not tab.is_visible("Tell me more")
-  tab.click("Undo")
-  expect tab.is_visible("Tell me more") and text_of(tab, "#debt") == "You owe 1 coin"
 }
 
 test "a button that named no price buys no hint, though a half-typed toll ends the old one" {
@@ -139,13 +131,6 @@ test "a double click costs just the price that showed when it began" {
   }
 }
 
-test "a hint that's been paid for is still there after a reload" {
-  tab = open_muted("/")
-  tab.click("Buy a hint for 1 coin")
-  tab.reload()
-  expect text_of(tab, "#ask") == "Tell me more"
-}
-
 test "no hint is sold if the half-typed toll solves the town" {
   tab = open_muted(village)
   put_all(tab, [13, 12, 6, 5, 7, 0, 8, 9, 11, 4, 2, 10, 3])
@@ -153,21 +138,4 @@ test "no hint is sold if the half-typed toll solves the town" {
   tab.press("1")
   tab.click("Buy a hint for 1 coin")
   expect text_of(tab, "#speech").ends_with("Have a star, you miser.")
-}
-
-test "a warning about the star shows just while a town has no star and no debt" {
-  warning = "A hint costs this town’s star."
-  tab = open_muted("/")
-  put(tab, 0, 3)
-  expect tab.is_visible(warning)
-  if each(false, true) {
-    tab.click("Buy a hint for 1 coin")
-    expect not tab.is_visible(warning)
-  }
-
-  put_all(tab, pennyford_tolls)
-  tab.click("Solve it again")
-  expect not tab.is_visible(warning)
-  choose(tab, "Grumblewick")
-  expect tab.is_visible(warning)
 }

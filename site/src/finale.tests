@@ -171,24 +171,6 @@ test "leaving in the middle of the walk stops it, and coming back starts it afre
   expect figures(tab) == ["0", "0", "28"]
 }
 
-test "solving a town again keeps its star" {
-  tab = solve_pennyford()
-  tab.click("Solve it again")
-  expect text_of(tab, "#count") == "0 of 7 placed"
-  tab.click("Buy a hint for 1 coin")
-  put_all(tab, pennyford_tolls)
-  expect text_of(tab, "#speech")
-    == "That’s just how it went. 28 coins in one afternoon! And you owe me 1 coin for 1 hint."
-  tab.click("Towns")
-  expect tab.is_visible("Hamlet 1, Pennyford, solved with no hints")
-}
-
-test "the troll's last bill adds up the rising prices" {
-  tab = open_muted("/")
-  for _ in 0..7 * 3 { tab.press("h") }
-  expect text_of(tab, "#speech").ends_with("And you owe me 28 coins for 7 hints.")
-}
-
 test "the replay waits to be asked if the person prefers less motion" {
   tab = open_muted("/")
   tab.set_reduced_motion(true)

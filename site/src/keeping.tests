@@ -1,44 +1,11 @@
 // Nothing that a player has made or paid for is lost.
 import test_tabs { BrowserTab, css, open_tab }
 import ./playing {
-  choose, dropped_move, miss_a_save, open_muted, pennyford_tolls, put, put_all, shown_tolls,
-  text_of, village,
+  Interruption, choose, dropped_move, interrupt, miss_a_save, open_muted, pennyford_tolls, put,
+  put_all, shown_tolls, text_of, village,
 }
 
 with test_tabs
-
-type Interruption = reload | other_address | other_town | same_town
-
-// Each ends back in the village.
-fn interrupt(tab: BrowserTab, interruption: Interruption) {
-  match interruption {
-    :reload => tab.reload()
-    :other_address => for address in ["/?town=pennyford", village] { tab.visit(address) }
-    :other_town => for name in ["Pennyford", "Farthingmarsh"] { choose(tab, name) }
-    :same_town => choose(tab, "Farthingmarsh")
-  }
-}
-
-fn booth(tab: BrowserTab) -> Text { text_of(tab, "#speech, #ask, #debt, .hinted") }
-
-test "a hint outlasts any interruption, as far as it had been told" {
-  set_time_limit(120s)
-  tab = open_muted(village)
-  put(tab, each(0, 5), 1)
-  for _ in 0..each(1, 2) { tab.click(css("#ask")) }
-  told = booth(tab)
-  interrupt(tab, Interruption.all[each(0..Interruption.all.size)])
-  expect booth(tab) == told
-}
-
-test "a hint shows in every tab, and outlasts a note that's made in one" {
-  (first, second) = (open_muted(village), open_tab(village))
-  first.click("Buy a hint for 1 coin")
-  told = booth(first)
-  second.click("Pencil")
-  put(second, 0, 9)
-  expect booth(first) == told and booth(second) == told
-}
 
 test "a toll that could have had a second digit is kept when another town is chosen" {
   tab = open_muted(village)

@@ -64,6 +64,18 @@ pub fn come_back(tab: BrowserTab) {
   if tab.count(css(".map :focus")) > 0 { tab.fire_event(css(".map :focus"), "focus") }
 }
 
+pub type Interruption = reload | other_address | other_town | same_town
+
+// Each begins and ends in the village.
+pub fn interrupt(tab: BrowserTab, interruption: Interruption) {
+  match interruption {
+    :reload => tab.reload()
+    :other_address => for address in ["/?town=pennyford", village] { tab.visit(address) }
+    :other_town => for name in ["Pennyford", "Farthingmarsh"] { choose(tab, name) }
+    :same_town => choose(tab, "Farthingmarsh")
+  }
+}
+
 pub fn erase(tab: BrowserTab, bridge: Int) {
   tab.click(css("#bridge-{bridge}"))
   tab.press("backspace")

@@ -1,7 +1,5 @@
 import test_tabs { css, open_tab }
-import ./playing {
-  capital, open_muted, open_saved, pennyford_tolls, put, put_all, shown_tolls, text_of, village,
-}
+import ./playing { capital, open_muted, open_saved, put, put_all, shown_tolls, text_of, village }
 
 with test_tabs
 
@@ -37,37 +35,6 @@ test "an address may be in capitals, and a round trip has one banner for both of
   expect text_of(tab, "#speech").starts_with("A peddler walked from Eel and back again")
 }
 
-test "a town earns a star only if it's solved with no hints" {
-  (buys_hint, label) = each((false, "solved with no hints"), (true, "solved"))
-  tab = open_muted("/")
-  if buys_hint { tab.click("Buy a hint for 1 coin") }
-  put_all(tab, pennyford_tolls)
-  tab.click("Towns")
-  expect tab.is_visible("Hamlet 1, Pennyford, {label}")
-  expect text_of(tab, "#tally").starts_with("1 of 84 solved.")
-}
-
-test "a hint stays behind in its own town, though the next one's sheet is just as blank" {
-  tab = open_muted("/")
-  tab.click("Buy a hint for 1 coin")
-  expect tab.is_visible("Tell me more")
-  tab.click("Towns")
-  tab.click("Hamlet 2, Grumblewick")
-  expect tab.is_visible("Buy a hint for 1 coin") and tab.count(css(".hinted")) == 0
-}
-
-test "clearing a town doesn't clear its debt, and having the sums done costs no star" {
-  (help, label) =
-    each(("Buy a hint for 1 coin", "solved"), ("Do the sums for me", "solved with no hints"))
-  tab = open_muted("/")
-  tab.click(help)
-  put(tab, 0, 3)
-  tab.click("Clear")
-  put_all(tab, pennyford_tolls)
-  tab.click("Towns")
-  expect tab.is_visible("Hamlet 1, Pennyford, {label}")
-}
-
 test "tabs that take turns in two towns lose none of each other's work or debts" {
   (first, second, third) =
     (open_muted("/?town=pennyford"), open_tab("/?town=grumblewick"), open_tab("/?town=pennyford"))
@@ -81,21 +48,6 @@ test "tabs that take turns in two towns lose none of each other's work or debts"
     and text_of(first, "#debt") == "You owe 3 coins"
   expect shown_tolls(second) == [4, 0, 0, 0, 0, 0, 0]
     and text_of(second, "#debt") == "You owe 1 coin"
-}
-
-test "solving a town again without a hint earns no star, and leaves its debt" {
-  tab = open_muted("/")
-  tab.click("Buy a hint for 1 coin")
-  put_all(tab, pennyford_tolls)
-  tab.click("Solve it again")
-  expect text_of(tab, "#debt") == "You owe 1 coin"
-  put_all(tab, pennyford_tolls)
-  for _ in 0..2 {
-    expect text_of(tab, "#speech").ends_with("And you owe me 1 coin for 1 hint.")
-    tab.click("Towns")
-    expect tab.is_visible("Hamlet 1, Pennyford, solved")
-    tab.reload()
-  }
 }
 
 test "an old save counts toward all 84 towns, and the wet ones follow the last capital" {

@@ -1,8 +1,9 @@
 // A town keeps each hint that's bought there until it's solved, and shows it whenever it applies.
-import test_tabs { BrowserTab, css }
+// kept_hints_random.tests checks the same rule in random play.
+import test_tabs { BrowserTab, css, open_tab }
 import ./playing {
-  alder_brine, alder_eel, coot_fen, dock_eel, eel_fen, erase, open_muted, open_saved,
-  pennyford_tolls, put, put_all, shown_tolls, text_of,
+  Interruption, alder_brine, alder_eel, coot_fen, dock_eel, eel_fen, erase, interrupt, open_muted,
+  open_saved, pennyford_tolls, put, put_all, shown_tolls, text_of, village,
 }
 
 with test_tabs
@@ -12,6 +13,46 @@ const look_at_coot = "Look at Coot. It has only one blank bridge."
 const look_at_both = "Look at Alder and Brine. Which toll could be in both of their ledgers?"
 
 fn offer_and_debt(tab: BrowserTab) -> (Text, Text) { (text_of(tab, "#ask"), text_of(tab, "#debt")) }
+
+fn booth(tab: BrowserTab) -> Text { text_of(tab, "#speech, #ask, #debt, .hinted") }
+
+test "a hint outlasts any interruption, as far as it had been told" {
+  set_time_limit(120s)
+  tab = open_muted(village)
+  put(tab, each(0, 5), 1)
+  presses = each(1, 2)
+  for _ in 0..presses { tab.click(css("#ask")) }
+  told = booth(tab)
+  interrupt(tab, Interruption.all[each(0..Interruption.all.size)])
+  expect booth(tab) == told and tab.is_visible("Tell me more") == (presses == 1)
+}
+
+test "a hint shows in every tab, and outlasts a note that's made in one" {
+  (first, second) = (open_muted(village), open_tab(village))
+  first.click("Buy a hint for 1 coin")
+  told = booth(first)
+  second.click("Pencil")
+  put(second, 0, 9)
+  expect booth(first) == told and booth(second) == told
+}
+
+test "a hint stays behind in its own town, though the next one's sheet is just as blank" {
+  tab = open_muted("/")
+  tab.click("Buy a hint for 1 coin")
+  expect tab.is_visible("Tell me more")
+  tab.click("Towns")
+  tab.click("Hamlet 2, Grumblewick")
+  expect tab.is_visible("Buy a hint for 1 coin") and tab.count(css(".hinted")) == 0
+}
+
+test "a hint goes when its bridge is filled, and Undo brings it back for free" {
+  tab = open_muted("/")
+  tab.click("Buy a hint for 1 coin")
+  put(tab, 5, 1)
+  expect not tab.is_visible("Tell me more")
+  tab.click("Undo")
+  expect tab.is_visible("Tell me more") and text_of(tab, "#debt") == "You owe 1 coin"
+}
 
 test "a hint about a wrong toll outlasts another move and a reload" {
   tab = open_muted("/")

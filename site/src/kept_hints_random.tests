@@ -1,4 +1,4 @@
-// Random play, against a plain model of which paid hint should show.
+// Random play, against a plain model of which kept hint should show.
 import random
 import test_tabs { BrowserTab, css, open_tab }
 import ./atlas { all_places, place_named }
