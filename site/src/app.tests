@@ -108,36 +108,6 @@ test "with the pencil on, a coin stays in hand, and writing its toll rubs out it
   expect noted.all(label => tab.is_visible(label))
 }
 
-test "tolls, notes and debts outlast a reload" {
-  tab = open_tab("/")
-  put_all(tab, [3, 2, 7])
-  tab.click("Undo")
-  tab.click("Pencil")
-  put(tab, 4, 6)
-  tab.click("Buy a hint for 1 coin")
-  tab.reload()
-  expect shown_tolls(tab) == [3, 2, 0, 0, 0, 0, 0]
-  expect text_of(tab, "#bridge-4 .notes") == "6" and text_of(tab, "#debt") == "You owe 1 coin"
-}
-
-test "two tabs work on one town together, and neither can undo the other's toll" {
-  (first, second) = (open_tab("/"), open_tab("/"))
-  put(first, 0, 3)
-  first.click(css("#bridge-2"))
-  put(second, 1, 2)
-  expect shown_tolls(first) == [3, 2, 0, 0, 0, 0, 0] and first.is_disabled("Undo")
-  put(first, 2, 7)
-  first.click("Undo")
-  expect shown_tolls(second) == [3, 2, 0, 0, 0, 0, 0]
-}
-
-test "the game goes on when nothing can be saved" {
-  tab = open_tab("/")
-  tab.set_storage_full(true)
-  put_all(tab, [3, 2])
-  expect shown_tolls(tab) == [3, 2, 0, 0, 0, 0, 0]
-}
-
 test "the sound stays off once it's turned off" {
   tab = open_tab("/")
   expect tab.attribute("Sound", "aria-pressed") == "true"

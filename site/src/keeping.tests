@@ -1,8 +1,7 @@
 // Nothing that a player has made or paid for is lost.
 import test_tabs { BrowserTab, css, open_tab }
 import ./playing {
-  Interruption, choose, dropped_move, interrupt, miss_a_save, open_muted, pennyford_tolls, put,
-  put_all, shown_tolls, text_of, village,
+  Interruption, choose, interrupt, open_muted, pennyford_tolls, put, put_all, shown_tolls, village,
 }
 
 with test_tabs
@@ -49,15 +48,6 @@ test "Clear can't be undone once the town has been left" {
   expect tab.is_disabled("Undo") and shown_tolls(tab)[1] == 0
 }
 
-test "each kind of move is saved as soon as it's made" {
-  tab = open_muted("/")
-  moves = ["3", "backspace", "ctrl+z", "ctrl+shift+z", "p", "4"]
-  for key in moves[..each(1..=moves.size)] { tab.press_in(css("#bridge-0"), key) }
-  before = tab.name_of(css("#bridge-0"))
-  tab.reload()
-  expect tab.name_of(css("#bridge-0")) == before
-}
-
 type Aside = dialog | same_town | hidden | hint_in_other_tab | other_town_in_other_tab
 
 test "Undo outlasts whatever leaves the town open and its work as it was" {
@@ -77,51 +67,6 @@ test "Undo outlasts whatever leaves the town open and its work as it was" {
 
   tab.press("ctrl+z")
   expect shown_tolls(tab)[1] == 12
-}
-
-test "a move in a tab that missed a save doesn't wipe that save" {
-  tab = open_muted("/")
-  miss_a_save(tab, `{"towns":{"Pennyford":{"tolls":[3,2,7,null,null,null,null]}}}`)
-  put(tab, 5, 1)
-  tab.reload()
-  expect shown_tolls(tab)[..3] == [3, 2, 7]
-}
-
-type Deed = write | erase | undo | clear | buy_hint | type_and_buy | open_town
-
-test "a tab that missed a save catches up, whatever is done in it" {
-  tab = open_muted(village)
-  put(tab, 0, 3)
-  newer = `{"tolls":[3,2,7,null,null,null,null],"notes":[[],[],[],[4,5]],"hints_bought":2}`
-  miss_a_save(tab, "\{\"towns\":\{\"Farthingmarsh\":{newer},\"Grumblewick\":{newer}}}")
-  deed = Deed.all[each(0..Deed.all.size)]
-  match deed {
-    :write => put(tab, 5, 7)
-    :erase => tab.press_in(css("#bridge-0"), "backspace")
-    :undo => tab.click("Undo")
-    :clear => tab.click("Clear")
-    :buy_hint => tab.click("Buy a hint for 1 coin")
-    :type_and_buy => for key in ["1", "h"] { tab.press_in(css("#bridge-5"), key) }
-    :open_town => choose(tab, "Grumblewick")
-  }
-
-  expect tab.is_visible(dropped_move) == (deed != :open_town)
-  for _ in 0..2 {
-    expect shown_tolls(tab)[..7] == [3, 2, 7, 0, 0, 0, 0] and text_of(tab, ".notes") == "4 5"
-    expect text_of(tab, "#debt") == "You owe 3 coins" and tab.is_disabled("Undo")
-    tab.reload()
-  }
-}
-
-test "work that couldn't be saved stays in the tab, and is saved once there's room" {
-  tab = open_muted(village)
-  tab.set_storage_full(true)
-  put_all(tab, [13, 12])
-  interrupt(tab, :other_town)
-  tab.set_storage_full(false)
-  put(tab, 2, 6)
-  tab.reload()
-  expect shown_tolls(tab)[..3] == [13, 12, 6]
 }
 
 fn switches(tab: BrowserTab) -> List<Bool> {

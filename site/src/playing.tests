@@ -112,6 +112,14 @@ pub fn text_of(tab: BrowserTab, selector: Str) -> Text { tab.texts(css(selector)
 // The heading over the coins.
 pub fn heading(tab: BrowserTab) -> Text { text_of(tab, "#prompt") }
 
+// The part of the heading that a screen reader hears.
+pub fn announced(tab: BrowserTab) -> Text { text_of(tab, "#prompt [aria-live=polite]") }
+
+// Whether the peddler, and every sign of his walk, is off the page.
+pub fn is_gone(tab: BrowserTab) -> Bool {
+  tab.count(css("#walker, .underfoot, .unpaid")) == 0 and announced(tab) == ""
+}
+
 // Whether he's on this island, and hides or fades none of the map's writing.
 pub fn stands_clear_on(tab: BrowserTab, name: Str) -> Bool {
   // This ends his step aside, which is a transition, so that no test has to wait for it.

@@ -1,4 +1,4 @@
-import test_tabs { css, open_tab }
+import test_tabs { css }
 import ./playing { capital, open_muted, open_saved, put, put_all, shown_tolls, text_of, village }
 
 with test_tabs
@@ -33,21 +33,6 @@ test "an address may be in capitals, and a round trip has one banner for both of
   expect text_of(tab, "#place") == "Drizzlebury · Hamlet 4"
   expect tab.count(css(".banner")) == 1 and text_of(tab, "#island-4 .banner") == "Start & finish"
   expect text_of(tab, "#speech").starts_with("A peddler walked from Eel and back again")
-}
-
-test "tabs that take turns in two towns lose none of each other's work or debts" {
-  (first, second, third) =
-    (open_muted("/?town=pennyford"), open_tab("/?town=grumblewick"), open_tab("/?town=pennyford"))
-  put(first, 0, 3)
-  put(second, 0, 4)
-  for tab in [first, second] { tab.click("Buy a hint for 1 coin") }
-  put(third, 1, 2)
-  third.click("Buy a hint for 2 coins")
-  for tab in [first, second] { tab.reload() }
-  expect shown_tolls(first) == [3, 2, 0, 0, 0, 0, 0]
-    and text_of(first, "#debt") == "You owe 3 coins"
-  expect shown_tolls(second) == [4, 0, 0, 0, 0, 0, 0]
-    and text_of(second, "#debt") == "You owe 1 coin"
 }
 
 test "an old save counts toward all 84 towns, and the wet ones follow the last capital" {

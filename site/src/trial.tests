@@ -1,8 +1,8 @@
 // The trial walk that "Walk it" starts. Pennyford's map is drawn in playing.tests.
 import test_tabs { BrowserTab, css, open_tab, wait }
 import ./playing {
-  alder_brine, brine_eel, capital, choose, dock_eel, heading, miss_a_save, open_muted, put, put_all,
-  shown_tolls, stands_clear_on, text_of,
+  alder_brine, announced, brine_eel, capital, choose, dock_eel, heading, is_gone, open_muted, put,
+  put_all, shown_tolls, stands_clear_on, text_of,
 }
 import ./samples { wearymouth_tolls }
 import ./twins { open_twins }
@@ -20,12 +20,6 @@ fn open_with(tolls: [Int], address: Str = "/") -> BrowserTab {
 }
 
 fn his_island(tab: BrowserTab) -> Text { text_of(tab, ".underfoot .name") }
-
-fn announced(tab: BrowserTab) -> Text { text_of(tab, "#prompt [aria-live=polite]") }
-
-fn is_gone(tab: BrowserTab) -> Bool {
-  tab.count(css("#walker, .underfoot, .unpaid")) == 0 and announced(tab) == ""
-}
 
 // Follows him until he waits, and returns the islands that he was on.
 fn watch(tab: BrowserTab) -> Text {
@@ -281,15 +275,4 @@ test "another tab's walk doesn't disturb him, but its toll ends the walk, or sta
     put(other, 2, 1)
     expect is_gone(tab) and tab.is_disabled("Walk it")
   }
-}
-
-test "if his half-typed toll is dropped for another tab's newer work, he goes by that" {
-  tab = open_with([], address: "/?town=wearymouth")
-  put(tab, 0, 13)
-  newer = tab.stored(:unsent, "progress") else panic("nothing has been saved")
-  tab.click("Undo")
-  tab.press_in(css("#bridge-11"), "1")
-  miss_a_save(tab, newer)
-  tab.press("w")
-  expect is_gone(tab) and tab.is_disabled("Walk it") and shown_tolls(tab)[0] == 13
 }

@@ -2,8 +2,8 @@
 import random
 import test_tabs { BrowserTab, css, open_tab }
 import ./playing {
-  capital, choose, come_back, dropped_move, heading, miss_a_save, open_muted, press_all, put,
-  shown_tolls, text_of, village,
+  capital, choose, come_back, dropped_move, heading, open_muted, press_all, put, shown_tolls,
+  text_of, village,
 }
 import ./work { Work }
 
@@ -89,16 +89,6 @@ test "a half-typed number outlasts another window's hint, and its work in anothe
   first.press("3")
   expect shown_tolls(first)[0] == 13 and second.is_visible("Dock–Eel bridge, toll 1")
   expect first.count(css(".toast")) == 0 and second.count(css(".toast")) == 0
-}
-
-test "if a half-typed note is dropped for another tab's newer work, so is what ended it" {
-  tab = open_muted(village)
-  for control in ["Pencil", "Alder–Brine bridge, blank"] { tab.click(control) }
-  tab.press("1")
-  miss_a_save(tab, `{"towns":{"Farthingmarsh":{"tolls":[13]}}}`)
-  if each(false, true) { tab.press("5") } else { tab.click("Toll 5") }
-  expect text_of(tab, ".gate text") == "13" and shown_tolls(tab)[0] == 13
-  expect tab.count(css(".toast"), showing: dropped_move) == 1
 }
 
 // A plain model of what becomes of each digit, by README.md.

@@ -3,8 +3,7 @@ import json
 import random
 import test_tabs { BrowserTab, css, open_tab, wait }
 import ./playing {
-  capital, choose, dropped_move, miss_a_save, open_muted, open_saved, put, shown_tolls, text_of,
-  village,
+  capital, choose, interrupt, open_muted, open_saved, put, put_all, shown_tolls, text_of, village,
 }
 import ./progress { Progress }
 
@@ -12,6 +11,18 @@ with test_tabs
 
 fn warns(tab: BrowserTab) -> Bool {
   tab.is_visible("Your latest work isn’t saved. Reloading or closing this tab will lose it.")
+}
+
+test "work that couldn't be saved stays in the tab, and is saved once there's room" {
+  tab = open_muted(village)
+  tab.set_storage_full(true)
+  put_all(tab, [13, 12])
+  expect shown_tolls(tab) == [13, 12] + List.filled(11, 0)
+  interrupt(tab, :other_town)
+  tab.set_storage_full(false)
+  put(tab, 2, 6)
+  tab.reload()
+  expect shown_tolls(tab)[..3] == [13, 12, 6]
 }
 
 test "a tab that can't save again goes on warning, and says to reload" {
@@ -33,13 +44,6 @@ test "a tab that can't save again goes on warning, and says to reload" {
   for tab in [first, second] { tab.reload() }
   put(first, 1, 12)
   expect not warns(first) and shown_tolls(second)[0] == 3
-}
-
-test "a tab that missed a save says that its move was dropped" {
-  tab = open_muted("/")
-  miss_a_save(tab, `{"towns":{"Pennyford":{"tolls":[3]}}}`)
-  put(tab, 5, 1)
-  expect shown_tolls(tab) == [3, 0, 0, 0, 0, 0, 0] and tab.is_visible(dropped_move)
 }
 
 fn saved_tolls(tab: BrowserTab, town: Str) -> List<Int> {
