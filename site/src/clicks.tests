@@ -1,7 +1,7 @@
 // A double click counts as one click.
 import random
 import test_tabs { css }
-import ./playing { heading, open_muted, pennyford_tolls, put_all, shown_tolls }
+import ./playing { heading, open_muted, pennyford_tolls, put_all, shown_tolls, text_of }
 import ./twins { Twins, open_twins }
 
 with test_tabs
@@ -62,4 +62,29 @@ test "a double click does what one click does, even if the page moves between it
   double_click(twins, "Next town")
   twins.click("Towns")
   double_click(twins, css(".place[data-tip=Farthingmarsh]"))
+}
+
+// The words here are short enough that the button stays under the pointer.
+test "a double click on Write it in doesn't buy the next hint" {
+  tab = open_muted("/")
+  for button in ["Buy a hint for 1 coin", "Tell me more"] { tab.click(button) }
+  tab.double_click("Write it in")
+  expect shown_tolls(tab)[5] == 1 and text_of(tab, "#debt") == "You owe 1 coin"
+}
+
+fn coins_in(words: Str) -> Int { words.split(' ').list().sum(word => word.to_int() else 0) }
+
+// Where the second click lands depends on the length of the troll's words, so this tries each hint.
+test "a double click costs just the price that showed when it began" {
+  set_time_limit(120s)
+  tab = open_muted("/")
+  put_all(tab, [2, 1])
+  stage = each(0..=2)
+  while text_of(tab, "#count") != "6 of 7 placed" {
+    for _ in 0..stage { tab.press("h") }
+    (price, debt) = (coins_in(text_of(tab, "#ask")), coins_in(text_of(tab, "#debt")))
+    tab.double_click(css("#ask"))
+    expect coins_in(text_of(tab, "#debt")) == debt + price
+    while not text_of(tab, "#ask").starts_with("Buy") { tab.press("h") }
+  }
 }

@@ -1,5 +1,5 @@
-import test_tabs { css }
-import ./playing { heading, open_muted, press_all, put, shown_tolls, text_of, village }
+import test_tabs { css, open_tab }
+import ./playing { heading, open_muted, press_all, put, shown_tolls, text_of }
 
 with test_tabs
 
@@ -26,43 +26,6 @@ test "the arrows go from the start to whatever is straight ahead, and only a bri
   expect text_of(tab, ".gate text") == ""
   tab.press("3")
   expect shown_tolls(tab) == [3, 0, 0, 0, 0, 0, 0]
-}
-
-test "typing 12 doesn't take toll 1 from its bridge on the way" {
-  tab = open_muted(village)
-  put(tab, 5, 1)
-  tab.click(css("#bridge-0"))
-  tab.press("1")
-  expect heading(tab) == "Another digit, or Enter for 1"
-  tab.press("2")
-  expect shown_tolls(tab)[..6] == [12, 0, 0, 0, 0, 1]
-}
-
-test "half a number is kept by Enter or by moving on, and dropped by a change of mind" {
-  (keys, toll) = each(
-    ("1 enter", 1),
-    ("1 right", 1),
-    ("1 tab", 1),
-    ("1 p", 1),
-    ("1 h", 1),
-    ("1 escape", 9),
-    ("1 backspace", 9),
-    ("1 ctrl+z", 9),
-    ("1 5", 9),
-    ("0", 9),
-  )
-  tab = open_muted(village)
-  tab.click(css("#bridge-0"))
-  press_all(tab, "9 {keys}")
-  expect shown_tolls(tab)[..2] == [toll, 0] and tab.count(css(".typed")) == 0
-}
-
-test "a coin that's in hand can be carried to a bridge by Tab" {
-  tab = open_muted("/")
-  tab.click("Toll 2")
-  tab.focus(css("#bridge-0"))
-  press_all(tab, "tab enter")
-  expect shown_tolls(tab)[..2] == [0, 2]
 }
 
 test "the shortcuts erase, undo, redo and ask for hints" {
@@ -93,16 +56,12 @@ test "Undo repeats while its keys are held, and the pencil doesn't" {
   expect tab.attribute("Pencil", "aria-pressed") == "true"
 }
 
-test "in a narrow window, the map covers no control that has the focus" {
-  set_time_limit(120s)
-  tab = open_muted("/?town={each("pennyford", "groatmere")}")
-  tab.resize(each(360, 480), 740)
-  press_all(tab, "h h right")
-  tab.focus("Do the sums for me")
-  coins = List.filled_by(tab.count(css(".gate")), index => "Toll {index + 1}")
-  for control in (coins + ["Pencil", "Write it in"]).reversed() {
-    tab.press("shift+tab")
-    expect tab.is_focused(control)
-    expect not tab.bounding_box(control).overlaps(tab.bounding_box(css(".river")))
-  }
+test "keys that are pressed in the help don't reach the map" {
+  tab = open_tab("/")
+  tab.click(css("#bridge-0"))
+  tab.click("How to play")
+  expect tab.is_visible("Tolls pair up")
+  tab.press("3")
+  tab.press("escape")
+  expect not tab.is_visible("Tolls pair up") and text_of(tab, "#count") == "0 of 7 placed"
 }

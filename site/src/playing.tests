@@ -4,7 +4,7 @@
 //     Alder 5 -3- Brine 14 -7- Coot 13
 //              2      4           6
 //      Dock 1 -1-  Eel 12  -5- Fen 11
-import test_tabs { BrowserTab, TabStorageArea, css, open_blank_tab }
+import test_tabs { BrowserTab, TabStorageArea, css, open_blank_tab, wait }
 
 pub const pennyford_tolls: List<Int> = [3, 2, 7, 4, 6, 1, 5]
 
@@ -22,7 +22,7 @@ pub const capital = "/?town=pinchbury"
 
 pub const dropped_move = "Another tab had saved newer work, so your last move wasn’t kept."
 
-// A test that makes a sound has to run in Chromium, which is much slower. Those in app.tests do.
+// A test that makes a sound has to run in Chromium, which is much slower. So most are muted.
 // The size and the frame rate are set before the page loads.
 pub fn open_muted(
   address: Str,
@@ -114,6 +114,19 @@ pub fn heading(tab: BrowserTab) -> Text { text_of(tab, "#prompt") }
 
 // The part of the heading that a screen reader hears.
 pub fn announced(tab: BrowserTab) -> Text { text_of(tab, "#prompt [aria-live=polite]") }
+
+pub fn his_island(tab: BrowserTab) -> Text { text_of(tab, ".underfoot .name") }
+
+// Follows him until he waits, and returns the islands that he was on.
+pub fn watch(tab: BrowserTab) -> Text {
+  var seen: List<Text> = [his_island(tab)]
+  while tab.count(css("#walker .walking")) > 0 {
+    wait(100ms)
+    if seen.last() != his_island(tab) { seen.push(his_island(tab)) }
+  }
+
+  seen.join(" ")
+}
 
 // Whether the peddler, and every sign of his walk, is off the page.
 pub fn is_gone(tab: BrowserTab) -> Bool {

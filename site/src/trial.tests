@@ -1,8 +1,8 @@
 // The trial walk that "Walk it" starts. Pennyford's map is drawn in playing.tests.
 import test_tabs { BrowserTab, css, open_tab, wait }
 import ./playing {
-  alder_brine, announced, brine_eel, capital, choose, dock_eel, heading, is_gone, open_muted, put,
-  put_all, shown_tolls, stands_clear_on, text_of,
+  alder_brine, announced, brine_eel, capital, choose, dock_eel, heading, his_island, is_gone,
+  open_muted, put, put_all, shown_tolls, stands_clear_on, text_of, watch,
 }
 import ./samples { wearymouth_tolls }
 import ./twins { open_twins }
@@ -17,19 +17,6 @@ fn open_with(tolls: [Int], address: Str = "/") -> BrowserTab {
   tab.set_frame_rate(10)
   put_all(tab, tolls)
   tab
-}
-
-fn his_island(tab: BrowserTab) -> Text { text_of(tab, ".underfoot .name") }
-
-// Follows him until he waits, and returns the islands that he was on.
-fn watch(tab: BrowserTab) -> Text {
-  var seen: List<Text> = [his_island(tab)]
-  while tab.count(css("#walker .walking")) > 0 {
-    wait(100ms)
-    if seen.last() != his_island(tab) { seen.push(his_island(tab)) }
-  }
-
-  seen.join(" ")
 }
 
 fn walk(tab: BrowserTab) -> Text {
@@ -111,33 +98,6 @@ test "he inks in no blot, though he has paid all the tolls of three" {
   expect tab.count(css(".blot")) == 4 and text_of(tab, ".total") == "44 13 22 30 9"
   expect tab.is_visible("Gull island, Start, smudged")
   expect heading(tab) == "He’s on Brine. Where did he pay 13?"
-}
-
-test "a half-typed toll is written before he sets out" {
-  tab = open_with([], address: "/?town=wearymouth")
-  tab.press_in(css("#bridge-11"), "1")
-  if each(false, true) { tab.press("w") } else { tab.click("Walk it") }
-  expect watch(tab) == "Gull Heron" and shown_tolls(tab)[11] == 1
-}
-
-test "a half-typed toll or note that would leave him no bridge keeps him home, and stays half typed" {
-  (is_note, bridge) = each((false, 0), (true, 11))
-  tab = open_with([], address: "/?town=wearymouth")
-  put(tab, 11, 1)
-  if is_note { tab.click("Pencil") }
-  tab.press_in(css("#bridge-{bridge}"), "1")
-  tab.press("w")
-  expect tab.is_disabled("Walk it") and is_gone(tab) and text_of(tab, ".typed") == "1_"
-}
-
-test "a half-typed toll that solves the town starts the replay instead" {
-  tab = open_with(
-    wearymouth_tolls.map(toll => if toll == 1 { 0 } else { toll }),
-    address: "/?town=wearymouth",
-  )
-  tab.press_in(css("#bridge-11"), "1")
-  tab.press("w")
-  expect tab.is_visible("The ledger balances!") and his_island(tab) == "Gull"
 }
 
 test "a screen reader is told where he is once he waits, and not before" {

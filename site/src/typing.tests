@@ -1,13 +1,60 @@
 // What's typed is kept, unless the player cancels, replaces or mistypes it, or is told.
-import random
-import test_tabs { BrowserTab, css, open_tab }
+// typing_random.tests checks the same rules in random play.
+import test_tabs { css, open_tab }
 import ./playing {
-  capital, choose, come_back, dropped_move, heading, open_muted, press_all, put, shown_tolls,
-  text_of, village,
+  Interruption, capital, choose, dropped_move, heading, his_island, interrupt, is_gone, open_muted,
+  press_all, put, put_all, shown_tolls, text_of, village, watch,
 }
-import ./work { Work }
+import ./samples { wearymouth_tolls }
 
 with test_tabs
+
+test "typing 12 doesn't take toll 1 from its bridge on the way" {
+  tab = open_muted(village)
+  put(tab, 5, 1)
+  tab.click(css("#bridge-0"))
+  tab.press("1")
+  expect heading(tab) == "Another digit, or Enter for 1"
+  tab.press("2")
+  expect shown_tolls(tab)[..6] == [12, 0, 0, 0, 0, 1]
+}
+
+test "half a number is kept by Enter or by moving on, and dropped by a change of mind" {
+  (keys, toll) = each(
+    ("1 enter", 1),
+    ("1 right", 1),
+    ("1 tab", 1),
+    ("1 p", 1),
+    ("1 h", 1),
+    ("1 escape", 9),
+    ("1 backspace", 9),
+    ("1 ctrl+z", 9),
+    ("1 5", 9),
+    ("0", 9),
+  )
+  tab = open_muted(village)
+  tab.click(css("#bridge-0"))
+  press_all(tab, "9 {keys}")
+  expect shown_tolls(tab)[..2] == [toll, 0] and tab.count(css(".typed")) == 0
+}
+
+test "a half-typed toll or note outlasts any interruption" {
+  set_time_limit(120s)
+  (is_note, contents) = each((false, "toll 1, breaks the walk"), (true, "maybe 1"))
+  tab = open_muted(village)
+  if is_note { tab.click("Pencil") }
+  tab.press_in(css("#bridge-0"), "1")
+  interrupt(tab, Interruption.all[each(0..Interruption.all.size)])
+  expect tab.name_of(css("#bridge-0")) == "Alder–Brine bridge, {contents}"
+}
+
+test "undoing Clear brings back a half-typed toll with the rest" {
+  tab = open_muted(village)
+  put(tab, 1, 12)
+  tab.press_in(css("#bridge-0"), "1")
+  for button in ["Clear", "Undo"] { tab.click(button) }
+  expect shown_tolls(tab)[..2] == [1, 12]
+}
 
 test "a half-typed note is kept when a coin is clicked, as a step of its own" {
   tab = open_muted(village)
@@ -91,139 +138,108 @@ test "a half-typed number outlasts another window's hint, and its work in anothe
   expect first.count(css(".toast")) == 0 and second.count(css(".toast")) == 0
 }
 
-// A plain model of what becomes of each digit, by README.md.
-data Model {
-  work: Work,
-  past: List<Work> = [],
-  future: List<Work> = [],
-  bridge: Int? = none,
-  half: Int? = none,
-  is_penciling: Bool = false,
+test "Enter after a toll or a note doesn't press the button that was last clicked" {
+  tab = open_muted(village)
+  put(tab, 0, 12)
+  tab.click("Alder–Dock bridge, blank")
+  tab.press("9")
+  tab.click("Undo")
+  press_all(tab, "1 3 enter")
+  expect shown_tolls(tab)[..2] == [12, 13]
+
+  for control in ["Clear", "Alder–Brine bridge, blank", "Pencil"] { tab.click(control) }
+  press_all(tab, "1 enter 5 enter 6")
+  expect text_of(tab, ".notes") == "1 5 6" and tab.attribute("Pencil", "aria-pressed") == "true"
+  press_all(tab, "tab tab enter")
+  expect tab.is_focused("Undo") and text_of(tab, ".notes") == "1 5"
 }
 
-fn Model.change_to(edit self, work: Work) {
-  if work == @work { return }
-  @past.push(@work)
-  @future.clear()
-  @work = work
+test "Enter after the toll that solves the town leaves the replay playing, even if it's held" {
+  tab = open_muted("/")
+  put_all(tab, [3, 2, 7, 4, 6, 1])
+  tab.click("Eel–Fen bridge, blank")
+  tab.press("5")
+  tab.key_down("enter")
+  expect tab.is_visible("Pause")
+  tab.key_repeat("enter")
+  tab.key_up("enter")
+  expect tab.is_visible("Pause")
+  tab.press("enter")
+  expect tab.is_visible("Play")
 }
 
-fn Model.keep(edit self, toll: Int) {
-  bridge = @bridge else panic("a number needs a bridge")
-  var work = copy @work
-  if @is_penciling { work.pencil(bridge, toll) } else { work.write(bridge, toll) }
-  @change_to(work)
+test "a button that named no price buys no hint, though a half-typed toll ends the old one" {
+  (presses, button) = each((1, "Tell me more"), (2, "Write it in"))
+  tab = open_muted(village)
+  for _ in 0..presses { tab.click(css("#ask")) }
+  tab.click(css("#bridge-0"))
+  tab.press("1")
+  tab.click(button)
+  expect text_of(tab, "#debt") == "You owe 1 coin" and tab.is_visible("Buy a hint for 2 coins")
+  expect shown_tolls(tab)[0] == 1 and text_of(tab, "#count") == "1 of 13 placed"
 }
 
-fn Model.finish(edit self) {
-  if @half.take() is some(toll) { @keep(toll) }
+test "asking for a new hint doesn't rub out the toll that was just typed" {
+  tab = open_muted(village)
+  put(tab, 0, 1)
+  for button in ["Buy a hint for 1 coin", "Tell me more", "Rub it out"] { tab.click(button) }
+  tab.click(css("#bridge-0"))
+  tab.press("1")
+  tab.click("Buy a hint for 2 coins")
+  expect shown_tolls(tab)[0] == 1
+  expect tab.is_visible("Rub it out") and text_of(tab, "#debt") == "You owe 1 coin"
 }
 
-fn Model.type_digit(edit self, digit: Int) {
-  last_toll = @work.notes.size
-  if @half.take() is some(first) {
-    if first * 10 + digit <= last_toll { return @keep(first * 10 + digit) }
-    if not @is_penciling { return }
-    @keep(first)
-  }
-
-  if digit * 10 > last_toll { @keep(digit) } else if digit > 0 { @half = digit }
+test "no hint is sold if the half-typed toll solves the town" {
+  tab = open_muted(village)
+  put_all(tab, [13, 12, 6, 5, 7, 0, 8, 9, 11, 4, 2, 10, 3])
+  tab.click(css("#bridge-5"))
+  tab.press("1")
+  tab.click("Buy a hint for 1 coin")
+  expect text_of(tab, "#speech").ends_with("Have a star, you miser.")
 }
 
-fn Model.click_coin(edit self, toll: Int) {
-  if @half.take() is some(first) and @is_penciling and first != toll { @keep(first) }
-  @keep(toll)
-  if not @is_penciling { @bridge = none }
-}
-
-fn Model.undo(edit self) {
-  if @half.take() is not none { return }
-  if @past.pop() is some(work) { @future.push(replace(edit @work, work)) }
-}
-
-fn Model.redo(edit self) {
-  work = @future.pop() else return
-  @half = none
-  @past.push(replace(edit @work, work))
-}
-
-fn Model.expect_on(self, tab: BrowserTab) {
-  for bridge in 0..3 {
-    toll = @work.sheet.tolls[bridge]
-    numbers = if toll is some(written) { [written].list() } else { @work.notes[bridge].sorted() }
-    if @bridge == bridge and @half is some(first) {
-      expect text_of(tab, "#bridge-{bridge} .typed") == "{first}_"
-    } else {
-      expect text_of(tab, "#bridge-{bridge} text") == numbers.map(number => "{number}").join(" ")
-      expect tab.count(css("#bridge-{bridge} .toll")) == (if toll is none { 0 } else { 1 })
-    }
-  }
-}
-
-type Deed = digit | coin | bridge | pencil | escape | undo | redo | leave | other_window
-
-const odds: List<Deed> = [
-  :digit, :digit, :digit, :digit, :digit, :digit, :digit, :digit, :coin, :coin, :bridge, :pencil,
-  :escape, :undo, :undo, :redo, :redo, :leave, :other_window,
-]
-
-// The low digits can begin a longer number, so they come up most.
-const digits: List<Int> = [0, 1, 1, 1, 1, 2, 2, 3, 3, 4, 9]
-
-test "whatever follows a digit, it's kept unless it's canceled, replaced, mistyped or reported" {
+// A press first writes the half-typed toll, which can end a hint or bring one back.
+test "the troll's button does nothing that it didn't offer, whatever is half typed" {
   set_time_limit(120s)
-  (address, count) = each((village, 13), (capital, 30))
-  (tab, other) = (open_muted(address), open_tab(address))
-  var rng = random.new(each(0..3)), model = Model { work: Work(count) }
-  for _ in 0..150 {
-    deed = if model.bridge is none { Deed.bridge } else { odds[rng.below(odds.size)] }
-    (bridge, digit) = (rng.below(3), digits[rng.below(digits.size)])
-    is_told = deed == :other_window and model.half is not none
-    match deed {
-      :digit => {
-        tab.press("{digit}")
-        model.type_digit(digit)
-      }
-      :coin => {
-        tab.click(css("#coin-{digit + 1}"))
-        model.click_coin(digit + 1)
-      }
-      :bridge => {
-        tab.click(css("#bridge-{bridge}"))
-        model.finish()
-        model.bridge = bridge
-      }
-      :pencil => {
-        tab.click("Pencil")
-        model.finish()
-        model.is_penciling = not model.is_penciling
-      }
-      :escape => {
-        tab.press("escape")
-        model = Model { ..model, bridge: none, half: none }
-      }
-      :undo => {
-        tab.press("ctrl+z")
-        model.undo()
-      }
-      :redo => {
-        tab.press("ctrl+shift+z")
-        model.redo()
-      }
-      :leave => {
-        come_back(tab)
-        model.finish()
-      }
-      :other_window => {
-        toll = (model.work.sheet.tolls[bridge] else 0) % count + 1
-        put(other, bridge, toll)
-        model.work.write(bridge, toll)
-        model = Model { work: model.work, is_penciling: model.is_penciling }
-      }
-    }
+  tab = open_muted(village)
+  (wrong_bridge, right_bridge) = (0, 5)
+  first_try = each(wrong_bridge, right_bridge)
+  put(tab, first_try, 1)
+  for _ in 0..each(0..=2) { tab.click(css("#ask")) }
+  if each(false, true) { tab.click("Undo") }
+  bridge = each(wrong_bridge, right_bridge)
+  tab.click(css("#bridge-{bridge}"))
+  tab.press("1")
 
-    model.expect_on(tab)
-    expect tab.is_visible(dropped_move) == is_told and not other.is_visible(dropped_move)
-    if is_told { tab.click("Dismiss") }
-  }
+  (offered, debt) = (text_of(tab, "#ask"), text_of(tab, "#debt"))
+  tab.click(offered)
+  if not offered.starts_with("Buy") { expect text_of(tab, "#debt") == debt }
+  if offered != "Rub it out" { expect shown_tolls(tab)[bridge] == 1 }
+  if offered != "Write it in" { expect shown_tolls(tab).all(toll => toll <= 1) }
+}
+
+test "a half-typed toll is written before the peddler sets out on a trial walk" {
+  tab = open_muted("/?town=wearymouth", frame_rate: 10)
+  tab.press_in(css("#bridge-11"), "1")
+  if each(false, true) { tab.press("w") } else { tab.click("Walk it") }
+  expect watch(tab) == "Gull Heron" and shown_tolls(tab)[11] == 1
+}
+
+test "a half-typed toll or note that would leave him no bridge keeps him home, and stays half typed" {
+  (is_note, bridge) = each((false, 0), (true, 11))
+  tab = open_muted("/?town=wearymouth", frame_rate: 10)
+  put(tab, 11, 1)
+  if is_note { tab.click("Pencil") }
+  tab.press_in(css("#bridge-{bridge}"), "1")
+  tab.press("w")
+  expect tab.is_disabled("Walk it") and is_gone(tab) and text_of(tab, ".typed") == "1_"
+}
+
+test "a half-typed toll that solves the town starts the replay, and not a trial walk" {
+  tab = open_muted("/?town=wearymouth", frame_rate: 10)
+  put_all(tab, wearymouth_tolls.map(toll => if toll == 1 { 0 } else { toll }))
+  tab.press_in(css("#bridge-11"), "1")
+  tab.press("w")
+  expect tab.is_visible("The ledger balances!") and his_island(tab) == "Gull"
 }

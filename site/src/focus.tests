@@ -1,7 +1,9 @@
-// Only the player picks things. Pennyford's map is drawn in playing.tests.
+// What the focus picks, and that it stays in sight. Pennyford's map is drawn in playing.tests.
 import random
 import test_tabs { BrowserTab, css, wait }
-import ./playing { come_back, heading, open_muted, open_saved, put, shown_tolls, text_of }
+import ./playing {
+  come_back, heading, open_muted, open_saved, press_all, put, shown_tolls, text_of,
+}
 
 with test_tabs
 
@@ -33,6 +35,28 @@ test "Tab picks the bridge that last had the focus, after a click on the page's 
   for control in ["Toll 3", "Alder–Brine bridge, blank", css("h1")] { tab.click(control) }
   while not tab.is_focused(css("#bridge-0")) { tab.press("tab") }
   expect heading(tab) == "Toll for Alder–Brine"
+}
+
+test "a coin that's in hand can be carried to a bridge by Tab" {
+  tab = open_muted("/")
+  tab.click("Toll 2")
+  tab.focus(css("#bridge-0"))
+  press_all(tab, "tab enter")
+  expect shown_tolls(tab)[..2] == [0, 2]
+}
+
+test "in a narrow window, the map covers no control that has the focus" {
+  set_time_limit(120s)
+  tab = open_muted("/?town={each("pennyford", "groatmere")}")
+  tab.resize(each(360, 480), 740)
+  press_all(tab, "h h right")
+  tab.focus("Do the sums for me")
+  coins = List.filled_by(tab.count(css(".gate")), index => "Toll {index + 1}")
+  for control in (coins + ["Pencil", "Write it in"]).reversed() {
+    tab.press("shift+tab")
+    expect tab.is_focused(control)
+    expect not tab.bounding_box(control).overlaps(tab.bounding_box(css(".river")))
+  }
 }
 
 const clicks: List<Text> = [
