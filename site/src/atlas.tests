@@ -76,33 +76,42 @@ test "no two places have the same name or the same town" {
   expect Set.of(all_places().map(place => place.puzzle().stops)).size == 84
 }
 
-table difficulty_range(rank: Rank) -> (Int, Int) {
-  :hamlet      => (0, 0)
-  :village     => (0, 2)
-  :borough     => (1, 12)
-  :city        => (8, 30)
-  :capital     => (25, 58)
-  // These count the times that nothing can be seen at a glance.
-  :wet_village => (3, 4)
-  :wet_borough => (5, 7)
+fn is_wet(place: Place) -> Bool { place.rank is :wet_village | :wet_borough }
+
+// A town's share of a range, which rises evenly from a rank's first town to its last.
+fn share_of(range: (Int, Int), place: Place) -> Int {
+  (easiest, hardest) = range
+  easiest + (hardest - easiest + 1) * (place.number - 1) / towns_per_rank
 }
 
-// The difficulty rises evenly from a rank's first town to its last.
-fn suits(place: Place, town: Town) -> Bool {
-  wanted = wanted_difficulty(place)
+// A dry town is measured by `difficulty`, in deduce.tests.
+table difficulty_range(rank: Rank) -> (Int, Int) {
+  :hamlet  => (0, 0)
+  :village => (0, 2)
+  :borough => (1, 12)
+  :city    => (8, 30)
+  :capital => (25, 58)
+  else     => panic("{rank.plural} are wet")
+}
+
+fn suits_dry(place: Place, town: Town) -> Bool {
+  wanted = share_of(difficulty_range(place.rank), place)
   wanted <= difficulty(town) <= wanted + wanted / 15
 }
 
 fn find_seed(place: Place) -> Int {
   var seed = place.position()
-  while not suits(place, generate(place.plan(), seed).town) { seed += towns_per_rank }
+  while not suits_dry(place, generate(place.plan(), seed).town) { seed += towns_per_rank }
 
   seed
 }
 
-test "each town is as hard as its place in the atlas calls for" {
+test "each dry town is as hard as its place in the atlas calls for" {
   set_time_limit(120s)
-  for place in all_places()[..60] { expect suits(place, place.puzzle().town) }
+  for place in all_places() {
+    if not is_wet(place) { expect suits_dry(place, place.puzzle().town) }
+  }
+
   expect places_of(:village).map(find_seed) == seeds(:village)
 }
 
@@ -138,16 +147,18 @@ fn times_stumped(puzzle: Puzzle) -> Int {
   hint_trail(puzzle).count(((sheet, _)) => not has_glance(puzzle.town, sheet))
 }
 
-fn wanted_difficulty(place: Place) -> Int {
-  (easiest, hardest) = difficulty_range(place.rank)
-  easiest + (hardest - easiest + 1) * (place.number - 1) / towns_per_rank
+// A wet town is measured by `times_stumped`.
+table times_stumped_range(rank: Rank) -> (Int, Int) {
+  :wet_village => (3, 4)
+  :wet_borough => (5, 7)
+  else         => panic("{rank.plural} are dry")
 }
 
 // A longer hint would be hard to follow, and would crowd the ledgers off the screen.
 const longest_hint = 460
 
 fn suits_wet(place: Place, puzzle: Puzzle) -> Bool {
-  times_stumped(puzzle) == wanted_difficulty(place)
+  times_stumped(puzzle) == share_of(times_stumped_range(place.rank), place)
     and hint_trail(puzzle).all(((_, words)) => words.char_count() <= longest_hint)
 }
 
@@ -201,7 +212,8 @@ fn shape(stops: [Int]) -> List<Int?> { stops.map(stop => stops.find(stop)) }
 test "no other town has a wet town's walk, even redrawn or backward" {
   set_time_limit(120s)
   walks = all_places().map(place => place.puzzle().stops)
-  for wet in walks[60..] {
+  for place in all_places().filter(is_wet) {
+    wet = walks[place.position()]
     expect walks.count(walk => [shape(walk), shape(walk.reversed())].has(shape(wet))) == 1
   }
 }

@@ -10,9 +10,6 @@ import ./town { Town }
 
 part lemmas/deduce
 
-// That is, two neighbors with one split each.
-const effort_of_a_glance = 2
-
 // Whether each answer that agrees with the sheet has this toll on this bridge.
 spec fn is_forced(town: Town, sheet: Sheet, bridge: Int, toll: Int) -> Bool {
   0 <= bridge < sheet.tolls.size and sheet.tolls[bridge] is none and every answer: Sheet {
@@ -330,15 +327,4 @@ pub fn work_out(town: Town) -> Sheet {
   }
 
   sheet
-}
-
-// How much thought a town takes, beyond the steps that can be seen at a glance.
-pub fn difficulty(town: Town) -> Int {
-  var sheet = Sheet(town.bridges.size), total = 0
-  while next_step(town, sheet) is some(step) {
-    total += max(0, effort(town, splits_by_island(town, sheet), step) - effort_of_a_glance)
-    sheet.write(step.bridge, step.toll)
-  }
-
-  total
 }

@@ -30,3 +30,18 @@ test "a smudged island's last blank bridge is settled only once the island has o
   expect steps_that_stand(wearymouth(), one_way, [step]) == [step]
   expect next_step(wearymouth(), one_way) == step
 }
+
+// That is, two neighbors with one split each.
+const effort_of_a_glance = 2
+
+// How much thought a town takes, beyond the steps that can be seen at a glance. atlas.tests
+// ranks the dry towns by it, and the page has no use for it.
+pub fn difficulty(town: Town) -> Int {
+  var sheet = Sheet(town.bridges.size), total = 0
+  while next_step(town, sheet) is some(step) {
+    total += max(0, effort(town, splits_by_island(town, sheet), step) - effort_of_a_glance)
+    sheet.write(step.bridge, step.toll)
+  }
+
+  total
+}
