@@ -5,6 +5,7 @@ import ./game
 import ./peddler { Peddler }
 import ./remarks
 import ./replay
+import ./saves
 import ./town { rising_total }
 
 pub view Finale() {
@@ -17,7 +18,7 @@ pub view Finale() {
   <section class="panel" aria-label="The troll">
     <Speech mood={:gleeful} lines={remarks.farewell(game.town, game.hints_bought)}/>
     <div class="row">
-      <button class="primary" on.click={game.open(game.progress.next_after(game.place))}>
+      <button class="primary" on.click={game.open(saves.progress.next_after(game.place))}>
         "Next town"<Icon name={icons.arrow_right}/>
       </button>
       <button class="ghost" on.click={game.start_over()}>"Solve it again"</button>

@@ -1,41 +1,25 @@
 // The state of the game, and all that the player can do to it.
 import router
-import storage
 import extra/undo
 import ./atlas { Place, place_named }
 import ./audit
 import ./hints { Hint, last_to_apply }
-import ./notices
-import ./progress { Progress, Record, read_progress }
 import ./rules { route, solved_walk }
+import ./saves
 import ./sound
 import ./work { Work }
 
 // A trial walk lasts while the peddler is the selection, so picking anything else ends it.
 pub type Selection = nothing | bridge(Int) | island(Int) | coin(Int) | peddler
 
-// Only `:unsent` outlasts a crash. It starts from whatever earlier releases left in `:local`.
-live saved_earlier = storage.slot("progress", Progress {}, from_text: read_progress)
-
-live saved = storage.slot(
-  "progress",
-  @saved_earlier.value,
-  from_text: read_progress,
-  area: :unsent,
-  shows_notice: false,
-  on.outside_change: follow_other_tab(),
-)
-
-pub live progress = @saved.value
-pub live has_unsaved_work = @saved.has_failed
-
-pub live is_save_unreadable =
-  @saved.is_unreadable or (@saved.found is none and @saved_earlier.is_unreadable)
-
 pub var place = first_place()
+pub live puzzle = @place.puzzle()
+pub live town = @puzzle.town
+
+// This is only a signal to sight.stet, which shows the map even if the same town is opened again.
 pub var towns_opened = 0
-live record = @progress.record_of(@place)
-pub var work = saved_work()
+
+pub var work = saves.saved_work()
 pub var selection = Selection.nothing
 pub var history = undo.History<Work>.new()
 pub var is_penciling = false
@@ -43,19 +27,16 @@ pub var is_penciling = false
 // A digit that's been typed on the picked bridge, and may be the first of two.
 pub var typed: Int? = none
 
-pub live puzzle = @place.puzzle()
-pub live town = @puzzle.town
 pub live sheet = @work.sheet
 pub live is_solved = solved_walk(@town, @sheet) is not none
 pub live stops = route(@town, @sheet)
-pub live hints_bought = Int(@record.hints_bought)
-pub live has_star = @record.has_star
+pub live hints_bought = Int(saves.record.hints_bought)
+pub live has_star = saves.record.has_star
 pub live faults = audit.faults(@town, @sheet)
 pub live marked_bridges = audit.marked_bridges(@town, @sheet)
 
-live upgraded_record = @record.upgraded(@puzzle)
-live hint_index = @upgraded_record.hint_on_show(@puzzle, @sheet)
-live paid_hint = @hint_index.map(index => @upgraded_record.hints[index])
+live hint_index = saves.record.hint_on_show(@puzzle, @sheet)
+live paid_hint = @hint_index.map(index => saves.record.hints[index])
 pub live hint: Hint? = @paid_hint?.hint
 pub live is_hint_explained = @paid_hint?.is_explained == true
 
@@ -76,7 +57,7 @@ tested claim if @is_solved { @selection == :nothing and @typed is none }
 tested claim if @is_trial_walk { @stops.size > 1 and @typed is none }
 
 fn first_place() -> Place {
-  place_named(router.query("town") else "") else place_named(@progress.last_town) else Place {}
+  place_named(router.query("town") else "") else place_named(saves.progress.last_town) else Place {}
 }
 
 pub fn open(chosen: Place) {
@@ -87,7 +68,7 @@ pub fn open(chosen: Place) {
   }
 
   @towns_opened += 1
-  save(is_move: false)
+  saves.save_opening()
   router.replace("?town={chosen.name().lower_ascii()}")
 }
 
@@ -185,9 +166,9 @@ pub fn ask_troll() {
   if (@paid_hint, @hints_bought) != offered or @is_solved { return }
 
   (asked, written) = (@puzzle, @sheet)
-  index = @hint_index else return change_record(it => it.buy_hint(asked, written))
-  if not @is_hint_explained { return change_record(it => it.explain_hint(index)) }
-  match @upgraded_record.hints[index].hint {
+  index = @hint_index else return saves.change_record(it => it.buy_hint(asked, written))
+  if not @is_hint_explained { return saves.change_record(it => it.explain_hint(index)) }
+  match saves.record.hints[index].hint {
     :mistake(bridge, _) => change(it => it.erase(bridge))
     :step(step) => change(it => it.write(step.bridge, step.toll))
   }
@@ -221,37 +202,12 @@ fn change(make_change: pure fn(edit Work)) {
 
 fn after_change() {
   if @is_solved or @is_trial_walk { let_go() }
-  save()
+  saves.save_work()
 }
 
-fn save(is_move: Bool = true) {
-  (latest, solves_town) = (@work, @is_solved)
-  change_record(is_move: is_move, it => {
-    it.tolls = latest.sheet.tolls
-    it.notes = latest.notes
-    if solves_town { it.mark_solved() }
-  })
-}
-
-fn change_record(is_move: Bool = true, make_change: pure fn(edit Record)) {
-  (name, seen) = (@place.name(), @record)
-  var changed = copy @upgraded_record
-  make_change(edit changed)
-  was_kept = @saved.change(it => it.update(name, seen, changed))
-  if is_move and not was_kept { notices.report_dropped_move() }
-}
-
-fn saved_work() -> Work { @record.work(@place.rank.bridge_count) }
-
-// The history goes too, or Undo would erase what the other tab did.
-fn follow_other_tab() {
-  if saved_work() == @work { return }
-  if @typed is not none { notices.report_dropped_move() }
-  load()
-}
-
-fn load() {
-  @work = saved_work()
+// Takes up the town's saved work. The history goes, or Undo would erase what another tab did.
+pub fn load() {
+  @work = saves.saved_work()
   @history.clear()
   let_go()
 }

@@ -1,31 +1,31 @@
 // Tells the player when work has been lost, or would be.
 import widgets/toasts { ToastList }
-import ./game
+import ./saves
 
 pub view Notices() {
   task report_unreadable_save {
-    run while game.is_save_unreadable
+    run while saves.is_unreadable
 
     warn("Your saved work couldn’t be read. Playing on will replace it.")
   }
 
   task report_damaged_towns {
-    run while not game.progress.damaged_towns.is_empty()
-    restart on game.progress.damaged_towns
+    run while not saves.progress.damaged_towns.is_empty()
+    restart on saves.progress.damaged_towns
 
-    names = game.progress.damaged_towns.join(" and ")
+    names = saves.progress.damaged_towns.join(" and ")
     warn("Your saved work in {names} couldn’t be read, so you start afresh there.")
   }
 
   // A toast could be dismissed.
-  if game.has_unsaved_work {
+  if saves.has_unsaved_work {
     <p id="unsaved" role="alert">
       <strong>"Your latest work isn’t saved. Reloading or closing this tab will lose it."</strong>
       " If storage is full, make room, and your next move will save it. If this warning stays "
       "after that, this tab can’t save again, so reload it."
     </p>
   }
-  <ToastList class.lifted={game.has_unsaved_work}/>
+  <ToastList class.lifted={saves.has_unsaved_work}/>
 }
 
 pub fn report_dropped_move() {

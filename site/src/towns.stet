@@ -3,10 +3,11 @@ import icons { Icon }
 import ./atlas { Place, Rank, all_places, places_of }
 import ./game
 import ./progress { Standing }
+import ./saves
 import ./scroll { Scroll }
 
 pub view Towns(on.close) {
-  solved = all_places().count(place => game.progress.record_of(place).was_solved)
+  solved = all_places().count(place => saves.progress.record_of(place).was_solved)
 
   <Scroll heading="The troll’s towns" on.close={on.close()}>
     <p id="tally">
@@ -32,7 +33,7 @@ pub view Towns(on.close) {
 }
 
 view TownButton(place: Place, on.choose) {
-  standing = game.progress.record_of(place).standing()
+  standing = saves.progress.record_of(place).standing()
 
   <button
     class="plain place {standing.name}"
