@@ -1,6 +1,7 @@
 // The troll, and whatever he has to say about the game.
 import ./game
 import ./remarks
+import ./sales
 import ./town { rising_total }
 import ./troll { Mood, Troll }
 import ./wording { coins }
@@ -10,9 +11,9 @@ pub view Booth() {
     <Speech mood={mood()} lines={lines()}/>
     <footer>
       <button id="ask" class="primary" on.click={ask(event)}>{offer()}</button>
-      if game.hints_bought > 0 {
-        <small id="debt">"You owe {coins(rising_total(game.hints_bought))}"</small>
-      } else if not game.has_star {
+      if sales.hints_bought > 0 {
+        <small id="debt">"You owe {coins(rising_total(sales.hints_bought))}"</small>
+      } else if not sales.has_star {
         <small id="stake">"A hint costs this town’s star."</small>
       }
     </footer>
@@ -21,14 +22,14 @@ pub view Booth() {
 
 fn ask(click: PointerEvent) {
   // The second half of a double click comes before anyone could have read a new price.
-  if click.click_count > 1 and game.hint is none { return }
-  game.ask_troll()
+  if click.click_count > 1 and sales.hint is none { return }
+  sales.ask_troll()
 }
 
 fn offer() -> Text {
-  match game.hint {
-    none => "Buy a hint for {coins(game.hints_bought + 1)}"
-    some(_) if not game.is_hint_explained => "Tell me more"
+  match sales.hint {
+    none => "Buy a hint for {coins(sales.hints_bought + 1)}"
+    some(_) if not sales.is_hint_explained => "Tell me more"
     some(:mistake(_, _)) => "Rub it out"
     some(:step(_)) => "Write it in"
   }
@@ -44,13 +45,13 @@ pub view Speech(mood: Mood, lines: [Text]) {
 }
 
 fn mood() -> Mood {
-  if game.hint is not none { return :sly }
+  if sales.hint is not none { return :sly }
   if game.faults.is_empty() { :bored } else { :cross }
 }
 
 fn lines() -> List<Text> {
-  if game.hint is some(hint) {
-    if game.is_hint_explained { return hint.explanation(game.town, game.sheet) }
+  if sales.hint is some(hint) {
+    if sales.is_hint_explained { return hint.explanation(game.town, game.sheet) }
     return [hint.nudge(game.town)]
   }
 

@@ -5,6 +5,7 @@ import ./game
 import ./peddler { Peddler }
 import ./remarks
 import ./replay
+import ./sales
 import ./saves
 import ./town { rising_total }
 
@@ -16,7 +17,7 @@ pub view Finale() {
     <Figures/>
   </section>
   <section class="panel" aria-label="The troll">
-    <Speech mood={:gleeful} lines={remarks.farewell(game.town, game.hints_bought)}/>
+    <Speech mood={:gleeful} lines={remarks.farewell(game.town, sales.hints_bought)}/>
     <div class="row">
       <button class="primary" on.click={game.open(saves.progress.next_after(game.place))}>
         "Next town"<Icon name={icons.arrow_right}/>

@@ -1,9 +1,8 @@
-// The state of the game, and all that the player can do to it.
+// The open town, the player's work on it, and the moves that change it.
 import router
 import extra/undo
 import ./atlas { Place, place_named }
 import ./audit
-import ./hints { Hint, last_to_apply }
 import ./rules { route, solved_walk }
 import ./saves
 import ./sound
@@ -30,15 +29,8 @@ pub var typed: Int? = none
 pub live sheet = @work.sheet
 pub live is_solved = solved_walk(@town, @sheet) is not none
 pub live stops = route(@town, @sheet)
-pub live hints_bought = Int(saves.record.hints_bought)
-pub live has_star = saves.record.has_star
 pub live faults = audit.faults(@town, @sheet)
 pub live marked_bridges = audit.marked_bridges(@town, @sheet)
-
-live hint_index = saves.record.hint_on_show(@puzzle, @sheet)
-live paid_hint = @hint_index.map(index => saves.record.hints[index])
-pub live hint: Hint? = @paid_hint?.hint
-pub live is_hint_explained = @paid_hint?.is_explained == true
 
 pub live can_erase = @selection is :bridge(bridge)
   and (@sheet.tolls[bridge] is not none or not @work.notes[bridge].is_empty())
@@ -46,9 +38,8 @@ pub live can_erase = @selection is :bridge(bridge)
 pub live is_trial_walk = @selection == :peddler
 pub live can_walk = not @is_solved and route(@town, work_once_typed().sheet).size > 1
 
-// The proofs are about one sheet of one town, so the hint on show has to be right for this one.
+// The proofs are about one sheet of one town, so this sheet has to fit this town.
 tested claim @sheet.tolls.size == @town.bridges.size
-tested claim if @hint is some(shown) { last_to_apply(@puzzle, @sheet, [shown]) == 0 }
 
 // Nothing stays picked on a solved town, where it could spoil the replay.
 tested claim if @is_solved { @selection == :nothing and @typed is none }
@@ -158,22 +149,6 @@ pub fn start_over() {
   change(it => it = Work(it.notes.size))
 }
 
-// The first press buys a nudge, the second has it explained, and the third acts on it.
-pub fn ask_troll() {
-  // Letting go writes a half-typed toll, which may change what the troll was offering.
-  offered = (@paid_hint, @hints_bought)
-  select(:nothing)
-  if (@paid_hint, @hints_bought) != offered or @is_solved { return }
-
-  (asked, written) = (@puzzle, @sheet)
-  index = @hint_index else return saves.change_record(it => it.buy_hint(asked, written))
-  if not @is_hint_explained { return saves.change_record(it => it.explain_hint(index)) }
-  match saves.record.hints[index].hint {
-    :mistake(bridge, _) => change(it => it.erase(bridge))
-    :step(step) => change(it => it.write(step.bridge, step.toll))
-  }
-}
-
 // Returns whether he sets out.
 pub fn start_trial_walk() -> Bool {
   if not @can_walk { return false }
@@ -195,7 +170,8 @@ pub fn step_forward() {
   after_change()
 }
 
-fn change(make_change: pure fn(edit Work)) {
+// Makes a move, which is saved and can be undone.
+pub fn change(make_change: pure fn(edit Work)) {
   @history.change(edit @work, make_change)
   after_change()
 }

@@ -4,6 +4,7 @@ import widgets/shortcuts { Command }
 import ./game { Selection }
 import ./layout { Point, bridge_center, island_center }
 import ./replay
+import ./sales
 
 pub type Action = erase | pencil | hint | walk | undo | redo | let_go
 
@@ -77,7 +78,7 @@ fn run(chosen: Action) {
   match chosen {
     :erase => game.erase()
     :pencil => game.toggle_pencil()
-    :hint => game.ask_troll()
+    :hint => sales.ask_troll()
     :walk => replay.walk_it()
     :undo => game.step_back()
     :redo => game.step_forward()

@@ -7,6 +7,7 @@ import ./keys
 import ./layout { Point, bridge_center, far_corner, island_center, resting_place }
 import ./peddler { Peddler }
 import ./replay
+import ./sales
 import ./scenery { Blot, Buildings, Land, Planks }
 import ./town { Role, Town, island_name }
 import ./wording { numbers_text }
@@ -91,7 +92,7 @@ view Tollgate(town: Town, bridge: Int) {
     class.wrong={is_wrong}
     class.unlit={written != game.sheet.tolls[bridge]}
     class.held={game.selection is :coin(held) and written == held}
-    class.hinted={game.is_hint_explained and game.hint?.bridge() == bridge}
+    class.hinted={sales.is_hint_explained and sales.hint?.bridge() == bridge}
     aria-label="{town.bridges[bridge].name()} bridge, {contents(game.sheet.tolls[bridge], notes)}{warning}"
     target={:bridge(bridge)}
     center={center}
@@ -144,7 +145,7 @@ view Island(town: Town, island: Int) {
     class.underfoot={replay.island == island}
     class.balanced={state == :balanced}
     class.wrong={state == :wrong}
-    class.hinted={game.hint is some(hint) and hint.islands(town).has(island)}
+    class.hinted={sales.hint is some(hint) and hint.islands(town).has(island)}
     aria-label={island_label(town, island, state)}
     target={:island(island)}
     center={island_center(town, island)}
