@@ -5,6 +5,7 @@ import ./game { Selection }
 import ./layout { Point, bridge_center, island_center }
 import ./replay
 import ./sales
+import ./typing
 
 pub type Action = erase | pencil | hint | walk | undo | redo | let_go
 
@@ -23,25 +24,10 @@ var listener = shortcuts.Listener()
 // The bridge or island where the player has left the focus.
 var focused_spot: Selection? = none
 
-// Whether the last thing that the player did was to type a digit on a bridge.
-var follows_digit = false
-
-task hear_clicks { window.on_click(_ => @follows_digit = false) }
-
-// A number may be written before its Enter comes, which mustn't then press what has the focus.
-pub fn finishes_number(event: KeyEvent) -> Bool {
-  event.key == "Enter" and (@follows_digit or game.typed is not none)
-}
+task hear_clicks { window.on_click(_ => typing.hear_click()) }
 
 pub fn press(event: KeyEvent) {
-  is_finishing = finishes_number(event)
-  if event.key is not "Shift" | "Control" | "Alt" | "Meta" { @follows_digit = false }
-  if is_finishing {
-    game.finish_typing()
-    return event.prevent_default()
-  }
-
-  if game.is_solved { return }
+  if typing.hear_key(event) or game.is_solved { return }
   if @listener.press(event, commands) is some(chosen) {
     // A key that's held down would otherwise run up a debt in hints.
     if not event.repeat or chosen is :undo | :redo { run(chosen) }
@@ -51,8 +37,7 @@ pub fn press(event: KeyEvent) {
   if event.ctrl or event.meta or event.alt { return }
 
   if event.key.to_int() is some(digit) {
-    @follows_digit = game.selection is :bridge(_)
-    game.type_digit(digit)
+    typing.type_digit(digit)
   } else if event.key == "Delete" {
     game.erase()
   } else if direction(event.key) is some(way) {

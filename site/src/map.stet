@@ -10,6 +10,7 @@ import ./replay
 import ./sales
 import ./scenery { Blot, Buildings, Land, Planks }
 import ./town { Role, Town, island_name }
+import ./typing
 import ./wording { numbers_text }
 
 pub view TownMap(town: Town) {
@@ -71,7 +72,7 @@ view Spot(target: Selection, center: Point, radius: Int, children: view(), ...g)
     aria-pressed={game.selection == target}
     on.focus={keys.arrive_at(target)}
     on.click={clicks.pick(target)}
-    on.keydown.enter.prevent={if not keys.finishes_number(event) { game.pick(target) }}
+    on.keydown.enter.prevent={typing.press_enter_on(target)}
     on.keydown.space.prevent={game.pick(target)}
   >
     <circle class="ring" r={radius}/>
@@ -104,9 +105,9 @@ view Tollgate(town: Town, bridge: Int) {
     }
     <circle class="face" r="24"/>
     <Notes notes={notes}/>
-    if game.selection == :bridge(bridge) and game.typed is some(digit) {
+    if game.selection == :bridge(bridge) and typing.half_typed is some(entry) {
       <circle class="face" r="24"/>
-      <text class="typed">"{digit}_"</text>
+      <text class="typed">"{entry.toll}_"</text>
     } else if written is some(toll) {
       <g class="coin" key={toll}>
         <circle class="face" r="24"/>

@@ -4,6 +4,7 @@ import ./clicks
 import ./game
 import ./replay
 import ./town { island_name }
+import ./typing
 
 pub view Purse() {
   <section class="panel" aria-label="Tolls">
@@ -27,7 +28,7 @@ pub view Purse() {
 }
 
 fn prompt() -> Text {
-  if game.typed is some(digit) { return "Another digit, or Enter for {digit}" }
+  if typing.half_typed is some(entry) { return "Another digit, or Enter for {entry.toll}" }
   match game.selection {
     :bridge(bridge) if game.is_penciling => "Notes for {game.town.bridges[bridge].name()}"
     :bridge(bridge) => "Toll for {game.town.bridges[bridge].name()}"

@@ -3,6 +3,7 @@ import storage
 import ./game
 import ./notices
 import ./progress { Progress, Record, read_progress }
+import ./typing
 import ./work { Work }
 
 // Only `:unsent` outlasts a crash. It starts from whatever earlier releases left in `:local`.
@@ -63,6 +64,6 @@ fn store(changed: Record) -> Bool {
 
 fn follow_other_tab() {
   if saved_work() == game.work { return }
-  if game.typed is not none { notices.report_dropped_move() }
+  typing.lose_to_other_tab()
   game.load()
 }

@@ -6,11 +6,18 @@ const most_notes = 4
 
 pub type Work { pub readonly sheet: Sheet, pub readonly notes: List<List<Int>> }
 
+// A toll that the player gives a bridge, for good or as a note.
+pub data Entry { bridge: Int, toll: Int, is_note: Bool }
+
 pub fn Work.new(bridge_count: Size) -> Work {
   Work { sheet: Sheet(bridge_count), notes: List.filled(bridge_count, List<Int>()) }
 }
 
 pub fn Work.is_blank(self) -> Bool { self == Work(@notes.size) }
+
+pub fn Work.put(edit self, entry: Entry) {
+  if entry.is_note { @pencil(entry.bridge, entry.toll) } else { @write(entry.bridge, entry.toll) }
+}
 
 // Writing a toll rubs out the notes that it settles.
 pub fn Work.write(edit self, bridge: Int, toll: Int) {
