@@ -2,6 +2,7 @@ import site
 import widgets/tooltips { Tooltips }
 import ./booth { Booth }
 import ./finale { Finale }
+import ./focus
 import ./game
 import ./keys
 import ./ledger { Ledgers }
@@ -23,7 +24,7 @@ view Page() {
     <Masthead/>
     <main>
       <div class="river"><TownMap town={game.town}/></div>
-      <div class="desk" on.focusin={keys.leave_spot()}>
+      <div class="desk" on.focusin={focus.leave_spot()}>
         if game.is_solved {
           <Finale/>
         } else {

@@ -1,4 +1,5 @@
 // The troll, and whatever he has to say about the game.
+import ./clicks
 import ./game
 import ./remarks
 import ./sales
@@ -10,7 +11,7 @@ pub view Booth() {
   <section class="panel" aria-label="The troll">
     <Speech mood={mood()} lines={lines()}/>
     <footer>
-      <button id="ask" class="primary" on.click={ask(event)}>{offer()}</button>
+      <button id="ask" class="primary" on.click={clicks.ask_troll(event)}>{offer()}</button>
       if sales.hints_bought > 0 {
         <small id="debt">"You owe {coins(rising_total(sales.hints_bought))}"</small>
       } else if not sales.has_star {
@@ -18,12 +19,6 @@ pub view Booth() {
       }
     </footer>
   </section>
-}
-
-fn ask(click: PointerEvent) {
-  // The second half of a double click comes before anyone could have read a new price.
-  if click.click_count > 1 and sales.hint is none { return }
-  sales.ask_troll()
 }
 
 fn offer() -> Text {

@@ -1,4 +1,4 @@
-// A double click counts as one click.
+// What the second half of a double click does.
 import random
 import test_tabs { css }
 import ./playing { heading, open_muted, pennyford_tolls, put_all, shown_tolls, text_of }

@@ -1,6 +1,6 @@
 // Playing by the keyboard.
-import browser
 import widgets/shortcuts { Command }
+import ./focus
 import ./game { Selection }
 import ./layout { Point, bridge_center, island_center }
 import ./replay
@@ -21,11 +21,6 @@ pub const commands: List<Command<Action>> = [
 
 var listener = shortcuts.Listener()
 
-// The bridge or island where the player has left the focus.
-var focused_spot: Selection? = none
-
-task hear_clicks { window.on_click(_ => typing.hear_click()) }
-
 pub fn press(event: KeyEvent) {
   if typing.hear_key(event) or game.is_solved { return }
   if @listener.press(event, commands) is some(chosen) {
@@ -43,21 +38,12 @@ pub fn press(event: KeyEvent) {
   } else if direction(event.key) is some(way) {
     move(way)
   } else {
-    if event.key == "Tab" { leave_spot() }
+    if event.key == "Tab" { focus.leave_spot() }
     return
   }
 
   event.prevent_default()
 }
-
-// Moving the focus to a spot picks it, unless a coin is being carried. Another window or a notice
-// only borrows the focus, and giving it back isn't a move.
-pub fn arrive_at(spot: Selection) {
-  if @focused_spot != spot and game.selection is not :coin(_) { game.select(spot) }
-  @focused_spot = spot
-}
-
-pub fn leave_spot() { @focused_spot = none }
 
 fn run(chosen: Action) {
   match chosen {

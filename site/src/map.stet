@@ -1,9 +1,9 @@
 // The map of the town, with a ledger on each island and a place for a toll on each bridge.
 import ./audit { Balance, balance, crossed_from }
 import ./clicks
+import ./focus
 import ./game { Selection }
 import ./journey
-import ./keys
 import ./layout { Point, bridge_center, far_corner, island_center, resting_place }
 import ./peddler { Peddler }
 import ./replay
@@ -70,7 +70,7 @@ view Spot(target: Selection, center: Point, radius: Int, children: view(), ...g)
     role="button"
     tabindex="0"
     aria-pressed={game.selection == target}
-    on.focus={keys.arrive_at(target)}
+    on.focus={focus.arrive_at(target)}
     on.click={clicks.pick(target)}
     on.keydown.enter.prevent={typing.press_enter_on(target)}
     on.keydown.space.prevent={game.pick(target)}

@@ -15,6 +15,7 @@ task follow_the_town {
 
 // The page goes to its top, and then down as far as a short window needs.
 pub fn show_map() {
+  // If a click led here, scrolling moves something else under the pointer before its second half.
   clicks.count_once()
   Window.scroll("html", 0, 0)
   Window.scroll_into_view("map")
