@@ -3,8 +3,8 @@ import ./deduce { difficulty }
 import ./hints { hint_for }
 import ./samples { wearymouth }
 import ./sheet { Sheet }
-import ./splits { possible_splits }
 import ./town { Role, Town }
+import ./ways { possible_ways }
 
 // Counts the answers by trying every walk. It shares no code with the rules or the deductions.
 fn count_walks(town: Town, here: Int, edit crossed: List<Int>, edit owed: List<Int?>) -> Int {
@@ -118,7 +118,7 @@ test "each dry town is as hard as its place in the atlas calls for" {
 // A glance, as the owner defines it. Neighbors count even if their bridge isn't blank.
 fn has_glance(town: Town, sheet: Sheet) -> Bool {
   only_ways = List.filled_by(town.island_count(), island => {
-    ways = possible_splits(town, sheet, island)
+    ways = possible_ways(town, sheet, island)
     if ways.size == 1 { ways[0] } else { [] }
   })
 

@@ -5,8 +5,8 @@ import ./reasons {
 }
 import ./rules { agrees, blank_bridges, is_answer, takings }
 import ./sheet { Sheet }
-import ./splits { Split, is_split_of, is_way, lists_ways, possible_splits, real_tolls_are_a_way }
 import ./town { Town }
+import ./ways { Way, fits_sheet, is_way, lists_ways, possible_ways, real_tolls_are_a_way }
 
 part lemmas/deduce
 
@@ -19,25 +19,25 @@ spec fn is_forced(town: Town, sheet: Sheet, bridge: Int, toll: Int) -> Bool {
   }
 }
 
-// Whether each island's real tolls are among the splits that are listed for it.
-spec fn covers_answer(town: Town, sheet: Sheet, splits: [List<Split>]) -> Bool {
+// Whether each island's real tolls are among the ways that are listed for it.
+spec fn covers_answer(town: Town, sheet: Sheet, ways: [List<Way>]) -> Bool {
   sheet.tolls.size == town.bridges.size
-    and splits.size == town.totals.size
-    and every island, listed in splits {
+    and ways.size == town.totals.size
+    and every island, listed in ways {
       every answer: Sheet {
         every stops: List<Int> {
           if is_answer(town, answer, stops) and agrees(sheet, answer) {
-            any split in listed { is_split_of(town, answer, island, split) }
+            any way in listed { fits_sheet(town, answer, island, way) }
           }
         }
       }
     }
 }
 
-spec fn lists_all_ways(town: Town, sheet: Sheet, splits: [List<Split>]) -> Bool {
+spec fn lists_all_ways(town: Town, sheet: Sheet, ways: [List<Way>]) -> Bool {
   sheet.tolls.size == town.bridges.size
-    and splits.size == town.totals.size
-    and every island, listed in splits { lists_ways(town, sheet, island, listed) }
+    and ways.size == town.totals.size
+    and every island, listed in ways { lists_ways(town, sheet, island, listed) }
 }
 
 spec fn is_sound(town: Town, sheet: Sheet, step: Step) -> Bool {
@@ -69,18 +69,18 @@ pub fn next_step(town: Town, sheet: Sheet) -> Step? {
     is_stuck(town, sheet)
   }
 
-  splits = splits_by_island(town, sheet)
-  var steps = steps_by_matching(town, sheet, splits)
+  ways = ways_by_island(town, sheet)
+  var steps = steps_by_matching(town, sheet, ways)
   for island in 0..town.island_count() {
     invariant every step in steps { is_sound(town, sheet, step) }
     invariant if steps.is_empty() {
       has_no_match(town, sheet) and every earlier in 0..island { has_no_way(town, sheet, earlier) }
     }
 
-    steps.append(steps_from_island(town, sheet, splits, island))
+    steps.append(steps_from_island(town, sheet, ways, island))
   }
 
-  steps.min_by(step => effort(town, splits, step))
+  steps.min_by(step => effort(town, ways, step))
 }
 
 // Those of some earlier steps whose reasons still give their tolls.
@@ -92,15 +92,15 @@ pub fn steps_that_stand(town: Town, sheet: Sheet, steps: [Step]) -> List<Step> {
     result.has(step) == (steps.has(step) and gives_its_toll(town, sheet, step))
   }
 
-  // This is asked after every move, and listing the splits is slow.
+  // This is asked after every move, and listing the ways is slow.
   if steps.is_empty() { return [] }
 
-  splits = splits_by_island(town, sheet)
-  steps.filter(step => stands(town, sheet, splits, step))
+  ways = ways_by_island(town, sheet)
+  steps.filter(step => stands(town, sheet, ways, step))
 }
 
-fn stands(town: Town, sheet: Sheet, splits: [List<Split>], step: Step) -> Bool {
-  proved require covers_answer(town, sheet, splits), lists_all_ways(town, sheet, splits)
+fn stands(town: Town, sheet: Sheet, ways: [List<Way>], step: Step) -> Bool {
+  proved require covers_answer(town, sheet, ways), lists_all_ways(town, sheet, ways)
   proved require 0 <= step.bridge < town.bridges.size, 1 <= step.toll <= town.bridges.size
   claim result == gives_its_toll(town, sheet, step)
 
@@ -109,25 +109,25 @@ fn stands(town: Town, sheet: Sheet, splits: [List<Split>], step: Step) -> Bool {
     :last_bridge(island) => ends.touches(island)
       and sheet.tolls[step.bridge] is none
       and blank_bridges(town, sheet, island).all(blank => blank == step.bridge)
-      and leaves(town, sheet, splits, island, step.toll)
+      and leaves(town, sheet, ways, island, step.toll)
     :only_way(island) =>
-      ends.touches(island) and only_way(town, sheet, splits, island, step.toll) == step.bridge
-    :only_match => only_match(town, sheet, splits, step.bridge) == step.toll
+      ends.touches(island) and only_way(town, sheet, ways, island, step.toll) == step.bridge
+    :only_match => only_match(town, sheet, ways, step.bridge) == step.toll
   }
 }
 
-fn leaves(town: Town, sheet: Sheet, splits: [List<Split>], island: Int, toll: Int) -> Bool {
-  proved require lists_all_ways(town, sheet, splits), 0 <= island < splits.size
+fn leaves(town: Town, sheet: Sheet, ways: [List<Way>], island: Int, toll: Int) -> Bool {
+  proved require lists_all_ways(town, sheet, ways), 0 <= island < ways.size
   claim result == is_left_over(town, sheet, island, toll)
 
   if town.totals[island] is some(total) { return toll == total - takings(town, sheet, island) }
 
-  proof list_shows_what_an_island_takes(town, sheet, island, splits[island], toll)
-  not sheet.has(toll) and can_take(splits[island], toll) and must_take(splits[island], toll)
+  proof list_shows_what_an_island_takes(town, sheet, island, ways[island], toll)
+  not sheet.has(toll) and can_take(ways[island], toll) and must_take(ways[island], toll)
 }
 
-fn steps_by_matching(town: Town, sheet: Sheet, splits: [List<Split>]) -> List<Step> {
-  proved require covers_answer(town, sheet, splits), lists_all_ways(town, sheet, splits)
+fn steps_by_matching(town: Town, sheet: Sheet, ways: [List<Way>]) -> List<Step> {
+  proved require covers_answer(town, sheet, ways), lists_all_ways(town, sheet, ways)
   claim every step in result { is_sound(town, sheet, step) }
   claim if result.is_empty() { has_no_match(town, sheet) }
 
@@ -135,16 +135,16 @@ fn steps_by_matching(town: Town, sheet: Sheet, splits: [List<Split>]) -> List<St
   for bridge in 0..town.bridges.size {
     invariant every step in steps { is_sound(town, sheet, step) }
 
-    toll = only_match(town, sheet, splits, bridge) else continue
-    steps.push(Step { bridge, toll, reason: plainest_reason(town, sheet, splits, bridge, toll) })
+    toll = only_match(town, sheet, ways, bridge) else continue
+    steps.push(Step { bridge, toll, reason: plainest_reason(town, sheet, ways, bridge, toll) })
   }
 
   steps
 }
 
-fn steps_from_island(town: Town, sheet: Sheet, splits: [List<Split>], island: Int) -> List<Step> {
-  proved require covers_answer(town, sheet, splits), lists_all_ways(town, sheet, splits)
-  proved require 0 <= island < splits.size
+fn steps_from_island(town: Town, sheet: Sheet, ways: [List<Way>], island: Int) -> List<Step> {
+  proved require covers_answer(town, sheet, ways), lists_all_ways(town, sheet, ways)
+  proved require 0 <= island < ways.size
   claim every step in result { is_sound(town, sheet, step) }
   claim if result.is_empty() { has_no_way(town, sheet, island) }
 
@@ -156,78 +156,78 @@ fn steps_from_island(town: Town, sheet: Sheet, splits: [List<Split>], island: In
       }
     }
 
-    bridge = only_way(town, sheet, splits, island, toll) else continue
+    bridge = only_way(town, sheet, ways, island, toll) else continue
     steps.push(Step { bridge, toll, reason: :only_way(island) })
   }
 
   steps
 }
 
-fn splits_by_island(town: Town, sheet: Sheet) -> List<List<Split>> {
+fn ways_by_island(town: Town, sheet: Sheet) -> List<List<Way>> {
   require sheet.tolls.size == town.bridges.size
   claim covers_answer(town, sheet, result) and lists_all_ways(town, sheet, result)
 
-  List.filled_by(town.island_count(), island => possible_splits(town, sheet, island))
+  List.filled_by(town.island_count(), island => possible_ways(town, sheet, island))
 }
 
-// The tolls that an island with these splits could still be given, in rising order.
-pub fn open_tolls(sheet: Sheet, splits: [Split]) -> List<Int> {
+// The tolls that an island with these ways could still be given, in rising order.
+pub fn open_tolls(sheet: Sheet, ways: [Way]) -> List<Int> {
   claim result == range_list(1, sheet.tolls.size + 1)
-    .filter(toll => not sheet.has(toll) and splits.any(split => split.has(toll)))
+    .filter(toll => not sheet.has(toll) and ways.any(way => way.has(toll)))
 
   var open = List<Int>()
   for toll in 1..=sheet.tolls.size {
-    if not sheet.has(toll) and can_take(splits, toll) { open.push(toll) }
+    if not sheet.has(toll) and can_take(ways, toll) { open.push(toll) }
   }
 
   open
 }
 
-fn can_take(splits: [Split], toll: Int) -> Bool { splits.any(split => split.has(toll)) }
+fn can_take(ways: [Way], toll: Int) -> Bool { ways.any(way => way.has(toll)) }
 
-fn must_take(splits: [Split], toll: Int) -> Bool { splits.all(split => split.has(toll)) }
+fn must_take(ways: [Way], toll: Int) -> Bool { ways.all(way => way.has(toll)) }
 
-fn can_go_on(town: Town, sheet: Sheet, splits: [List<Split>], bridge: Int, toll: Int) -> Bool {
-  require 0 <= bridge < town.bridges.size == sheet.tolls.size, splits.size == town.totals.size
+fn can_go_on(town: Town, sheet: Sheet, ways: [List<Way>], bridge: Int, toll: Int) -> Bool {
+  require 0 <= bridge < town.bridges.size == sheet.tolls.size, ways.size == town.totals.size
 
   ends = town.bridges[bridge]
   sheet.tolls[bridge] is none
     and not sheet.has(toll)
-    and can_take(splits[ends.a], toll)
-    and can_take(splits[ends.b], toll)
+    and can_take(ways[ends.a], toll)
+    and can_take(ways[ends.b], toll)
 }
 
 // The bridge's toll, if only one can go on it.
-fn only_match(town: Town, sheet: Sheet, splits: [List<Split>], bridge: Int) -> Int? {
-  proved require covers_answer(town, sheet, splits), 0 <= bridge < town.bridges.size
-  proved require lists_all_ways(town, sheet, splits)
+fn only_match(town: Town, sheet: Sheet, ways: [List<Way>], bridge: Int) -> Int? {
+  proved require covers_answer(town, sheet, ways), 0 <= bridge < town.bridges.size
+  proved require lists_all_ways(town, sheet, ways)
   claim if result is some(toll) { is_forced(town, sheet, bridge, toll) }
   claim every toll: Int { (result == toll) == is_only_match(town, sheet, bridge, toll) }
 
-  proof lists_show_what_suits(town, sheet, splits)
-  found = try only(1, town.last_toll() + 1, toll => can_go_on(town, sheet, splits, bridge, toll))
-  proof only_match_is_forced(town, sheet, splits, bridge, found)
+  proof lists_show_what_suits(town, sheet, ways)
+  found = try only(1, town.last_toll() + 1, toll => can_go_on(town, sheet, ways, bridge, toll))
+  proof only_match_is_forced(town, sheet, ways, bridge, found)
   found
 }
 
 // The toll's bridge, if the island needs that toll and it can go on only one of the bridges there.
-fn only_way(town: Town, sheet: Sheet, splits: [List<Split>], island: Int, toll: Int) -> Int? {
-  proved require covers_answer(town, sheet, splits), 0 <= island < splits.size
-  proved require lists_all_ways(town, sheet, splits)
+fn only_way(town: Town, sheet: Sheet, ways: [List<Way>], island: Int, toll: Int) -> Int? {
+  proved require covers_answer(town, sheet, ways), 0 <= island < ways.size
+  proved require lists_all_ways(town, sheet, ways)
   require 1 <= toll <= town.bridges.size
   claim if result is some(bridge) { is_forced(town, sheet, bridge, toll) }
   claim every bridge: Int {
     (result == bridge) == is_only_way(town, sheet, island, bridge, toll)
   }
 
-  proof lists_show_what_suits(town, sheet, splits)
-  proof list_shows_what_an_island_takes(town, sheet, island, splits[island], toll)
-  if not must_take(splits[island], toll) { return none }
+  proof lists_show_what_suits(town, sheet, ways)
+  proof list_shows_what_an_island_takes(town, sheet, island, ways[island], toll)
+  if not must_take(ways[island], toll) { return none }
   found = try only(0, town.bridges.size, bridge => {
-    town.bridges[bridge].touches(island) and can_go_on(town, sheet, splits, bridge, toll)
+    town.bridges[bridge].touches(island) and can_go_on(town, sheet, ways, bridge, toll)
   })
 
-  proof only_way_is_forced(town, sheet, splits, island, found, toll)
+  proof only_way_is_forced(town, sheet, ways, island, found, toll)
   found
 }
 
@@ -258,14 +258,8 @@ fn only(from: Int, to: Int, passes: pure fn(Int) -> Bool) -> Int? {
 
 // A last blank bridge is easier to follow than a comparison of two islands, so it's given where it
 // applies. A smudged island can have several ways, though, even with just one bridge blank.
-fn plainest_reason(
-  town: Town,
-  sheet: Sheet,
-  splits: [List<Split>],
-  bridge: Int,
-  toll: Int,
-) -> Reason {
-  proved require lists_all_ways(town, sheet, splits), 0 <= bridge < town.bridges.size
+fn plainest_reason(town: Town, sheet: Sheet, ways: [List<Way>], bridge: Int, toll: Int) -> Reason {
+  proved require lists_all_ways(town, sheet, ways), 0 <= bridge < town.bridges.size
   proved require sheet.tolls[bridge] is none
   claim result is :only_match
     or (result is :last_bridge(island)
@@ -273,23 +267,23 @@ fn plainest_reason(
       and (town.totals[island] is not none or needs(town, sheet, island, toll)))
 
   for island in [town.bridges[bridge].a, town.bridges[bridge].b] {
-    if town.is_smudged(island) and not must_take(splits[island], toll) { continue }
+    if town.is_smudged(island) and not must_take(ways[island], toll) { continue }
     if blank_bridges(town, sheet, island).size == 1 { return :last_bridge(island) }
   }
 
   :only_match
 }
 
-// About how many splits a person has to think through to see the step.
-fn effort(town: Town, splits: [List<Split>], step: Step) -> Int {
+// About how many ways a person has to think through to see the step.
+fn effort(town: Town, ways: [List<Way>], step: Step) -> Int {
   ends = town.bridges[step.bridge]
   match step.reason {
     :last_bridge(_) => 1
-    :only_match => splits[ends.a].size + splits[ends.b].size
+    :only_match => ways[ends.a].size + ways[ends.b].size
     :only_way(island) => {
       neighbors = town.bridges_at(island).map(bridge => town.bridges[bridge].across_from(island))
-      splits[island].size
-        + neighbors.filter(other => not ends.touches(other)).sum(other => splits[other].size)
+      ways[island].size
+        + neighbors.filter(other => not ends.touches(other)).sum(other => ways[other].size)
     }
   }
 }

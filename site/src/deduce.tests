@@ -17,9 +17,9 @@ test "a subtraction comes before anything harder" {
 }
 
 test "toll 1 leaves the start toward the only neighbor that can take it" {
-  splits = splits_by_island(ladder(), Sheet(7))
-  expect only_way(ladder(), Sheet(7), splits, 1, 1) == 3
-  expect only_way(ladder(), Sheet(7), splits, 1, 2) is none
+  ways = ways_by_island(ladder(), Sheet(7))
+  expect only_way(ladder(), Sheet(7), ways, 1, 1) == 3
+  expect only_way(ladder(), Sheet(7), ways, 1, 2) is none
 }
 
 test "a smudged island's last blank bridge is settled only once the island has one way" {
@@ -31,7 +31,7 @@ test "a smudged island's last blank bridge is settled only once the island has o
   expect next_step(wearymouth(), one_way) == step
 }
 
-// That is, two neighbors with one split each.
+// That is, two neighbors with one way each.
 const effort_of_a_glance = 2
 
 // How much thought a town takes, beyond the steps that can be seen at a glance. atlas.tests
@@ -39,7 +39,7 @@ const effort_of_a_glance = 2
 pub fn difficulty(town: Town) -> Int {
   var sheet = Sheet(town.bridges.size), total = 0
   while next_step(town, sheet) is some(step) {
-    total += max(0, effort(town, splits_by_island(town, sheet), step) - effort_of_a_glance)
+    total += max(0, effort(town, ways_by_island(town, sheet), step) - effort_of_a_glance)
     sheet.write(step.bridge, step.toll)
   }
 

@@ -3,7 +3,7 @@ import random { Rng }
 import ./puzzle { Puzzle }
 import ./town { Bridge, Town }
 
-// A fourth visit would give an island more splits than a person can think through.
+// A fourth visit would give an island more ways than a person can think through.
 const most_visits = 3
 
 pub data Plan {

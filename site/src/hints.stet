@@ -7,9 +7,9 @@ import ./puzzle { Puzzle }
 import ./reasons { Step, gives_its_toll, is_justified, is_last_blank, is_left_over, is_only_way }
 import ./rules { agrees, blank_bridges, written_at }
 import ./sheet { Sheet }
-import ./splits { Split, possible_splits }
 import ./town { Town, island_name }
-import ./wording { numbers_text, pairing_rule, runs_text, shared_terms, split_text }
+import ./ways { Way, possible_ways }
+import ./wording { numbers_text, pairing_rule, runs_text, shared_terms, way_text }
 
 part lemmas/hints
 
@@ -209,32 +209,32 @@ fn subtraction(town: Town, sheet: Sheet, island: Int, total: Int, step: Step) ->
 
 // Says how an island's tolls pair up, and what that leaves possible.
 fn account(town: Town, sheet: Sheet, island: Int) -> Text {
-  splits = possible_splits(town, sheet, island)
-  total = town.totals[island] else return smudged_account(town, sheet, island, splits)
-  options = match splits.size {
-    1 => "can only be {ways_text(town, island, splits)}"
-    2 | 3 => "can be {ways_text(town, island, splits)}"
-    else => "can be made in {splits.size} ways, whose unplaced tolls are {runs_text(open_tolls(sheet, splits))}"
+  ways = possible_ways(town, sheet, island)
+  total = town.totals[island] else return smudged_account(town, sheet, island, ways)
+  options = match ways.size {
+    1 => "can only be {ways_text(town, island, ways)}"
+    2 | 3 => "can be {ways_text(town, island, ways)}"
+    else => "can be made in {ways.size} ways, whose unplaced tolls are {runs_text(open_tolls(sheet, ways))}"
   }
 
   "{pairing_rule(town, island)} Its {total} {options}."
 }
 
-fn smudged_account(town: Town, sheet: Sheet, island: Int, splits: [Split]) -> Text {
-  options = match splits.size {
+fn smudged_account(town: Town, sheet: Sheet, island: Int, ways: [Way]) -> Text {
+  options = match ways.size {
     0 => "no way fits the map"
-    1 => "the only way that fits the map is {ways_text(town, island, splits)}"
-    2 | 3 => "to fit the map it must be {ways_text(town, island, splits)}"
+    1 => "the only way that fits the map is {ways_text(town, island, ways)}"
+    2 | 3 => "to fit the map it must be {ways_text(town, island, ways)}"
     else => {
-      shared = shared_terms(town, island, splits)
+      shared = shared_terms(town, island, ways)
       core = if shared.is_empty() { "" } else { ", each with {shared.join(" and ")}" }
-      "{splits.size} ways fit the map{core}. Their unplaced tolls are {runs_text(open_tolls(sheet, splits))}"
+      "{ways.size} ways fit the map{core}. Their unplaced tolls are {runs_text(open_tolls(sheet, ways))}"
     }
   }
 
   "{pairing_rule(town, island)} Its ledger is smudged, but {options}."
 }
 
-fn ways_text(town: Town, island: Int, splits: [Split]) -> Text {
-  splits.map(split => split_text(town, island, split)).join(", or ")
+fn ways_text(town: Town, island: Int, ways: [Way]) -> Text {
+  ways.map(way => way_text(town, island, way)).join(", or ")
 }

@@ -8,8 +8,8 @@ import ./playing { choose, erase, open_muted, put, shown_tolls, text_of }
 import ./puzzle { Puzzle }
 import ./reasons { Step }
 import ./samples { sheet_of }
-import ./splits { possible_splits }
 import ./town { Town, island_name }
+import ./ways { possible_ways }
 
 with test_tabs
 
@@ -19,7 +19,7 @@ data Paid { hint: Hint, toll: Int, is_explained: Bool = false }
 fn suits(town: Town, tolls: [Int], bridge: Int, toll: Int) -> Bool {
   ends = town.bridges[bridge]
   tolls[bridge] == 0 and not tolls.has(toll) and [ends.a, ends.b].all(island => {
-    possible_splits(town, sheet_of(tolls), island).any(way => way.has(toll))
+    possible_ways(town, sheet_of(tolls), island).any(way => way.has(toll))
   })
 }
 
@@ -30,12 +30,11 @@ fn reason_gives_toll(town: Town, tolls: [Int], step: Step) -> Bool {
       if bridges.filter(bridge => tolls[bridge] == 0) != [step.bridge] { return false }
       filled = bridges.map(bridge => if bridge == step.bridge { step.toll } else { tolls[bridge] })
       total = town.totals[island]
-        else return possible_splits(town, sheet_of(tolls), island) == [filled.sorted()]
+        else return possible_ways(town, sheet_of(tolls), island) == [filled.sorted()]
 
       filled.sum() == total
     }
-    :only_way(island) => possible_splits(town, sheet_of(tolls), island)
-        .all(way => way.has(step.toll))
+    :only_way(island) => possible_ways(town, sheet_of(tolls), island).all(way => way.has(step.toll))
       and town.bridges_at(island).filter(bridge => suits(town, tolls, bridge, step.toll))
         == [step.bridge]
     :only_match => List

@@ -35,8 +35,8 @@ pub fn press(event: KeyEvent) {
     typing.type_digit(digit)
   } else if event.key == "Delete" {
     game.erase()
-  } else if direction(event.key) is some(way) {
-    move(way)
+  } else if direction_of(event.key) is some(direction) {
+    move(direction)
   } else {
     if event.key == "Tab" { focus.leave_spot() }
     return
@@ -57,7 +57,7 @@ fn run(chosen: Action) {
   }
 }
 
-table direction(key: Str) -> Point? {
+table direction_of(key: Str) -> Point? {
   "ArrowLeft"  => Point { x: -1.0, y: 0.0 }
   "ArrowRight" => Point { x: 1.0, y: 0.0 }
   "ArrowUp"    => Point { x: 0.0, y: -1.0 }
@@ -89,11 +89,11 @@ fn spots() -> List<Spot> {
 
 // Goes to the nearest island or bridge in a straight line. With neither picked, it goes to the
 // start.
-fn move(way: Point) {
+fn move(direction: Point) {
   all = spots()
   from =
     all.first_where(spot => spot.target == game.selection) else return go_to(all[game.town.start])
-  ahead = all.filter(spot => from.center.faces(spot.center, way))
+  ahead = all.filter(spot => from.center.faces(spot.center, direction))
   if ahead.min_by(spot => from.center.distance_to(spot.center)) is some(next) { go_to(next) }
 }
 

@@ -16,10 +16,10 @@ pub fn Point.toward(self, other: Point, fraction: F64) -> Point {
 
 pub fn Point.distance_to(self, other: Point) -> F64 { (other.x - @x).hypot(other.y - @y) }
 
-// Whether `other` is straight ahead, for someone who looks along `way`.
-pub fn Point.faces(self, other: Point, way: Point) -> Bool {
+// Whether `other` is straight ahead, for someone who looks along `direction`.
+pub fn Point.faces(self, other: Point, direction: Point) -> Bool {
   (across, down) = (other.x - @x, other.y - @y)
-  across * way.y == down * way.x and across * way.x + down * way.y > 0.0
+  across * direction.y == down * direction.x and across * direction.x + down * direction.y > 0.0
 }
 
 // In degrees, clockwise from east.

@@ -1,9 +1,9 @@
 // The ledger of the island that's picked, or of the two at the ends of the bridge that's picked.
 import ./game
 import ./rules { blank_bridges }
-import ./splits { possible_splits }
 import ./town { island_name }
-import ./wording { pairing_rule, split_text }
+import ./ways { possible_ways }
+import ./wording { pairing_rule, way_text }
 
 // A longer list would be no help to anyone.
 const most_ways_listed = 12
@@ -56,17 +56,17 @@ fn sum_text(island: Int) -> Text {
 }
 
 view Ways(island: Int) {
-  live splits = possible_splits(game.town, game.sheet, island)
+  live ways = possible_ways(game.town, game.sheet, island)
 
   <ul class="ways" aria-label="Ways to make {island_name(island)}’s total">
-    if @splits.is_empty() and game.town.is_smudged(island) {
+    if @ways.is_empty() and game.town.is_smudged(island) {
       <li>"No way fits the tolls that you’ve placed."</li>
-    } else if @splits.is_empty() {
+    } else if @ways.is_empty() {
       <li class="danger">"It can’t add up with the tolls that you’ve placed."</li>
-    } else if @splits.size > most_ways_listed {
-      <li>"There are still {@splits.size} ways. Try a quieter island."</li>
+    } else if @ways.size > most_ways_listed {
+      <li>"There are still {@ways.size} ways. Try a quieter island."</li>
     } else {
-      for index, split in @splits key index { <li>{split_text(game.town, island, split)}</li> }
+      for index, way in @ways key index { <li>{way_text(game.town, island, way)}</li> }
     }
   </ul>
 }

@@ -81,7 +81,7 @@ test "so they are in each capital, for the bridge that has the most ways listed"
   town = place.puzzle().town
   fullest = town.bridges.max_by(ends => {
     [ends.a, ends.b]
-      .map(island => possible_splits(town, Sheet(town.last_toll()), island))
+      .map(island => possible_ways(town, Sheet(town.last_toll()), island))
       .sum(ways => if ways.size > most_ways_listed { 0 } else { ways.flatten().size })
   })
 

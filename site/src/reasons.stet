@@ -2,8 +2,8 @@
 import json { Json }
 import ./rules { written_at }
 import ./sheet { Sheet }
-import ./splits { Split, is_way }
 import ./town { Town }
+import ./ways { Way, is_way }
 
 pub type Reason =
   // The island has one blank bridge, which takes what's left of its total. If that's smudged, it
@@ -90,11 +90,11 @@ pub spec fn suits(town: Town, sheet: Sheet, bridge: Int, toll: Int) -> Bool {
 }
 
 pub spec fn could_take(town: Town, sheet: Sheet, island: Int, toll: Int) -> Bool {
-  any split: Split { is_way(town, sheet, island, split) and split.has(toll) }
+  any way: Way { is_way(town, sheet, island, way) and way.has(toll) }
 }
 
 pub spec fn needs(town: Town, sheet: Sheet, island: Int, toll: Int) -> Bool {
-  every split: Split {
-    if is_way(town, sheet, island, split) { split.has(toll) }
+  every way: Way {
+    if is_way(town, sheet, island, way) { way.has(toll) }
   }
 }

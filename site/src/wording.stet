@@ -1,6 +1,6 @@
 // How the hints and the ledgers speak of an island's tolls.
-import ./splits { Split }
 import ./town { Town, island_name }
+import ./ways { Way }
 
 pub fn pairing_rule(town: Town, island: Int) -> Text {
   name = island_name(island)
@@ -15,24 +15,24 @@ pub fn pairing_rule(town: Town, island: Int) -> Text {
   }
 }
 
-// Writes a split with a term for each visit, as in "1 + (4+5)".
-pub fn split_text(town: Town, island: Int, split: [Int]) -> Text {
-  split_terms(town, island, split).join(" + ")
+// Writes a way with a term for each visit, as in "1 + (4+5)".
+pub fn way_text(town: Town, island: Int, way: [Int]) -> Text {
+  way_terms(town, island, way).join(" + ")
 }
 
-// The terms that all of these splits have.
-pub fn shared_terms(town: Town, island: Int, splits: [Split]) -> List<Text> {
-  ways = splits.map(split => split_terms(town, island, split))
-  first = ways.first() else return []
-  first.filter(term => ways.all(way => way.has(term)))
+// The terms that all of these ways have.
+pub fn shared_terms(town: Town, island: Int, ways: [Way]) -> List<Text> {
+  terms_by_way = ways.map(way => way_terms(town, island, way))
+  first = terms_by_way.first() else return []
+  first.filter(term => terms_by_way.all(terms => terms.has(term)))
 }
 
-fn split_terms(town: Town, island: Int, split: [Int]) -> List<Text> {
+fn way_terms(town: Town, island: Int, way: [Int]) -> List<Text> {
   from = if island == town.start { 1 } else { 0 }
-  to = if island == town.finish { split.size - 1 } else { split.size }
-  var terms = split[..from].map(toll => "{toll}")
-  for pair in split[from..to].chunks(2) { terms.push("({pair[0]}+{pair[1]})") }
-  terms.append(split[to..].map(toll => "{toll}"))
+  to = if island == town.finish { way.size - 1 } else { way.size }
+  var terms = way[..from].map(toll => "{toll}")
+  for pair in way[from..to].chunks(2) { terms.push("({pair[0]}+{pair[1]})") }
+  terms.append(way[to..].map(toll => "{toll}"))
   terms
 }
 

@@ -1,12 +1,12 @@
 import ./atlas { Place }
 import ./samples { bow_tie, ladder }
 import ./sheet { Sheet }
-import ./splits { possible_splits }
+import ./ways { possible_ways }
 
-expect split_text(ladder(), 2, [5, 6]) == "(5+6)"
-expect split_text(ladder(), 1, [1, 4, 5]) == "1 + (4+5)"
-expect split_text(ladder(), 4, [1, 2, 7]) == "(1+2) + 7"
-expect split_text(bow_tie(), 1, [1, 3, 4, 7]) == "1 + (3+4) + 7"
+expect way_text(ladder(), 2, [5, 6]) == "(5+6)"
+expect way_text(ladder(), 1, [1, 4, 5]) == "1 + (4+5)"
+expect way_text(ladder(), 4, [1, 2, 7]) == "(1+2) + 7"
+expect way_text(bow_tie(), 1, [1, 3, 4, 7]) == "1 + (3+4) + 7"
 expect runs_text([2, 3, 4, 5, 9, 11, 12]) == "2–5, 9, 11–12"
 
 expect pairing_rule(bow_tie(), 1)
@@ -48,7 +48,7 @@ test "the ways that are shown are those that trying every set of tolls finds" {
     found = choices(size, town.bridges.size)
       .filter(tolls => total is none or tolls.sum() == total)
       .filter_map(tolls => visits(town, island, tolls))
-    splits = possible_splits(town, Sheet(town.bridges.size), island)
-    expect splits.map(split => split_text(town, island, split)).sorted() == found.sorted()
+    ways = possible_ways(town, Sheet(town.bridges.size), island)
+    expect ways.map(way => way_text(town, island, way)).sorted() == found.sorted()
   }
 }

@@ -4,32 +4,26 @@ part of deduce
 proof fn real_toll_can_go_on(
   town: Town,
   sheet: Sheet,
-  splits: [List<Split>],
+  ways: [List<Way>],
   answer: Sheet,
   stops: List<Int>,
   bridge: Int,
 ) {
-  require covers_answer(town, sheet, splits), is_answer(town, answer, stops), agrees(sheet, answer)
+  require covers_answer(town, sheet, ways), is_answer(town, answer, stops), agrees(sheet, answer)
   require 0 <= bridge < town.bridges.size, sheet.tolls[bridge] is none
-  claim answer.tolls[bridge] is some(toll) and can_go_on(town, sheet, splits, bridge, toll)
+  claim answer.tolls[bridge] is some(toll) and can_go_on(town, sheet, ways, bridge, toll)
 
-  // Each end's real split is listed, and has this toll. Without these steps, the proof is slow.
+  // Each end's real way is listed, and has this toll. Without these steps, the proof is slow.
   ends = town.bridges[bridge]
-  prove any split in splits[ends.a] { is_split_of(town, answer, ends.a, split) }
-  prove any split in splits[ends.b] { is_split_of(town, answer, ends.b, split) }
+  prove any way in ways[ends.a] { fits_sheet(town, answer, ends.a, way) }
+  prove any way in ways[ends.b] { fits_sheet(town, answer, ends.b, way) }
 }
 
-proof fn only_match_is_forced(
-  town: Town,
-  sheet: Sheet,
-  splits: [List<Split>],
-  bridge: Int,
-  toll: Int,
-) {
-  require covers_answer(town, sheet, splits), 0 <= bridge < town.bridges.size
-  require can_go_on(town, sheet, splits, bridge, toll)
+proof fn only_match_is_forced(town: Town, sheet: Sheet, ways: [List<Way>], bridge: Int, toll: Int) {
+  require covers_answer(town, sheet, ways), 0 <= bridge < town.bridges.size
+  require can_go_on(town, sheet, ways, bridge, toll)
   require every other in 1..=town.bridges.size {
-    if can_go_on(town, sheet, splits, bridge, other) { other == toll }
+    if can_go_on(town, sheet, ways, bridge, other) { other == toll }
   }
 
   claim is_forced(town, sheet, bridge, toll)
@@ -39,24 +33,24 @@ proof fn only_match_is_forced(
       if is_answer(town, answer, stops) and agrees(sheet, answer) { answer.tolls[bridge] == toll }
     }
   } by {
-    real_toll_can_go_on(town, sheet, splits, answer, stops, bridge)
+    real_toll_can_go_on(town, sheet, ways, answer, stops, bridge)
   }
 }
 
 proof fn only_way_is_forced(
   town: Town,
   sheet: Sheet,
-  splits: [List<Split>],
+  ways: [List<Way>],
   island: Int,
   bridge: Int,
   toll: Int,
 ) {
-  require covers_answer(town, sheet, splits), 0 <= bridge < town.bridges.size
-  require 0 <= island < splits.size, 1 <= toll <= town.bridges.size
-  require can_go_on(town, sheet, splits, bridge, toll)
-  require every split in splits[island] { split.has(toll) }
+  require covers_answer(town, sheet, ways), 0 <= bridge < town.bridges.size
+  require 0 <= island < ways.size, 1 <= toll <= town.bridges.size
+  require can_go_on(town, sheet, ways, bridge, toll)
+  require every way in ways[island] { way.has(toll) }
   require every other in 0..town.bridges.size {
-    if town.bridges[other].touches(island) and can_go_on(town, sheet, splits, other, toll) {
+    if town.bridges[other].touches(island) and can_go_on(town, sheet, ways, other, toll) {
       other == bridge
     }
   }
@@ -73,7 +67,7 @@ proof fn only_way_is_forced(
     // The toll's real bridge is at this island and can take it, so it's the one that was found.
     if answer.bridge_with(toll) is some(real) {
       prove town.bridges[real].touches(island)
-      real_toll_can_go_on(town, sheet, splits, answer, stops, real)
+      real_toll_can_go_on(town, sheet, ways, answer, stops, real)
     }
   }
 }
@@ -82,7 +76,7 @@ proof fn list_shows_what_an_island_takes(
   town: Town,
   sheet: Sheet,
   island: Int,
-  listed: [Split],
+  listed: [Way],
   toll: Int,
 ) {
   require lists_ways(town, sheet, island, listed)
@@ -90,15 +84,15 @@ proof fn list_shows_what_an_island_takes(
   claim must_take(listed, toll) == needs(town, sheet, island, toll)
 }
 
-proof fn lists_show_what_suits(town: Town, sheet: Sheet, splits: [List<Split>]) {
-  require lists_all_ways(town, sheet, splits)
+proof fn lists_show_what_suits(town: Town, sheet: Sheet, ways: [List<Way>]) {
+  require lists_all_ways(town, sheet, ways)
   claim every bridge, ends in town.bridges {
     every toll in 1..=town.bridges.size {
-      can_go_on(town, sheet, splits, bridge, toll) == suits(town, sheet, bridge, toll)
+      can_go_on(town, sheet, ways, bridge, toll) == suits(town, sheet, bridge, toll)
     }
   } by {
-    list_shows_what_an_island_takes(town, sheet, ends.a, splits[ends.a], toll)
-    list_shows_what_an_island_takes(town, sheet, ends.b, splits[ends.b], toll)
+    list_shows_what_an_island_takes(town, sheet, ends.a, ways[ends.a], toll)
+    list_shows_what_an_island_takes(town, sheet, ends.b, ways[ends.b], toll)
   }
 }
 
@@ -122,8 +116,8 @@ proof fn real_toll_suits(
 
 proof fn more_tolls_leave_fewer_ways(town: Town, sheet: Sheet, fuller: Sheet, island: Int) {
   require agrees(sheet, fuller)
-  claim every split: Split {
-    if is_way(town, fuller, island, split) { is_way(town, sheet, island, split) }
+  claim every way: Way {
+    if is_way(town, fuller, island, way) { is_way(town, sheet, island, way) }
   }
 }
 

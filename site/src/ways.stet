@@ -1,5 +1,5 @@
-// A split is one way to make up an island's total, with a toll for each of its bridges. If the
-// ledger is smudged, a split can add up to anything.
+// A way is a set of tolls that makes up an island's total, with one for each of its bridges. If the
+// ledger is smudged, a way can add up to anything.
 //
 // A peddler who arrives by toll n leaves by toll n + 1, so an island's tolls come in consecutive
 // pairs. There are two exceptions. At the start, toll 1 has no arrival before it, and at the
@@ -8,13 +8,13 @@ import ./rules { agrees, is_answer }
 import ./sheet { Sheet }
 import ./town { Town }
 
-part lemmas/splits
+part lemmas/ways
 
 // Its tolls are in rising order.
-pub type Split = List<Int>
+pub type Way = List<Int>
 
-// The splits of an island that are still possible, given what's written on the sheet.
-pub fn possible_splits(town: Town, sheet: Sheet, island: Int) -> List<Split> {
+// The ways of an island that are still possible, given what's written on the sheet.
+pub fn possible_ways(town: Town, sheet: Sheet, island: Int) -> List<Way> {
   require sheet.tolls.size == town.bridges.size, 0 <= island < town.totals.size
 
   // The island's real tolls are never ruled out, whether it's the start, the finish, both or
@@ -22,47 +22,48 @@ pub fn possible_splits(town: Town, sheet: Sheet, island: Int) -> List<Split> {
   claim every answer: Sheet {
     every stops: List<Int> {
       if is_answer(town, answer, stops) and agrees(sheet, answer) {
-        any split in result { is_split_of(town, answer, island, split) }
+        any way in result { fits_sheet(town, answer, island, way) }
       }
     }
   }
 
   // The list has each way that's open, once, and nothing else.
   claim lists_ways(town, sheet, island, result)
-  claim result.all_distinct(split => split)
+  claim result.all_distinct(way => way)
 
-  // No split repeats a toll, or has one that the peddler never paid.
-  claim every split in result { rises_within(split, 1, town.bridges.size) }
+  // No way repeats a toll, or has one that the peddler never paid.
+  claim every way in result { rises_within(way, 1, town.bridges.size) }
 
-  all_splits(town, island).filter(split => fits(town, sheet, island, split))
+  all_ways(town, island).filter(way => fits(town, sheet, island, way))
 }
 
-pub spec fn lists_ways(town: Town, sheet: Sheet, island: Int, listed: [Split]) -> Bool {
-  has_no_others = every split in listed { is_way(town, sheet, island, split) }
-  has_no_others and every split: Split {
-    if is_way(town, sheet, island, split) { listed.has(split) }
+pub spec fn lists_ways(town: Town, sheet: Sheet, island: Int, listed: [Way]) -> Bool {
+  has_no_others = every way in listed { is_way(town, sheet, island, way) }
+  has_no_others and every way: Way {
+    if is_way(town, sheet, island, way) { listed.has(way) }
   }
 }
 
-// Whether a split is open to someone who looks only at the sheet and this island's ledger.
-pub spec fn is_way(town: Town, sheet: Sheet, island: Int, split: [Int]) -> Bool {
-  makes_up(town, island, split) and is_split_of(town, sheet, island, split)
+// Whether these tolls are a way that's open to someone who looks only at the sheet and this
+// island's ledger.
+pub spec fn is_way(town: Town, sheet: Sheet, island: Int, way: [Int]) -> Bool {
+  makes_up(town, island, way) and fits_sheet(town, sheet, island, way)
 }
 
-// Whether a split has a toll for each of the island's bridges and meets its ledger, with toll 1
+// Whether a way has a toll for each of the island's bridges and meets its ledger, with toll 1
 // alone at the start, the last toll alone at the finish, and all the others in pairs.
-pub spec fn makes_up(town: Town, island: Int, split: [Int]) -> Bool {
+pub spec fn makes_up(town: Town, island: Int, way: [Int]) -> Bool {
   count = town.bridges.size
   lone_firsts = if island == town.start { 1 } else { 0 }
   lone_lasts = if island == town.finish { 1 } else { 0 }
 
   0 <= island < town.totals.size
-    and meets(split, town.totals[island])
-    and split.size == range_list(0, count).filter(index => town.bridges[index].touches(island)).size
-    and split.size >= lone_firsts + lone_lasts
-    and (island != town.start or split[0] == 1)
-    and (island != town.finish or split[split.size - 1] == count)
-    and are_pairs(split[lone_firsts..split.size - lone_lasts], 1 + lone_firsts, count - lone_lasts)
+    and meets(way, town.totals[island])
+    and way.size == range_list(0, count).filter(index => town.bridges[index].touches(island)).size
+    and way.size >= lone_firsts + lone_lasts
+    and (island != town.start or way[0] == 1)
+    and (island != town.finish or way[way.size - 1] == count)
+    and are_pairs(way[lone_firsts..way.size - lone_lasts], 1 + lone_firsts, count - lone_lasts)
 }
 
 spec fn meets(tolls: [Int], total: Int?) -> Bool {
@@ -83,31 +84,31 @@ pub spec fn rises_within(tolls: [Int], low: Int, high: Int) -> Bool {
   }
 }
 
-// Whether a split has each toll that's written at its island, and none that's written elsewhere.
-pub spec fn is_split_of(town: Town, sheet: Sheet, island: Int, split: [Int]) -> Bool {
+// Whether a way has each toll that's written at its island, and none that's written elsewhere.
+pub spec fn fits_sheet(town: Town, sheet: Sheet, island: Int, way: [Int]) -> Bool {
   sheet.tolls.size == town.bridges.size and every index, bridge in town.bridges {
-    if sheet.tolls[index] is some(toll) { split.has(toll) == bridge.touches(island) }
+    if sheet.tolls[index] is some(toll) { way.has(toll) == bridge.touches(island) }
   }
 }
 
-fn fits(town: Town, sheet: Sheet, island: Int, split: [Int]) -> Bool {
+fn fits(town: Town, sheet: Sheet, island: Int, way: [Int]) -> Bool {
   require sheet.tolls.size == town.bridges.size
-  claim result == is_split_of(town, sheet, island, split)
+  claim result == fits_sheet(town, sheet, island, way)
 
   for index, bridge in town.bridges {
     toll = sheet.tolls[index] else continue
-    if split.has(toll) != bridge.touches(island) { return false }
+    if way.has(toll) != bridge.touches(island) { return false }
   }
 
   true
 }
 
-fn all_splits(town: Town, island: Int) -> List<Split> {
+fn all_ways(town: Town, island: Int) -> List<Way> {
   require 0 <= island < town.totals.size
   claim every answer: Sheet {
     every stops: List<Int> {
       if is_answer(town, answer, stops) {
-        any split in result { is_split_of(town, answer, island, split) }
+        any way in result { fits_sheet(town, answer, island, way) }
       }
     }
   } by {
@@ -115,14 +116,14 @@ fn all_splits(town: Town, island: Int) -> List<Split> {
     only_the_ends_are_unpaired(stops, island)
   }
 
-  claim every split in result { makes_up(town, island, split) }
-  claim every split: Split {
-    if makes_up(town, island, split) { result.has(split) }
+  claim every way in result { makes_up(town, island, way) }
+  claim every way: Way {
+    if makes_up(town, island, way) { result.has(way) }
   } by {
-    lone_tolls_come_off(town, island, split)
+    lone_tolls_come_off(town, island, way)
   }
 
-  claim result.all_distinct(split => split)
+  claim result.all_distinct(way => way)
 
   first: List<Int> = if island == town.start { [1] } else { [] }
   last: List<Int> = if island == town.finish { [town.last_toll()] } else { [] }

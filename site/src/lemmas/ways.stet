@@ -1,5 +1,5 @@
-// Why an island's real tolls are always among its splits.
-part of splits
+// Why an island's real tolls are always among its ways.
+part of ways
 
 // The tolls in `low..=high` that are paid to reach the island or to leave it.
 spec fn paid(stops: [Int], island: Int, low: Int, high: Int) -> List<Int> {
@@ -37,13 +37,13 @@ proof fn paid_has(stops: [Int], island: Int, low: Int, high: Int, toll: Int) {
   if low <= high { paid_has(stops, island, low + 1, high, toll) }
 }
 
-proof fn paid_splits_at_last(stops: [Int], island: Int, low: Int, high: Int) {
+proof fn paid_divides_at_last(stops: [Int], island: Int, low: Int, high: Int) {
   require 1 <= low <= high < stops.size
   decreases high - low
   claim paid(stops, island, low, high)
     == paid(stops, island, low, high - 1) + paid(stops, island, high, high)
 
-  if low < high { paid_splits_at_last(stops, island, low + 1, high) }
+  if low < high { paid_divides_at_last(stops, island, low + 1, high) }
 }
 
 // Once toll 1 is set aside at the start, and the last toll at the finish, the peddler only passes.
@@ -57,7 +57,7 @@ proof fn only_the_ends_are_unpaired(stops: [Int], island: Int) {
   claim paid(stops, island, 1, count)
     == first + paid(stops, island, 1 + first.size, count - last.size) + last
 
-  paid_splits_at_last(stops, island, 1 + first.size, count)
+  paid_divides_at_last(stops, island, 1 + first.size, count)
 }
 
 // The tolls on an island's bridges, among the first `count` bridges of the town.
@@ -129,7 +129,7 @@ proof fn paid_matches_ledger(town: Town, answer: Sheet, stops: [Int], island: In
   claim keeps_moving(stops)
   claim tolls.size == range_list(0, count).filter(index => town.bridges[index].touches(island)).size
   claim meets(tolls, town.totals[island])
-  claim is_split_of(town, answer, island, tolls)
+  claim fits_sheet(town, answer, island, tolls)
 
   prove every toll in 1..stops.size { stops[toll - 1] != stops[toll] }
 
@@ -148,14 +148,14 @@ proof fn paid_matches_ledger(town: Town, answer: Sheet, stops: [Int], island: In
   }
 }
 
-// A split is its lone tolls, with pairs between them that make up the rest of the ledger.
-proof fn lone_tolls_come_off(town: Town, island: Int, split: Split) {
-  require makes_up(town, island, split)
+// A way is its lone tolls, with pairs between them that make up the rest of the ledger.
+proof fn lone_tolls_come_off(town: Town, island: Int, way: Way) {
+  require makes_up(town, island, way)
 
   first = if island == town.start { [1] } else { [] }
   last = if island == town.finish { [town.bridges.size] } else { [] }
-  pairs = split[first.size..split.size - last.size]
-  claim split == first + pairs + last
+  pairs = way[first.size..way.size - last.size]
+  claim way == first + pairs + last
   claim if town.totals[island] is some(total) { pairs.sum() == total - first.sum() - last.sum() }
   claim are_pairs(pairs, 1 + first.size, town.bridges.size - last.size)
 }
@@ -172,7 +172,7 @@ proof fn passing_tolls_pair_up(stops: [Int], island: Int, low: Int, high: Int) {
 
 pub proof fn real_tolls_are_a_way(town: Town, answer: Sheet, stops: List<Int>, island: Int) {
   require is_answer(town, answer, stops), 0 <= island < town.totals.size
-  claim any split: Split { is_way(town, answer, island, split) }
+  claim any way: Way { is_way(town, answer, island, way) }
 
   count = town.bridges.size
   low = if island == town.start { 2 } else { 1 }
