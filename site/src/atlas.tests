@@ -117,18 +117,18 @@ test "each dry town is as hard as its place in the atlas calls for" {
 
 // A glance, as the owner defines it. Neighbors count even if their bridge isn't blank.
 fn has_glance(town: Town, sheet: Sheet) -> Bool {
-  only_ways = List.filled_by(town.island_count(), island => {
+  sole_ways = List.filled_by(town.island_count(), island => {
     ways = possible_ways(town, sheet, island)
     if ways.size == 1 { ways[0] } else { [] }
   })
 
-  for island, way in only_ways {
+  for island, way in sole_ways {
     blanks = town.bridges_at(island).count(bridge => sheet.tolls[bridge] is none)
     if blanks == 1 and not way.is_empty() { return true }
   }
 
   town.bridges.any(ends => {
-    only_ways[ends.a].count(toll => only_ways[ends.b].has(toll) and not sheet.has(toll)) == 1
+    sole_ways[ends.a].count(toll => sole_ways[ends.b].has(toll) and not sheet.has(toll)) == 1
   })
 }
 

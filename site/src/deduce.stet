@@ -1,7 +1,7 @@
 // Works a town out as a person would, one certain bridge at a time. It never sees the answer.
 import ./reasons {
   Reason, Step, could_take, follows, gives_its_toll, is_stuck, is_justified, is_last_blank,
-  is_left_over, is_only_match, is_only_way, needs, suits,
+  is_left_over, is_only_bridge, is_only_match, needs, suits,
 }
 import ./rules { agrees, blank_bridges, is_answer, takings }
 import ./sheet { Sheet }
@@ -52,9 +52,9 @@ spec fn has_no_match(town: Town, sheet: Sheet) -> Bool {
   }
 }
 
-spec fn has_no_way(town: Town, sheet: Sheet, island: Int) -> Bool {
+spec fn has_no_only_bridge(town: Town, sheet: Sheet, island: Int) -> Bool {
   every bridge in 0..town.bridges.size {
-    every toll in 1..=town.bridges.size { not is_only_way(town, sheet, island, bridge, toll) }
+    every toll in 1..=town.bridges.size { not is_only_bridge(town, sheet, island, bridge, toll) }
   }
 }
 
@@ -74,7 +74,8 @@ pub fn next_step(town: Town, sheet: Sheet) -> Step? {
   for island in 0..town.island_count() {
     invariant every step in steps { is_sound(town, sheet, step) }
     invariant if steps.is_empty() {
-      has_no_match(town, sheet) and every earlier in 0..island { has_no_way(town, sheet, earlier) }
+      has_no_match(town, sheet)
+        and every earlier in 0..island { has_no_only_bridge(town, sheet, earlier) }
     }
 
     steps.append(steps_from_island(town, sheet, ways, island))
@@ -110,8 +111,8 @@ fn stands(town: Town, sheet: Sheet, ways: [List<Way>], step: Step) -> Bool {
       and sheet.tolls[step.bridge] is none
       and blank_bridges(town, sheet, island).all(blank => blank == step.bridge)
       and leaves(town, sheet, ways, island, step.toll)
-    :only_way(island) =>
-      ends.touches(island) and only_way(town, sheet, ways, island, step.toll) == step.bridge
+    :only_bridge(island) =>
+      ends.touches(island) and only_bridge(town, sheet, ways, island, step.toll) == step.bridge
     :only_match => only_match(town, sheet, ways, step.bridge) == step.toll
   }
 }
@@ -146,18 +147,18 @@ fn steps_from_island(town: Town, sheet: Sheet, ways: [List<Way>], island: Int) -
   proved require covers_answer(town, sheet, ways), lists_all_ways(town, sheet, ways)
   proved require 0 <= island < ways.size
   claim every step in result { is_sound(town, sheet, step) }
-  claim if result.is_empty() { has_no_way(town, sheet, island) }
+  claim if result.is_empty() { has_no_only_bridge(town, sheet, island) }
 
   var steps = List<Step>()
   for toll in 1..=town.last_toll() {
     invariant if steps.is_empty() {
       every bridge in 0..town.bridges.size {
-        every earlier in 1..toll { not is_only_way(town, sheet, island, bridge, earlier) }
+        every earlier in 1..toll { not is_only_bridge(town, sheet, island, bridge, earlier) }
       }
     }
 
-    bridge = only_way(town, sheet, ways, island, toll) else continue
-    steps.push(Step { bridge, toll, reason: :only_way(island) })
+    bridge = only_bridge(town, sheet, ways, island, toll) else continue
+    steps.push(Step { bridge, toll, reason: :only_bridge(island) })
   }
 
   steps
@@ -211,13 +212,13 @@ fn only_match(town: Town, sheet: Sheet, ways: [List<Way>], bridge: Int) -> Int? 
 }
 
 // The toll's bridge, if the island needs that toll and it can go on only one of the bridges there.
-fn only_way(town: Town, sheet: Sheet, ways: [List<Way>], island: Int, toll: Int) -> Int? {
+fn only_bridge(town: Town, sheet: Sheet, ways: [List<Way>], island: Int, toll: Int) -> Int? {
   proved require covers_answer(town, sheet, ways), 0 <= island < ways.size
   proved require lists_all_ways(town, sheet, ways)
   require 1 <= toll <= town.bridges.size
   claim if result is some(bridge) { is_forced(town, sheet, bridge, toll) }
   claim every bridge: Int {
-    (result == bridge) == is_only_way(town, sheet, island, bridge, toll)
+    (result == bridge) == is_only_bridge(town, sheet, island, bridge, toll)
   }
 
   proof lists_show_what_suits(town, sheet, ways)
@@ -227,7 +228,7 @@ fn only_way(town: Town, sheet: Sheet, ways: [List<Way>], island: Int, toll: Int)
     town.bridges[bridge].touches(island) and can_go_on(town, sheet, ways, bridge, toll)
   })
 
-  proof only_way_is_forced(town, sheet, ways, island, found, toll)
+  proof only_bridge_is_forced(town, sheet, ways, island, found, toll)
   found
 }
 
@@ -280,7 +281,7 @@ fn effort(town: Town, ways: [List<Way>], step: Step) -> Int {
   match step.reason {
     :last_bridge(_) => 1
     :only_match => ways[ends.a].size + ways[ends.b].size
-    :only_way(island) => {
+    :only_bridge(island) => {
       neighbors = town.bridges_at(island).map(bridge => town.bridges[bridge].across_from(island))
       ways[island].size
         + neighbors.filter(other => not ends.touches(other)).sum(other => ways[other].size)

@@ -18,8 +18,8 @@ test "a subtraction comes before anything harder" {
 
 test "toll 1 leaves the start toward the only neighbor that can take it" {
   ways = ways_by_island(ladder(), Sheet(7))
-  expect only_way(ladder(), Sheet(7), ways, 1, 1) == 3
-  expect only_way(ladder(), Sheet(7), ways, 1, 2) is none
+  expect only_bridge(ladder(), Sheet(7), ways, 1, 1) == 3
+  expect only_bridge(ladder(), Sheet(7), ways, 1, 2) is none
 }
 
 test "a smudged island's last blank bridge is settled only once the island has one way" {

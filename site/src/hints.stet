@@ -4,7 +4,7 @@ import ./audit
 import ./deduce { next_step, open_tolls, steps_that_stand }
 import ./faults { Fault, has_fault, right_tolls_have_no_fault }
 import ./puzzle { Puzzle }
-import ./reasons { Step, gives_its_toll, is_justified, is_last_blank, is_left_over, is_only_way }
+import ./reasons { Step, gives_its_toll, is_justified, is_last_blank, is_left_over, is_only_bridge }
 import ./rules { agrees, blank_bridges, written_at }
 import ./sheet { Sheet }
 import ./town { Town, island_name }
@@ -139,8 +139,8 @@ pub fn Hint.islands(self, town: Town) -> List<Int> {
       ends = town.bridges[step.bridge]
       match step.reason {
         :last_bridge(_) => result.size == 1 and is_last_blank(town, sheet, result[0], step.bridge)
-        :only_way(_) =>
-          result.size == 1 and is_only_way(town, sheet, result[0], step.bridge, step.toll)
+        :only_bridge(_) =>
+          result.size == 1 and is_only_bridge(town, sheet, result[0], step.bridge, step.toll)
         :only_match => result == [ends.a, ends.b]
       }
     }
@@ -148,7 +148,7 @@ pub fn Hint.islands(self, town: Town) -> List<Int> {
 
   :step(step) = self else return []
   match step.reason {
-    :last_bridge(island) | :only_way(island) => [island]
+    :last_bridge(island) | :only_bridge(island) => [island]
     :only_match => [town.bridges[step.bridge].a, town.bridges[step.bridge].b]
   }
 }
@@ -161,7 +161,7 @@ pub fn Hint.nudge(self, town: Town) -> Text {
   match step.reason {
     :last_bridge(_) => "Look at {names}. It has only one blank bridge."
     :only_match => "Look at {names}. Which toll could be in both of their ledgers?"
-    :only_way(_) => "Look at {names}. It needs a toll that only one of its neighbors can take."
+    :only_bridge(_) => "Look at {names}. It needs a toll that only one of its neighbors can take."
   }
 }
 
@@ -183,7 +183,7 @@ pub fn Hint.explanation(self, town: Town, sheet: Sheet) -> List<Text> {
       account(town, sheet, bridge.b),
       "The only unplaced toll that suits both is {step.toll}, so it goes on {bridge.name()}.",
     ]
-    :only_way(island) => {
+    :only_bridge(island) => {
       // The map has no total to show what a smudged neighbor can take, so he spells it out.
       smudged = blank_bridges(town, sheet, island)
         .map(blank => town.bridges[blank].across_from(island))

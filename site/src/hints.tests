@@ -50,7 +50,7 @@ test "a hint at the start sets toll 1 aside" {
 }
 
 test "a hint at the finish sets the last toll aside" {
-  hint = Hint.step(Step { bridge: 6, toll: 7, reason: :only_way(4) })
+  hint = Hint.step(Step { bridge: 6, toll: 7, reason: :only_bridge(4) })
   expect hint.explanation(ladder(), Sheet(7)) == [
     "Eel is the finish, so toll 7 stands alone there, and only the rest pair up. Its 10 can only be (1+2) + 7.",
     "It can’t do without 7. Across its blank bridges, only Fen can use that toll, so it goes on Eel–Fen.",
@@ -103,7 +103,7 @@ test "each hint names the islands that its reason is about, and ends with its ow
               "toll {step.toll} stands alone there. It goes on the only bridge, {a}–{b}."
             )
         }
-        :only_way(island) => {
+        :only_bridge(island) => {
           (here, across) = if island == ends.a { (a, b) } else { (b, a) }
           expect nudge == "Look at {here}. It needs a toll that only one of its neighbors can take."
           var accounts: List<Text> = [account(town, sheet, island)]
@@ -162,7 +162,7 @@ test "a smudged island's few ways are listed, and many are summed up by what the
 // Heron's bridge to Dock is blank, and only its ways show that it can't take 7.
 test "a hint that rules out a smudged neighbor gives that neighbor's ways" {
   sheet = sheet_of([0, 0, 0, 0, 0, 0, 0, 0, 0, 2, 4, 1, 5])
-  step = Step { bridge: 1, toll: 7, reason: :only_way(3) }
+  step = Step { bridge: 1, toll: 7, reason: :only_bridge(3) }
   expect steps_that_stand(wearymouth(), sheet, [step]) == [step]
   expect Hint.step(step).explanation(wearymouth(), sheet) == [
     "He only passed through Dock, so its tolls pair up. Its 13 can only be (6+7).",
@@ -175,7 +175,7 @@ test "a hint that rules out a smudged neighbor gives that neighbor's ways" {
 // Nothing is red here, so a hint that was bought earlier can still show.
 test "a kept hint says so if wrong tolls have left a smudged neighbor with no way" {
   sheet = sheet_of([0, 0, 0, 0, 0, 0, 0, 0, 0, 3, 0, 1, 5])
-  hint = Hint.step(Step { bridge: 1, toll: 7, reason: :only_way(3) })
+  hint = Hint.step(Step { bridge: 1, toll: 7, reason: :only_bridge(3) })
   expect last_to_apply(Place { rank: :wet_village }.puzzle(), sheet, [hint]) == 0
   expect hint.explanation(wearymouth(), sheet)[2]
     .ends_with("Its ledger is smudged, but no way fits the map.")

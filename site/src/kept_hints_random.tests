@@ -34,7 +34,8 @@ fn reason_gives_toll(town: Town, tolls: [Int], step: Step) -> Bool {
 
       filled.sum() == total
     }
-    :only_way(island) => possible_ways(town, sheet_of(tolls), island).all(way => way.has(step.toll))
+    :only_bridge(island) => possible_ways(town, sheet_of(tolls), island)
+        .all(way => way.has(step.toll))
       and town.bridges_at(island).filter(bridge => suits(town, tolls, bridge, step.toll))
         == [step.bridge]
     :only_match => List

@@ -53,7 +53,7 @@ test "each kind of hint is read and written as earlier releases had it" {
   expect progress.record_of(Place {}).hints.map(paid => paid.hint) == [
     :mistake(0, 2),
     :step(Step { bridge: 5, toll: 1, reason: :last_bridge(3) }),
-    :step(Step { bridge: 2, toll: 7, reason: :only_way(1) }),
+    :step(Step { bridge: 2, toll: 7, reason: :only_bridge(1) }),
     :step(Step { bridge: 0, toll: 3, reason: :only_match }),
   ]
 

@@ -10,11 +10,12 @@ pub type Reason =
   // takes what's left of the island's only way.
   | last_bridge(island: Int)
   // The island needs this toll, and only one neighbor can take it.
-  | only_way(island: Int)
+  | only_bridge(island: Int)
   // The islands at the bridge's two ends have only this toll in common.
   | only_match
 
-pub Reason is Json
+// Saves keep the name that the case was first released with.
+pub Reason is Json { only_bridge as "only_way" }
 
 pub data Step { bridge: Int, toll: Int, reason: Reason }
 pub Step is Json
@@ -24,7 +25,7 @@ pub spec fn is_justified(town: Town, sheet: Sheet, step: Step) -> Bool {
   suits(town, sheet, step.bridge, step.toll) and match step.reason {
     :last_bridge(island) => is_last_blank(town, sheet, island, step.bridge)
       and (town.totals[island] is not none or needs(town, sheet, island, step.toll))
-    :only_way(island) => is_only_way(town, sheet, island, step.bridge, step.toll)
+    :only_bridge(island) => is_only_bridge(town, sheet, island, step.bridge, step.toll)
     :only_match => is_only_match(town, sheet, step.bridge, step.toll)
   }
 }
@@ -36,15 +37,18 @@ pub spec fn gives_its_toll(town: Town, sheet: Sheet, step: Step) -> Bool {
     :last_bridge(island) => 0 <= island < town.totals.size
       and is_last_blank(town, sheet, island, step.bridge)
       and is_left_over(town, sheet, island, step.toll)
-    :only_way(island) => is_only_way(town, sheet, island, step.bridge, step.toll)
+    :only_bridge(island) => is_only_bridge(town, sheet, island, step.bridge, step.toll)
     :only_match => is_only_match(town, sheet, step.bridge, step.toll)
   }
 }
 
 // Whether one step of reasoning puts this toll on this bridge.
 pub spec fn follows(town: Town, sheet: Sheet, bridge: Int, toll: Int) -> Bool {
-  has_one_way = any island in 0..town.totals.size { is_only_way(town, sheet, island, bridge, toll) }
-  is_only_match(town, sheet, bridge, toll) or has_one_way
+  has_one_bridge = any island in 0..town.totals.size {
+    is_only_bridge(town, sheet, island, bridge, toll)
+  }
+
+  is_only_match(town, sheet, bridge, toll) or has_one_bridge
 }
 
 pub spec fn is_stuck(town: Town, sheet: Sheet) -> Bool {
@@ -66,7 +70,7 @@ pub spec fn is_left_over(town: Town, sheet: Sheet, island: Int, toll: Int) -> Bo
   not sheet.has(toll) and could_take(town, sheet, island, toll) and needs(town, sheet, island, toll)
 }
 
-pub spec fn is_only_way(town: Town, sheet: Sheet, island: Int, bridge: Int, toll: Int) -> Bool {
+pub spec fn is_only_bridge(town: Town, sheet: Sheet, island: Int, bridge: Int, toll: Int) -> Bool {
   0 <= bridge < town.bridges.size
     and needs(town, sheet, island, toll)
     and every other, ends in town.bridges {

@@ -37,7 +37,7 @@ proof fn only_match_is_forced(town: Town, sheet: Sheet, ways: [List<Way>], bridg
   }
 }
 
-proof fn only_way_is_forced(
+proof fn only_bridge_is_forced(
   town: Town,
   sheet: Sheet,
   ways: [List<Way>],
@@ -153,8 +153,8 @@ proof fn step_outlasts_right_tolls(
   }
 
   prove every island in 0..town.totals.size {
-    if is_only_way(town, sheet, island, bridge, toll) {
-      is_only_way(town, fuller, island, bridge, toll)
+    if is_only_bridge(town, sheet, island, bridge, toll) {
+      is_only_bridge(town, fuller, island, bridge, toll)
     }
   }
 }
