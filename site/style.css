@@ -52,12 +52,12 @@ main { display: grid; grid-template-columns: minmax(0, 1fr) 24rem; gap: 1.5rem; 
 .panel p { margin: 0 }
 .panel small { color: var(--faded-ink) }
 
-dialog.scroll { width: min(40rem, 100vw - 1rem); max-width: none; background: var(--paper); color: var(--ink) }
-dialog.scroll[open] { display: grid; gap: .8rem }
-dialog.scroll > * { margin: 0 }
-dialog.scroll > header { display: flex; align-items: center; justify-content: space-between }
-dialog.scroll h2 { margin: 0; font: italic 700 1.5rem var(--font-heading) }
-dialog.scroll h3 { margin: 0; font: 700 1.1rem var(--font-heading) }
+dialog.parchment { width: min(40rem, 100vw - 1rem); max-width: none; background: var(--paper); color: var(--ink) }
+dialog.parchment[open] { display: grid; gap: .8rem }
+dialog.parchment > * { margin: 0 }
+dialog.parchment > header { display: flex; align-items: center; justify-content: space-between }
+dialog.parchment h2 { margin: 0; font: italic 700 1.5rem var(--font-heading) }
+dialog.parchment h3 { margin: 0; font: 700 1.1rem var(--font-heading) }
 
 /* The map, toasts, and a control that takes the focus keep clear of the warning about unsaved work. */
 :root:has(#unsaved) { --room-for-map: 100dvh - 8rem; scroll-padding-bottom: 8rem }

@@ -85,7 +85,7 @@ pub fn next_step(town: Town, sheet: Sheet) -> Step? {
 }
 
 // Those of some earlier steps whose reasons still give their tolls.
-pub fn steps_that_stand(town: Town, sheet: Sheet, steps: [Step]) -> List<Step> {
+pub fn steps_that_hold(town: Town, sheet: Sheet, steps: [Step]) -> List<Step> {
   require sheet.tolls.size == town.bridges.size
   require steps.all(step => 0 <= step.bridge < town.bridges.size)
   require steps.all(step => 1 <= step.toll <= town.bridges.size)
@@ -97,10 +97,10 @@ pub fn steps_that_stand(town: Town, sheet: Sheet, steps: [Step]) -> List<Step> {
   if steps.is_empty() { return [] }
 
   ways = ways_by_island(town, sheet)
-  steps.filter(step => stands(town, sheet, ways, step))
+  steps.filter(step => still_holds(town, sheet, ways, step))
 }
 
-fn stands(town: Town, sheet: Sheet, ways: [List<Way>], step: Step) -> Bool {
+fn still_holds(town: Town, sheet: Sheet, ways: [List<Way>], step: Step) -> Bool {
   proved require covers_answer(town, sheet, ways), lists_all_ways(town, sheet, ways)
   proved require 0 <= step.bridge < town.bridges.size, 1 <= step.toll <= town.bridges.size
   claim result == gives_its_toll(town, sheet, step)

@@ -26,8 +26,8 @@ test "a smudged island's last blank bridge is settled only once the island has o
   step = Step { bridge: 6, toll: 11, reason: :last_bridge(2) }
   two_ways = sheet_of([0, 0, 0, 10, 0, 0, 0, 0, 0, 0, 0, 0, 0])
   one_way = sheet_of([0, 0, 0, 10, 9, 0, 0, 0, 0, 0, 0, 0, 0])
-  expect steps_that_stand(wearymouth(), two_ways, [step]) == []
-  expect steps_that_stand(wearymouth(), one_way, [step]) == [step]
+  expect steps_that_hold(wearymouth(), two_ways, [step]) == []
+  expect steps_that_hold(wearymouth(), one_way, [step]) == [step]
   expect next_step(wearymouth(), one_way) == step
 }
 

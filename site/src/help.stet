@@ -1,11 +1,11 @@
 // The dialog that says how to play.
 import widgets/shortcuts
 import ./keys
+import ./parchment { Parchment }
 import ./scenery { Blot }
-import ./scroll { Scroll }
 
 pub view Help(on.close) {
-  <Scroll heading="How to play" on.close={on.close()}>
+  <Parchment heading="How to play" on.close={on.close()}>
     <p>
       "A peddler crossed every bridge once, in one unbroken walk. He paid 1 coin at the first, "
       "2 at the second, and so on. Each island’s ledger is the sum of the tolls on its bridges. "
@@ -50,7 +50,7 @@ pub view Help(on.close) {
       <p>"Move with the arrow keys, and type a toll on a bridge."</p>
       <shortcuts.Sheet commands={keys.commands}/>
     </details>
-  </Scroll>
+  </Parchment>
 }
 
 view Lesson(heading: Str, arrival: Int?, departure: Int?, children: view()) {

@@ -1,7 +1,7 @@
 // Chooses a hint, says when it applies, and puts it into words.
 import json { Json }
 import ./audit
-import ./deduce { next_step, open_tolls, steps_that_stand }
+import ./deduce { next_step, open_tolls, steps_that_hold }
 import ./faults { Fault, has_fault, right_tolls_have_no_fault }
 import ./puzzle { Puzzle }
 import ./reasons { Step, gives_its_toll, is_justified, is_last_blank, is_left_over, is_only_bridge }
@@ -64,12 +64,12 @@ pub fn last_to_apply(puzzle: Puzzle, sheet: Sheet, hints: [Hint]) -> Int? {
     if hint is :step(step) and is_due(puzzle, sheet, hint) { step } else { none }
   })
 
-  standing = steps_that_stand(puzzle.town, sheet, steps)
+  holding = steps_that_hold(puzzle.town, sheet, steps)
   is_unmarked = has_no_fault(puzzle, sheet)
   hints.find_last_where(hint => {
     is_due(puzzle, sheet, hint) and match hint {
       :mistake(_, _) => true
-      :step(step) => is_unmarked and standing.has(step)
+      :step(step) => is_unmarked and holding.has(step)
     }
   })
 }

@@ -163,7 +163,7 @@ test "a smudged island's few ways are listed, and many are summed up by what the
 test "a hint that rules out a smudged neighbor gives that neighbor's ways" {
   sheet = sheet_of([0, 0, 0, 0, 0, 0, 0, 0, 0, 2, 4, 1, 5])
   step = Step { bridge: 1, toll: 7, reason: :only_bridge(3) }
-  expect steps_that_stand(wearymouth(), sheet, [step]) == [step]
+  expect steps_that_hold(wearymouth(), sheet, [step]) == [step]
   expect Hint.step(step).explanation(wearymouth(), sheet) == [
     "He only passed through Dock, so its tolls pair up. Its 13 can only be (6+7).",
     "Alder is the finish, so toll 13 stands alone there, and only the rest pair up. Its ledger is smudged, but 6 ways fit the map, each with 13. Their unplaced tolls are 6–13.",

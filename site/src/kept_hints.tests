@@ -114,7 +114,7 @@ test "solving a town ends its hints, and not its debt" {
   expect offer_and_debt(tab) == ("Buy a hint for 2 coins", "You owe 1 coin")
 }
 
-test "a subtraction stands beside a wrong toll that it doesn't use" {
+test "a subtraction holds beside a wrong toll that it doesn't use" {
   tab = open_muted("/")
   tab.click("Buy a hint for 1 coin")
   put(tab, alder_brine, 2)

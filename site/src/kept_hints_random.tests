@@ -128,7 +128,7 @@ test "whatever is played, the latest paid hint that applies shows, and none is s
 // Only the large towns have every kind of reason, and they're too slow to play like that.
 test "in every town, a hint applies to another sheet just when the model says so" {
   set_time_limit(120s)
-  var rng = random.new(1), reasons_that_stood = Set<Text>()
+  var rng = random.new(1), reasons_that_held = Set<Text>()
   for place in all_places() {
     puzzle = place.puzzle()
     (town, count) = (puzzle.town, puzzle.town.last_toll())
@@ -145,10 +145,10 @@ test "in every town, a hint applies to another sheet just when the model says so
 
         tolls = other.tolls.map(toll => toll else 0)
         has_red = not audit.faults(town, other).is_empty()
-        stands = should_show(town, tolls, has_red, Paid { hint, toll: 0 })
-        expect (last_to_apply(puzzle, other, [hint]) == 0) == stands
-        if stands {
-          reasons_that_stood.add(hint.nudge(town).cut('.').1 else "")
+        holds = should_show(town, tolls, has_red, Paid { hint, toll: 0 })
+        expect (last_to_apply(puzzle, other, [hint]) == 0) == holds
+        if holds {
+          reasons_that_held.add(hint.nudge(town).cut('.').1 else "")
           expect hint.explanation(town, other)
             .join(" ")
             .ends_with("{town.bridges[step.bridge].name()}.")
@@ -159,5 +159,5 @@ test "in every town, a hint applies to another sheet just when the model says so
     }
   }
 
-  expect reasons_that_stood.size == 3
+  expect reasons_that_held.size == 3
 }

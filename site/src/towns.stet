@@ -2,14 +2,14 @@
 import icons { Icon }
 import ./atlas { Place, Rank, all_places, places_of }
 import ./game
+import ./parchment { Parchment }
 import ./progress { Standing }
 import ./saves
-import ./scroll { Scroll }
 
 pub view Towns(on.close) {
   solved = all_places().count(place => saves.progress.record_of(place).was_solved)
 
-  <Scroll heading="The troll’s towns" on.close={on.close()}>
+  <Parchment heading="The troll’s towns" on.close={on.close()}>
     <p id="tally">
       "{solved} of {all_places().size} solved. A star is for solving one with no hints."
     </p>
@@ -29,7 +29,7 @@ pub view Towns(on.close) {
         </div>
       </section>
     }
-  </Scroll>
+  </Parchment>
 }
 
 view TownButton(place: Place, on.choose) {

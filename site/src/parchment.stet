@@ -2,8 +2,8 @@
 import icons { Icon }
 import widgets/dialog { Dialog }
 
-pub view Scroll(heading: Str, on.close, children: view()) {
-  <Dialog class="scroll" aria-label={heading} on.close={on.close()}>
+pub view Parchment(heading: Str, on.close, children: view()) {
+  <Dialog class="parchment" aria-label={heading} on.close={on.close()}>
     <header>
       <h2>{heading}</h2>
       <button class="ghost icon" aria-label="Close" on.click={on.close()}>
