@@ -1,8 +1,34 @@
 // The page as a whole.
 import test_tabs { BrowserTab, css, open_tab }
-import ./playing { choose, open_muted, pennyford_tolls, put_all }
+import ./playing {
+  alder_brine, alder_eel, brine_coot, brine_eel, choose, coot_fen, dock_eel, eel_fen, heading,
+  open_muted, pennyford_tolls, put, put_all, text_of, watch,
+}
 
 with test_tabs
+
+test "Pennyford can be played just as README.md shows" {
+  tab = open_muted("/", frame_rate: 10)
+  put(tab, dock_eel, 1)
+  expect text_of(tab, ".balanced .name") == "Dock" and text_of(tab, "#island-4 .rest") == "11 left"
+  put(tab, alder_eel, 2)
+  put(tab, alder_brine, 3)
+  tab.click("Walk it")
+  expect watch(tab) == "Dock Eel Alder Brine"
+  expect heading(tab) == "He’s on Brine. Where did he pay 4?"
+
+  put(tab, brine_coot, 7)
+  put(tab, coot_fen, 6)
+  expect text_of(tab, "#island-1 .rest") == "4 left"
+  put(tab, brine_eel, 4)
+  put(tab, eel_fen, 5)
+  expect tab.is_visible("The ledger balances!")
+  expect text_of(tab, "#speech").ends_with("Have a star, you miser.")
+  expect watch(tab) == "Dock Eel Alder Brine Eel Fen Coot Brine"
+  expect tab.texts(css(".figures dd")) == ["7", "28", "0"]
+  tab.click("Next town")
+  expect text_of(tab, "#place") == "Grumblewick · Hamlet 2"
+}
 
 test "the sound stays off once it's turned off" {
   tab = open_tab("/")

@@ -11,6 +11,7 @@ pub const pennyford_tolls: List<Int> = [3, 2, 7, 4, 6, 1, 5]
 // Pennyford's bridges.
 pub const alder_brine = 0
 pub const alder_eel = 1
+pub const brine_coot = 2
 pub const brine_eel = 3
 pub const coot_fen = 4
 pub const dock_eel = 5
